@@ -1,0 +1,61 @@
+// The caller's mask, and the shape of the flaw that it covers.
+
+import ./geometry { Point, Rect }
+
+// A flaw's border is every unmasked pixel that's this close to a masked one, diagonals included.
+pub const border_width = 2
+
+// A byte for each pixel, row by row. Any but zero is masked.
+pub data Mask { bytes: [u8], width: Size, height: Size } where bytes.size == width * height
+
+// Masked pixels that are side by side in a row. `right` is just past the last of them.
+pub data Run { y: Size, left: Size, right: Size }
+
+pub fn Mask.frame(self) -> Rect { Rect { left: 0, top: 0, right: @width, bottom: @height } }
+
+pub fn Mask.row(self, y: Int) -> [u8] {
+  require 0 <= y < @height
+
+  @bytes[y * @width..y * @width + @width]
+}
+
+// Returns all the masked pixels, in reading order. Later steps work from these, so a thin cable
+// across a large picture costs only as much as its own pixels.
+pub fn Mask.runs(self) -> List<Run> {
+  var runs = List<Run>()
+  for y in 0..@height {
+    row = @row(y)
+    var x = 0
+    while row[x..].find_where(byte => byte != 0) is some(gap) {
+      left = x + gap
+      x = left + row[left..].find_or_end(0)
+      runs.push(Run { y, left, right: x })
+    }
+  }
+
+  runs
+}
+
+// The pixels of a run, and all those of the picture that are within `border_width` of them.
+pub fn Mask.surroundings(self, run: Run) -> Rect {
+  own = Rect { left: run.left, top: run.y, right: run.right, bottom: run.y + 1 }
+  own.grown(border_width).intersection(@frame())
+}
+
+// Returns each pixel of the border once, in reading order.
+pub fn Mask.border(self, runs: [Run]) -> List<Point> {
+  var border = List<Point>()
+  for run in runs {
+    area = @surroundings(run)
+    for y in area.top..area.bottom {
+      row = @row(y)
+      for x in area.left..area.right {
+        if row[x] == 0 { border.push(Point { x, y }) }
+      }
+    }
+  }
+
+  border.sort_by_int(point => point.y * @width + point.x)
+  border.dedup()
+  border
+}

@@ -1,0 +1,68 @@
+// Masks for tests.
+
+import ./geometry { Point }
+import ./mask { Mask }
+
+pub data Sketch { bytes: List<u8>, width: Size, height: Size } where bytes.size == width * height
+
+pub fn Sketch.of(width: Size, height: Size, is_masked: fn(Int, Int) -> Bool) -> Sketch {
+  bytes =
+    List.filled_by(width * height, i => if is_masked(i % width, i / width) { u8(255) } else { 0 })
+  Sketch { bytes, width, height }
+}
+
+// Each # is a masked pixel.
+pub fn Sketch.drawn(rows: [Str]) -> Sketch {
+  Sketch.of(rows[0].size, rows.size, (x, y) => rows[y][x] == '#')
+}
+
+pub fn Sketch.mask(self) -> Mask { Mask { bytes: @bytes, width: @width, height: @height } }
+
+pub fn Sketch.contains(self, x: Int, y: Int) -> Bool { 0 <= x < @width and 0 <= y < @height }
+
+pub fn Sketch.is_masked(self, x: Int, y: Int) -> Bool {
+  @contains(x, y) and @bytes[y * @width + x] != 0
+}
+
+pub fn Sketch.points(self) -> List<Point> {
+  List.filled_by(@bytes.size, i => Point { x: i % @width, y: i / @width })
+}
+
+pub fn Sketch.masked_points(self) -> List<Point> {
+  @points().filter(point => @is_masked(point.x, point.y))
+}
+
+// The border, found the slow and obvious way.
+pub fn Sketch.border_points(self) -> List<Point> {
+  masked = @masked_points()
+  @points().filter(point => {
+    not @is_masked(point.x, point.y)
+      and masked.any(other => (other.x - point.x).abs() <= 2 and (other.y - point.y).abs() <= 2)
+  })
+}
+
+pub type Side = Int where 1 <= it <= 20
+pub type Extent = Int where 1 <= it <= 6
+
+// A stroke that would start outside the picture wraps around, and one that would end there is cut.
+pub data Stroke { x: u8, y: u8, width: Extent, height: Extent, strength: u8 }
+
+// What a test generates: a few strokes, which may overlap, leave holes and touch the edges.
+pub data Scribble { width: Side, height: Side, first: Stroke, others: [Stroke?; 3] }
+
+pub fn Scribble.sketch(self) -> Sketch {
+  var bytes = List.filled(@width * @height, u8(0))
+  var strokes: List<Stroke> = [Stroke { ..@first, strength: max(@first.strength, 1) }]
+  for other in @others {
+    if other is some(stroke) { strokes.push(stroke) }
+  }
+
+  for stroke in strokes {
+    (left, top) = (Int(stroke.x) % @width, Int(stroke.y) % @height)
+    for y in top..min(top + stroke.height, @height) {
+      bytes[y * @width + left..y * @width + min(left + stroke.width, @width)].fill(stroke.strength)
+    }
+  }
+
+  Sketch { bytes, width: @width, height: @height }
+}
