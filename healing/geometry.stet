@@ -12,6 +12,8 @@ pub fn Rect.around(center: Point, radius: Int) -> Rect {
   Rect { left: center.x, top: center.y, right: center.x + 1, bottom: center.y + 1 }.grown(radius)
 }
 
+pub fn Rect.contains(self, x: Int, y: Int) -> Bool { @left <= x < @right and @top <= y < @bottom }
+
 pub fn Rect.grown(self, margin: Int) -> Rect {
   Rect {
     left: @left - margin,

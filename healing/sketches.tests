@@ -1,6 +1,6 @@
 // Masks for tests.
 
-import ./geometry { Point }
+import ./geometry { Offset, Point }
 import ./mask { Mask }
 
 pub data Sketch { bytes: List<u8>, width: Size, height: Size } where bytes.size == width * height
@@ -41,22 +41,35 @@ pub fn Sketch.border_points(self) -> List<Point> {
   })
 }
 
+// Every source within `radius` that qualifies, found by trying each pixel at each offset.
+pub fn Sketch.sources(self, radius: Int) -> List<Offset> {
+  patch = @masked_points() + @border_points()
+  var sources = List<Offset>()
+  for dy in -radius..=radius {
+    for dx in -radius..=radius {
+      if patch.all(p => @contains(p.x + dx, p.y + dy) and not @is_masked(p.x + dx, p.y + dy)) {
+        sources.push(Offset { dx, dy })
+      }
+    }
+  }
+
+  sources
+}
+
 pub type Side = Int where 1 <= it <= 20
 pub type Extent = Int where 1 <= it <= 6
 
 // A stroke that would start outside the picture wraps around, and one that would end there is cut.
 pub data Stroke { x: u8, y: u8, width: Extent, height: Extent, strength: u8 }
 
-// What a test generates: a few strokes, which may overlap, leave holes and touch the edges.
-pub data Scribble { width: Side, height: Side, first: Stroke, others: [Stroke?; 3] }
+// What a test generates: a few strokes, which may overlap, leave holes and touch the edges. One of
+// no strength erases, but the last always paints, so that there's a flaw.
+pub data Scribble { width: Side, height: Side, earlier: [Stroke?; 3], last: Stroke }
 
 pub fn Scribble.sketch(self) -> Sketch {
   var bytes = List.filled(@width * @height, u8(0))
-  var strokes: List<Stroke> = [Stroke { ..@first, strength: max(@first.strength, 1) }]
-  for other in @others {
-    if other is some(stroke) { strokes.push(stroke) }
-  }
-
+  var strokes = @earlier.filter_map(stroke => stroke)
+  strokes.push(Stroke { ..@last, strength: max(@last.strength, 1) })
   for stroke in strokes {
     (left, top) = (Int(stroke.x) % @width, Int(stroke.y) % @height)
     for y in top..min(top + stroke.height, @height) {

@@ -1,0 +1,30 @@
+// The caller's picture, and where each of its samples is.
+
+import ./geometry { Offset, Point }
+
+// How a picture's samples are laid out. Rows go from top to bottom, and a pixel's channels are side
+// by side.
+pub data Layout {
+  width: Int,
+  height: Int,
+  // The number of samples in a pixel, such as 1 for gray, 3 for RGB or 5 for CMYK with alpha.
+  channels: Int,
+  // The number of samples (not bytes) from the start of one row to the start of the next.
+  stride: Int,
+}
+
+// Whether this describes rows that don't overlap, within so many samples. The last row needn't be
+// padded, so a picture can be a crop of a larger one.
+pub fn Layout.fits(self, sample_count: Size) -> Bool {
+  if @width < 1 or @height < 1 or @channels < 1 { return false }
+  row_size = i128(@width) * i128(@channels)
+  row_size <= @stride and i128(@height - 1) * i128(@stride) + row_size <= sample_count
+}
+
+// Where the first sample of a pixel is.
+pub fn Layout.index(self, point: Point) -> Int { point.y * @stride + point.x * @channels }
+
+// How many samples further on a pixel's source is.
+pub fn Layout.shift(self, offset: Offset) -> Int { offset.dy * @stride + offset.dx * @channels }
+
+pub data Picture { samples: [u16], layout: Layout }
