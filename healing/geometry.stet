@@ -2,6 +2,11 @@
 
 pub data Point { x: Int, y: Int }
 
+// Whether it comes first in reading order.
+pub fn Point.is_before(self, other: Point) -> Bool {
+  @y < other.y or (@y == other.y and @x < other.x)
+}
+
 // How far a source is from the flaw. The pixel at (x, y) takes its detail from (x + dx, y + dy).
 pub data Offset { dx: Int, dy: Int }
 

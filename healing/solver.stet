@@ -1,0 +1,74 @@
+// Solves a grid's equations by conjugate gradients, to a known accuracy.
+
+import math
+import ./grid { Cell, apply }
+
+// A solution has settled when no value can be further than this from the exact one. The unit is one
+// of a sample's 65,536 levels.
+pub const max_error = 0.125
+
+pub type Solver { cells: [Cell], max_iterations: Size, max_residual: F64 }
+
+// Returns none if the solver doesn't settle.
+//
+// A small residual doesn't mean a small error: across a broad flaw, the error can be a million
+// times larger. But it's at most the largest residual times the largest value that a load of 1 on
+// every cell would give, since no value falls when a load rises. A rough solution for that load
+// bounds it, because one that's within 1/2 on each equation is at least half of the exact one.
+pub fn Solver.new(cells: [Cell], max_iterations: Size) -> Solver? {
+  rough = Solver { cells, max_iterations, max_residual: 0.5 }
+  response = try rough.solve(List.filled(cells.size, 1.0))
+  Solver { cells, max_iterations, max_residual: max_error / (2.0 * largest(response)) }
+}
+
+// Returns each cell's value, or none if those don't settle within the limit on iterations.
+pub fn Solver.solve(self, loads: [F64]) -> List<F64>? {
+  require loads.size == @cells.size
+
+  var values = List.filled(loads.size, 0.0), residual = copy loads, iterations = 0
+  while not is_within(residual, @max_residual) {
+    if iterations == @max_iterations { return none }
+    iterations += @improve(edit values, edit residual, @max_iterations - iterations)
+
+    // Rounding makes the running residual drift, so only a fresh one may end the loop.
+    apply(@cells, values, edit residual)
+    for i, load in loads { residual[i] = load - residual[i] }
+  }
+
+  values
+}
+
+// Iterates until the running residual is small enough or the budget is spent, and returns how many
+// iterations that took.
+fn Solver.improve(self, edit values: [F64], edit residual: [F64], budget: Int) -> Int {
+  require residual.size == values.size, budget >= 1
+
+  var direction = List.filled(values.size, 0.0), effect = List.filled(values.size, 0.0)
+  var last_energy = F64.infinity()  // So the first direction owes nothing to an earlier one.
+  for iteration in 1..=budget {
+    energy = math.dot(residual, residual)
+    momentum = energy / last_energy
+    last_energy = energy
+    for i, edit it in direction { it = residual[i] + momentum * it }
+
+    apply(@cells, direction, edit effect)
+    step = energy / math.dot(direction, effect)
+    for i in 0..values.size {
+      values[i] += step * direction[i]
+      residual[i] -= step * effect[i]
+    }
+
+    if is_within(residual, @max_residual) { return iteration }
+  }
+
+  budget
+}
+
+// This is false for a NaN, so a solver that breaks down never counts as settled.
+fn is_within(residual: [F64], limit: F64) -> Bool { residual.all(it => it.abs() <= limit) }
+
+fn largest(values: [F64]) -> F64 {
+  var largest = 0.0
+  for value in values { largest = max(largest, value) }
+  largest
+}
