@@ -22,9 +22,11 @@ pub fn Layout.fits(self, sample_count: Size) -> Bool {
 }
 
 // Where the first sample of a pixel is.
-pub fn Layout.index(self, point: Point) -> Int { point.y * @stride + point.x * @channels }
+internal fn Layout.index(self, point: Point) -> Int { point.y * @stride + point.x * @channels }
 
 // How many samples further on a pixel's source is.
-pub fn Layout.shift(self, offset: Offset) -> Int { offset.dy * @stride + offset.dx * @channels }
+internal fn Layout.shift(self, offset: Offset) -> Int {
+  offset.dy * @stride + offset.dx * @channels
+}
 
 pub data Picture { samples: [u16], layout: Layout }
