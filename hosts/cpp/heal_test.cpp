@@ -1,0 +1,168 @@
+// Tests of the built library, as a C++ program calls it.
+#include <algorithm>
+#include <cstdio>
+#include <cstdlib>
+#include <future>
+
+#include "studio.hpp"
+
+using seamless::Problem;
+using studio::Image;
+using studio::Mask;
+
+#define EXPECT(condition) expect(condition, #condition, __LINE__)
+
+static void expect(bool is_true, const char *condition, int line) {
+  if (is_true) return;
+  std::printf("FAILED at line %d: %s\n", line, condition);
+  std::exit(1);
+}
+
+// Checks a repair against the rules, with none of the library's code.
+static void expect_sound(Image &before, Image &after, const Mask &mask, seamless::Offset source) {
+  auto is_inside = [&](int x, int y) { return 0 <= x && x < before.width && 0 <= y && y < before.height; };
+  auto is_masked = [&](int x, int y) { return mask[size_t(y) * before.width + x] != 0; };
+  const int dx = int(source.dx), dy = int(source.dy), steps[4][2] = {{1, 0}, {-1, 0}, {0, 1}, {0, -1}};
+
+  for (int y = 0; y < before.height; y++) {
+    for (int x = 0; x < before.width; x++) {
+      if (!is_masked(x, y)) {
+        for (int c = 0; c < 3; c++) EXPECT(after.at(x, y, c) == before.at(x, y, c));
+        continue;
+      }
+
+      EXPECT(is_inside(x + dx, y + dy) && !is_masked(x + dx, y + dy));
+      for (int c = 0; c < 3; c++) {
+        int imbalance = 0;
+        for (auto [across, down] : steps) {
+          if (!is_inside(x + across, y + down)) continue;
+          imbalance += after.at(x, y, c) - after.at(x + across, y + down, c);
+          imbalance -= before.at(x + dx, y + dy, c) - before.at(x + dx + across, y + dy + down, c);
+        }
+        // Poisson's equation holds, but for eight terms that may each be off by 0.625.
+        EXPECT(std::abs(imbalance) <= 5);
+      }
+    }
+  }
+}
+
+// Spoils the backdrop, heals it, and expects to see nothing but another grain. The grain is within
+// 2%, and a weave that was out of step would be off by 7%.
+static void expect_healed(Image &clean, const Mask &mask) {
+  Image spoiled = clean;
+  studio::spoil(spoiled, mask, 5000);
+  Image healed = spoiled;
+  seamless::Repair repair = seamless::heal(healed.rgb, healed.layout(), mask);
+  expect_sound(spoiled, healed, mask, repair.source);
+  EXPECT(repair.clipped_samples == 0);
+
+  double error = 0, total = 0;
+  for (size_t i = 0; i < clean.rgb.size(); i++) {
+    if (!mask[i / 3]) continue;
+    error += std::abs(healed.rgb[i] - clean.rgb[i]);
+    total += clean.rgb[i];
+  }
+  EXPECT(error < 0.02 * total);
+}
+
+static void each_kind_of_flaw_is_healed() {
+  Image clean = studio::backdrop(400, 300);
+  expect_healed(clean, studio::scuff(clean, 200, 100, 20));
+  expect_healed(clean, studio::scuff(clean, 0, 0, 15));
+  expect_healed(clean, studio::tape(clean, 300, 120, 80));
+  expect_healed(clean, studio::cable(clean, 5));
+}
+
+static void a_crop_is_healed_inside_its_layer() {
+  Image layer = studio::backdrop(200, 100), crop{60, 50};
+  Mask mask = studio::scuff(crop, 58, 20, 8);
+  Image expected = layer;
+  auto each_sample = [&](auto visit) {
+    for (int y = 0; y < 50; y++) {
+      for (int i = 0; i < 60 * 3; i++) visit(crop.at(0, y, i), expected.at(100, 50 + y, i));
+    }
+  };
+  each_sample([](uint16_t &in_crop, uint16_t &in_layer) { in_crop = in_layer; });
+  seamless::heal(crop.rgb, crop.layout(), mask);
+  each_sample([](uint16_t &in_crop, uint16_t &in_layer) { in_layer = in_crop; });
+  EXPECT(layer.rgb != expected.rgb);
+
+  std::span<uint16_t> from_corner = std::span(layer.rgb).subspan((50 * 200 + 100) * 3);
+  seamless::heal(from_corner, {.width = 60, .height = 50, .channels = 3, .stride = 200 * 3}, mask);
+  EXPECT(layer.rgb == expected.rgb);
+}
+
+static void a_refusal_says_why_and_changes_nothing() {
+  const Image before = studio::backdrop(100, 80);
+  const Mask mask = studio::scuff(before, 50, 40, 15);
+  auto is_refused = [&](Problem problem, seamless::Layout layout, const Mask &over, seamless::Options options = {}) {
+    Image image = before;
+    try {
+      seamless::heal(image.rgb, layout, over, options);
+    } catch (const seamless::NotHealed &refusal) {
+      return refusal.problem == problem && *refusal.what() && image.rgb == before.rgb;
+    }
+    return false;
+  };
+
+  EXPECT(is_refused(Problem::bad_layout, {.width = 100, .height = 81, .channels = 3, .stride = 300}, mask));
+  EXPECT(is_refused(Problem::bad_layout, {.width = -1, .height = 80, .channels = 3, .stride = 300}, mask));
+  EXPECT(is_refused(Problem::wrong_mask_size, before.layout(), {}));
+  EXPECT(is_refused(Problem::empty_mask, before.layout(), Mask(mask.size(), 0)));
+  EXPECT(is_refused(Problem::no_source, before.layout(), Mask(mask.size(), 1)));
+  EXPECT(is_refused(Problem::no_source, before.layout(), mask, {.search_radius = 5}));
+  EXPECT(is_refused(Problem::unsettled, before.layout(), mask, {.max_iterations = 1}));
+}
+
+static void a_mask_that_overlaps_the_samples_is_refused() {
+  const Image before = studio::backdrop(20, 20);
+  Image image = before;
+  try {
+    seamless::heal(image.rgb, image.layout(), {reinterpret_cast<uint8_t *>(image.rgb.data()), 400});
+    EXPECT(false);
+  } catch (const std::logic_error &) {
+    EXPECT(image.rgb == before.rgb);
+  }
+}
+
+static void running_out_of_memory_at_any_point_changes_nothing() {
+  const Image before = studio::backdrop(200, 150);
+  const Mask mask = studio::scuff(before, 100, 75, 25);
+  Image image = before;
+  for (size_t limit = 1;; limit += 4096) {
+    try {
+      seamless::heal(image.rgb, image.layout(), mask, {.memory_limit = limit});
+      EXPECT(limit > 1 && image.rgb != before.rgb);
+      return;
+    } catch (const std::bad_alloc &) {
+      EXPECT(image.rgb == before.rgb);
+    }
+  }
+}
+
+static void threads_can_heal_their_own_layers_at_once() {
+  const Image before = studio::backdrop(300, 200);
+  const Mask mask = studio::scuff(before, 150, 100, 25);
+  auto healed = [&] {
+    Image image = before;
+    seamless::heal(image.rgb, image.layout(), mask);
+    return image.rgb;
+  };
+
+  std::vector<std::future<std::vector<uint16_t>>> results;
+  for (int i = 0; i < 8; i++) results.push_back(std::async(std::launch::async, healed));
+  seamless_limit_threads(1);
+  const auto alone = healed();
+  seamless_limit_threads(0);
+  for (auto &result : results) EXPECT(result.get() == alone);
+}
+
+int main() {
+  each_kind_of_flaw_is_healed();
+  a_crop_is_healed_inside_its_layer();
+  a_refusal_says_why_and_changes_nothing();
+  a_mask_that_overlaps_the_samples_is_refused();
+  running_out_of_memory_at_any_point_changes_nothing();
+  threads_can_heal_their_own_layers_at_once();
+  std::puts("The C++ tests passed.");
+}
