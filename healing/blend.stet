@@ -20,7 +20,7 @@ pub fn blend(picture: Picture, flaw: Flaw, offset: Offset, max_iterations: Size)
   shift = layout.shift(offset)
   points = masked_points(flaw)
   grid = Grid.of(points, flaw.mask.frame())
-  solver = try Solver.new(grid.cells, max_iterations)
+  solver = try Solver.new(grid.cells, points, max_iterations)
 
   corrections = parallel.filled_by(layout.channels, channel => {
     var loads = List.filled(points.size, 0.0)

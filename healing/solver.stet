@@ -1,24 +1,35 @@
 // Solves a grid's equations by conjugate gradients, to a known accuracy.
 
 import math
+import ./geometry { Point }
 import ./grid { Cell, apply }
+import ./multigrid { Multigrid }
 
 // A solution has settled when no value can be further than this from the exact one. The unit is one
 // of a sample's 65,536 levels.
 pub const max_error = 0.125
 
-pub type Solver { cells: [Cell], max_iterations: Size, max_residual: F64 }
+pub type Solver { cells: [Cell], guide: Multigrid, max_iterations: Size, max_residual: F64 }
 
-// Returns none if the solver doesn't settle.
+// `points` are where the cells are. Returns none if the solver doesn't settle.
 //
 // A small residual doesn't mean a small error: across a broad flaw, the error can be a million
 // times larger. But it's at most the largest residual times the largest value that a load of 1 on
 // every cell would give, since no value falls when a load rises. A rough solution for that load
 // bounds it, because one that's within 1/2 on each equation is at least half of the exact one.
-pub fn Solver.new(cells: [Cell], max_iterations: Size) -> Solver? {
-  rough = Solver { cells, max_iterations, max_residual: 0.5 }
-  response = try rough.solve(List.filled(cells.size, 1.0))
-  Solver { cells, max_iterations, max_residual: max_error / (2.0 * largest(response)) }
+pub fn Solver.new(cells: [Cell], points: [Point], max_iterations: Size) -> Solver? {
+  from cells
+
+  var solver = Solver {
+    cells,
+    guide: Multigrid.of(cells, points),
+    max_iterations,
+    max_residual: 0.5,
+  }
+
+  response = try solver.solve(List.filled(cells.size, 1.0))
+  solver.max_residual = max_error / (2.0 * largest(response))
+  solver
 }
 
 // Returns each cell's value, or none if those don't settle within the limit on iterations.
@@ -44,12 +55,14 @@ fn Solver.improve(self, edit values: [F64], edit residual: [F64], budget: Int) -
   require residual.size == values.size, budget >= 1
 
   var direction = List.filled(values.size, 0.0), effect = List.filled(values.size, 0.0)
+  var estimate = List.filled(values.size, 0.0)
   var last_energy = F64.infinity()  // So the first direction owes nothing to an earlier one.
   for iteration in 1..=budget {
-    energy = math.dot(residual, residual)
+    @guide.estimate(@cells, residual, edit estimate)
+    energy = math.dot(residual, estimate)
     momentum = energy / last_energy
     last_energy = energy
-    for i, edit it in direction { it = residual[i] + momentum * it }
+    for i, edit it in direction { it = estimate[i] + momentum * it }
 
     apply(@cells, direction, edit effect)
     step = energy / math.dot(direction, effect)
