@@ -1,11 +1,19 @@
 // Chooses the nearby source whose border is most like the flaw's.
 
+import parallel
 import ./geometry { Offset, Point, Rect }
 import ./picture { Picture }
 import ./source { Flaw }
 
 // Even a speck gets this much of a choice.
 const least_radius = 32
+
+// A longer border makes each offset dearer to rate, so it gets a grid with fewer of them, and a
+// very long one is thinned out. That bounds the time that a grid takes.
+const max_border = 8192
+const least_grid_side = 2 * least_radius + 1
+const most_grid_side = 257
+const comparisons_per_grid = max_border * least_grid_side * least_grid_side
 
 // Returns none only if no source qualifies: within `radius` if that's given, and otherwise
 // anywhere.
@@ -15,17 +23,44 @@ pub fn best_source(picture: Picture, flaw: Flaw, radius: Size?) -> Offset? {
   window = offsets_within(min(radius else natural_radius(flaw, longest_side), longest_side))
   first = try flaw.first_source(window)
 
-  border = flaw.mask.border(flaw.runs).map(point => picture.layout.index(point))
-  var best = rated(picture, border, first)
-  offsets = window.intersection(flaw.leeway())
-  for dy in offsets.top..offsets.bottom {
-    for dx in offsets.left..offsets.right {
-      candidate = rated(picture, border, Offset { dx, dy })
-      if candidate < best and flaw.qualifies(candidate.offset()) { best = candidate }
-    }
+  border = thinned(flaw.mask.border(flaw.runs)).map(point => picture.layout.index(point))
+  grid_side = min((comparisons_per_grid / border.size).isqrt(), most_grid_side)
+
+  // A window with too many offsets is tried on a coarse grid, and then again around the best so
+  // far.
+  var best = rate_row(picture, border, first, 1, 1)[0], offsets = window.intersection(flaw.leeway())
+  loop {
+    across = (offsets.right - offsets.left).ceil_div(grid_side)
+    down = (offsets.bottom - offsets.top).ceil_div(grid_side)
+    columns = (offsets.right - offsets.left).ceil_div(across)
+    rows = parallel.filled_by((offsets.bottom - offsets.top).ceil_div(down), row => {
+      start = Offset { dx: offsets.left, dy: offsets.top + row * down }
+      rate_row(picture, border, start, across, columns)
+    })
+
+    best = best_that_qualifies(flaw, rows.flatten(), best)
+    if across <= 1 and down <= 1 { return best.offset() }
+    offsets = offsets.intersection(Rect.around(Point { x: best.dx, y: best.dy }, max(across, down)))
+  }
+}
+
+// Keeps one pixel from each of `max_border` equal stretches. Which one varies, or on a straight
+// cable they could all be on the same side.
+fn thinned(take border: List<Point>) -> List<Point> {
+  if border.size <= max_border { return border }
+  List.filled_by(
+    max_border,
+    i => border[i * border.size / max_border + i % (border.size / max_border)],
+  )
+}
+
+// It takes reading all of a source to see that it qualifies, so the best are tried first.
+fn best_that_qualifies(flaw: Flaw, candidates: [Candidate], best_so_far: Candidate) -> Candidate {
+  for candidate in candidates.filter(it => it < best_so_far).sorted() {
+    if flaw.qualifies(candidate.offset()) { return candidate }
   }
 
-  best.offset()
+  best_so_far
 }
 
 fn offsets_within(radius: Int) -> Rect { Rect.around(Point { x: 0, y: 0 }, radius) }
@@ -45,32 +80,52 @@ Candidate is Ordered
 
 fn Candidate.offset(self) -> Offset { Offset { dx: @dx, dy: @dy } }
 
-fn rated(picture: Picture, border: [Int], offset: Offset) -> Candidate {
-  Offset { dx, dy } = offset
-  Candidate {
-    mismatch: mismatch(picture, border, picture.layout.shift(offset)),
-    distance_squared: i128(dx) * i128(dx) + i128(dy) * i128(dy),
-    dy,
-    dx,
+// Rates `count` offsets that are `step` apart in a row. Doing them together reads the picture along
+// its rows, which is faster than going around one source after another.
+//
+// A mismatch is how much the difference between the two borders varies: its variance, added up over
+// the channels, times the square of the border's size. A source that's just lighter or of another
+// tint matches perfectly, since blending removes that.
+fn rate_row(
+  picture: Picture,
+  border: [Int],
+  start: Offset,
+  step: Int,
+  count: Size,
+) -> List<Candidate> {
+  Picture { samples, layout } = picture
+  shift = layout.shift(start)
+  var sums = List.filled(layout.channels, List.filled(count, 0)), squares = List.filled(count, 0)
+  for pixel in border {
+    for channel, edit channel_sums in sums {
+      at = pixel + channel
+      add_differences(
+        samples[at],
+        samples[at + shift..],
+        step * layout.channels,
+        edit channel_sums,
+        edit squares,
+      )
+    }
   }
+
+  List.filled_by(count, i => {
+    (dx, dy) = (start.dx + i * step, start.dy)
+    Candidate {
+      mismatch: i128(border.size) * i128(squares[i]) - sums.sum(it => i128(it[i]) * i128(it[i])),
+      distance_squared: i128(dx) * i128(dx) + i128(dy) * i128(dy),
+      dy,
+      dx,
+    }
+  })
 }
 
-// How much the difference between the two borders varies: its variance, added up over the channels,
-// times the square of the border's size. A source that's just lighter or of another tint matches
-// perfectly, since blending removes that.
-fn mismatch(picture: Picture, border: [Int], shift: Int) -> i128 {
-  var total = i128(0)
-  for channel in 0..picture.layout.channels {
-    var sum = 0, squares = 0
-    for pixel in border {
-      at = pixel + channel
-      difference = Int(picture.samples[at]) - Int(picture.samples[at + shift])
-      sum += difference
-      squares += difference * difference
-    }
+fn add_differences(target: u16, sources: [u16], step: Size, edit sums: [Int], edit squares: [Int]) {
+  require squares.size == sums.size
 
-    total += i128(border.size) * i128(squares) - i128(sum) * i128(sum)
+  for i in 0..sums.size {
+    difference = Int(target) - Int(sources[i * step])
+    sums[i] += difference
+    squares[i] += difference * difference
   }
-
-  total
 }

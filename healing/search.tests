@@ -57,3 +57,30 @@ test "the search reaches as far as the flaw needs, unless the caller limits it" 
   expect search(photo, sketch, 98) is none
   expect search(photo, sketch, 1 << 56) == search(photo, sketch)
 }
+
+test "a match that lies between the coarse grid's offsets is found" {
+  sketch = Sketch.of(1000, 1, (x, _) => 10 <= x < 14)
+  dx = each(700..704)
+
+  // A slope that steepens along the row, so that it's like the flaw's in just one place.
+  photo = Photo.of(sketch, 1, (x, _, _) => {
+    along = if x < 30 { x + dx } else { x }
+    if along < 600 { 0 } else { min((along - 600) * (along - 600), 65_535) }
+  })
+
+  expect search(photo, sketch, 1000) == Offset { dx, dy: 0 }
+}
+
+test "the only source is found, even if the coarse grid misses it" {
+  // The mask fits only at the far end of the row, and there are too many offsets to rate them all.
+  length = each(600..604)
+  sketch = Sketch.of(2 * length + 2, 1, (x, _) => x < length)
+  expect search(Photo.of(sketch, 1, noise), sketch) == Offset { dx: length, dy: 0 }
+}
+
+test "a long border is thinned evenly, on all of its sides" {
+  border = List.filled_by(4 * max_border, i => Point { x: i % 4, y: i / 4 })
+  kept = thinned(border)
+  expect kept.map(point => point.y) == List.filled_by(max_border, y => y)
+  for x in 0..4 { expect kept.count(point => point.x == x) == max_border / 4 }
+}

@@ -1,5 +1,6 @@
 // Tests of the built library, as a C++ program calls it.
 #include <algorithm>
+#include <chrono>
 #include <cstdio>
 #include <cstdlib>
 #include <future>
@@ -48,11 +49,15 @@ static void expect_sound(Image &before, Image &after, const Mask &mask, seamless
 
 // Spoils the backdrop, heals it, and expects to see nothing but another grain. The grain is within
 // 2%, and a weave that was out of step would be off by 7%.
-static void expect_healed(Image &clean, const Mask &mask) {
+static void expect_healed(const char *name, Image &clean, const Mask &mask) {
   Image spoiled = clean;
   studio::spoil(spoiled, mask, 5000);
   Image healed = spoiled;
+  auto start = std::chrono::steady_clock::now();
   seamless::Repair repair = seamless::heal(healed.rgb, healed.layout(), mask);
+  std::chrono::duration<double> taken = std::chrono::steady_clock::now() - start;
+  std::printf("%-24s %9td pixels in %.3f s\n", name, std::ranges::count(mask, 255), taken.count());
+
   expect_sound(spoiled, healed, mask, repair.source);
   EXPECT(repair.clipped_samples == 0);
 
@@ -67,10 +72,18 @@ static void expect_healed(Image &clean, const Mask &mask) {
 
 static void each_kind_of_flaw_is_healed() {
   Image clean = studio::backdrop(400, 300);
-  expect_healed(clean, studio::scuff(clean, 200, 100, 20));
-  expect_healed(clean, studio::scuff(clean, 0, 0, 15));
-  expect_healed(clean, studio::tape(clean, 300, 120, 80));
-  expect_healed(clean, studio::cable(clean, 5));
+  expect_healed("a scuff", clean, studio::scuff(clean, 200, 100, 20));
+  expect_healed("a scuff in the corner", clean, studio::scuff(clean, 0, 0, 15));
+  expect_healed("a tape mark", clean, studio::tape(clean, 300, 120, 80));
+  expect_healed("a cable", clean, studio::cable(clean, 5));
+}
+
+static void a_cover_shot_of_48_megapixels_is_healed() {
+  Image clean = studio::backdrop(6000, 8000);
+  expect_healed("a cover's scuff", clean, studio::scuff(clean, 2000, 3000, 50));
+  expect_healed("a cover's tape mark", clean, studio::tape(clean, 4000, 2000, 600));
+  expect_healed("a cover's cable", clean, studio::cable(clean, 30));
+  expect_healed("a cover's broad stain", clean, studio::scuff(clean, 3000, 4000, 750));
 }
 
 static void a_crop_is_healed_inside_its_layer() {
@@ -159,6 +172,7 @@ static void threads_can_heal_their_own_layers_at_once() {
 
 int main() {
   each_kind_of_flaw_is_healed();
+  a_cover_shot_of_48_megapixels_is_healed();
   a_crop_is_healed_inside_its_layer();
   a_refusal_says_why_and_changes_nothing();
   a_mask_that_overlaps_the_samples_is_refused();
