@@ -18,11 +18,7 @@ const comparisons_per_grid = max_border * least_grid_side * least_grid_side
 // Returns none only if no source qualifies: within `radius` if that's given, and otherwise
 // anywhere.
 pub fn best_source(picture: Picture, flaw: Flaw, radius: Size?) -> Offset? {
-  // No source can be further away than the picture is long.
-  longest_side = max(flaw.mask.width, flaw.mask.height)
-  window = offsets_within(min(radius else natural_radius(flaw, longest_side), longest_side))
-  first = try flaw.first_source(window)
-
+  (first, window) = try nearby(flaw, radius)
   border = thinned(flaw.mask.border(flaw.runs)).map(point => picture.layout.index(point))
   grid_side = min((comparisons_per_grid / border.size).isqrt(), most_grid_side)
 
@@ -44,6 +40,26 @@ pub fn best_source(picture: Picture, flaw: Flaw, radius: Size?) -> Offset? {
   }
 }
 
+// Returns the offsets that count as nearby, and one of them that qualifies. Unless the caller says,
+// they reach at least twice as far as a source has to move to be clear of the flaw, which is little
+// for a long cable and much for a broad stain.
+fn nearby(flaw: Flaw, radius: Size?) -> (Offset, Rect)? {
+  if radius is some(given) {
+    return (try flaw.first_source(offsets_within(given)), offsets_within(given))
+  }
+
+  leeway = flaw.leeway()
+  var half = least_radius / 2
+  loop {
+    window = offsets_within(half)
+    if flaw.first_source(window) is some(first) { return (first, offsets_within(2 * half)) }
+    if window.intersection(leeway) == leeway { return none }
+    half *= 2
+  }
+}
+
+fn offsets_within(radius: Int) -> Rect { Rect.around(Point { x: 0, y: 0 }, radius) }
+
 // Keeps one pixel from each of `max_border` equal stretches. Which one varies, or on a straight
 // cable they could all be on the same side.
 fn thinned(take border: List<Point>) -> List<Point> {
@@ -61,16 +77,6 @@ fn best_that_qualifies(flaw: Flaw, candidates: [Candidate], best_so_far: Candida
   }
 
   best_so_far
-}
-
-fn offsets_within(radius: Int) -> Rect { Rect.around(Point { x: 0, y: 0 }, radius) }
-
-// What's nearby depends on how far a source has to move to be clear of the flaw, which is little
-// for a long cable and much for a broad stain. This is at least twice that far.
-fn natural_radius(flaw: Flaw, longest_side: Size) -> Int {
-  var half = least_radius / 2
-  while half < longest_side and flaw.first_source(offsets_within(half)) is none { half *= 2 }
-  2 * half
 }
 
 // The lesser of two is the better match. A tie goes to the nearer, and then by reading order.

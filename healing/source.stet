@@ -26,45 +26,50 @@ pub fn Flaw.leeway(self) -> Rect {
 }
 
 pub fn Flaw.qualifies(self, offset: Offset) -> Bool {
-  @leeway().contains(offset.dx, offset.dy) and @overlap(offset) == 0
+  @leeway().contains(offset.dx, offset.dy) and @overlap(offset, @runs.size / 2) is none
 }
 
 // Returns a source that qualifies, if any offset in `window` gives one.
 pub fn Flaw.first_source(self, window: Rect) -> Offset? {
   offsets = window.intersection(@leeway())
+
+  // The run that overlaps at one offset is next to the one that did at the offset before it, or
+  // above it. Without that hint, a coiled cable takes minutes, as so few of its runs ever overlap.
+  var suspect_above = 0
   for dy in offsets.top..offsets.bottom {
-    var dx = offsets.left
+    var dx = offsets.left, suspect = suspect_above
     while dx < offsets.right {
-      overlap = @overlap(Offset { dx, dy })
-      if overlap == 0 { return Offset { dx, dy } }
-      dx += overlap
+      overlap = @overlap(Offset { dx, dy }, suspect) else return Offset { dx, dy }
+      suspect = overlap.run
+      if dx == offsets.left { suspect_above = suspect }
+      dx += overlap.depth
     }
   }
 
   none
 }
 
-// Returns 0 if the source includes no masked pixel. Otherwise it has to move at least this far to
-// the right before it can be clear.
-fn Flaw.overlap(self, offset: Offset) -> Size {
-  require @leeway().contains(offset.dx, offset.dy)
+// A run whose source includes a masked pixel, and will until it has moved `depth` to the right.
+data Overlap { run: Size, depth: Size }
 
-  // An overlap usually takes in many rows, so a few runs from all over the flaw find it early.
-  for i in 0..16 {
-    overlap = run_overlap(@mask, @runs[(2 * i + 1) * @runs.size / 32], offset)
-    if overlap > 0 { return overlap }
+// Returns none if the source includes no masked pixel. It looks outward from the run `suspect`.
+fn Flaw.overlap(self, offset: Offset, suspect: Size) -> Overlap? {
+  require @leeway().contains(offset.dx, offset.dy), suspect < @runs.size
+
+  var start = suspect, end = suspect
+  while end - start < @runs.size {
+    is_onward = start == 0 or (end < @runs.size and end - suspect <= suspect - start)
+    run = if is_onward { end } else { start - 1 }
+    depth = overlap_depth(@mask, @runs[run], offset)
+    if depth > 0 { return Overlap { run, depth } }
+    if is_onward { end += 1 } else { start -= 1 }
   }
 
-  for run in @runs {
-    overlap = run_overlap(@mask, run, offset)
-    if overlap > 0 { return overlap }
-  }
-
-  0
+  none
 }
 
-// The same, for just the part of the source that one run and its border make up.
-fn run_overlap(mask: Mask, run: Run, offset: Offset) -> Size {
+// Returns 0 if the source of one run and its border includes no masked pixel.
+fn overlap_depth(mask: Mask, run: Run, offset: Offset) -> Size {
   area = mask.surroundings(run)
   for y in area.top..area.bottom {
     stretch = mask.row(y + offset.dy)[area.left + offset.dx..area.right + offset.dx]

@@ -83,6 +83,7 @@ static void a_cover_shot_of_48_megapixels_is_healed() {
   expect_healed("a cover's scuff", clean, studio::scuff(clean, 2000, 3000, 50));
   expect_healed("a cover's tape mark", clean, studio::tape(clean, 4000, 2000, 600));
   expect_healed("a cover's cable", clean, studio::cable(clean, 30));
+  expect_healed("a cover's coiled cable", clean, studio::coil(clean, 1000, 10));
   expect_healed("a cover's broad stain", clean, studio::scuff(clean, 3000, 4000, 750));
 }
 

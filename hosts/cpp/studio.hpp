@@ -78,6 +78,14 @@ inline Mask cable(const Image &image, int thickness) {
   });
 }
 
+// A cable that lies in a closed loop. Nearly every source crosses it, but only in two places.
+inline Mask coil(const Image &image, int radius, int thickness) {
+  return mask_of(image, [&](double x, double y) {
+    double across = x - image.width / 2, down = y - image.height / 2;
+    return std::abs(std::sqrt(across * across + down * down) - radius) < thickness / 2.0;
+  });
+}
+
 // Paints the masked pixels a blotchy gray.
 inline void spoil(Image &image, const Mask &mask, int gray) {
   for (size_t i = 0; i < mask.size(); i++) {
