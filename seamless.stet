@@ -55,6 +55,14 @@ export fn heal(
   mask: [u8],
   options: Options = Options {},
 ) -> Repair fails Problem {
+  // Every sample outside the mask stays the same, and so does the padding between rows.
+  claim every i in 0..samples.size {
+    is_masked_sample(layout, mask, i) or samples[i] == (old samples)[i]
+  }
+
+  // A call that fails leaves the picture unchanged.
+  claim if fails { samples == old samples }
+
   if not layout.fits(samples.size) { fail :bad_layout }
   if mask.size != layout.width * layout.height { fail :wrong_mask_size }
   flaw =
@@ -65,16 +73,59 @@ export fn heal(
   blended = blend(original, flaw, source, options.max_iterations) else fail :unsettled
 
   // This is the only write, and nothing can fail after it.
-  paste(edit samples, layout, flaw.runs, blended.samples)
+  paste(edit samples, layout, flaw, blended.samples)
   Repair { source, clipped_samples: blended.clipped }
 }
 
-fn paste(edit samples: [u16], layout: Layout, runs: [Run], blended: [u16]) {
+// Whether the sample at `index` is a channel of a masked pixel.
+spec fn is_masked_sample(layout: Layout, mask: [u8], index: Int) -> Bool {
+  if layout.stride < 1 or layout.channels < 1 { return false }
+  (x, y) = (index % layout.stride / layout.channels, index / layout.stride)
+  x < layout.width and y < layout.height and (mask.get(y * layout.width + x) else 0) != 0
+}
+
+fn paste(edit samples: [u16], layout: Layout, flaw: Flaw, blended: [u16]) {
+  require blended.size == flaw.runs.sum(run => run.right - run.left) * layout.channels
+  proved require layout.fits(samples.size)
+  proved require flaw.mask.width == layout.width, flaw.mask.height == layout.height
+
+  claim every i in 0..samples.size {
+    is_masked_sample(layout, flaw.mask.bytes, i) or samples[i] == (old samples)[i]
+  }
+
+  // Once it starts to write, it finishes, so a repair is never left half done.
+  claim never panics
+  claim never allocates
+
   var done = 0
-  for run in runs {
+  for at, run in flaw.runs {
+    invariant done == flaw.runs[..at].sum(it => it.right - it.left) * layout.channels
+    invariant every i in 0..samples.size {
+      is_masked_sample(layout, flaw.mask.bytes, i) or samples[i] == (old samples)[i]
+    }
+
     start = run.y * layout.stride + run.left * layout.channels
     size = (run.right - run.left) * layout.channels
+    prove every i in start..start + size { is_masked_sample(layout, flaw.mask.bytes, i) } by {
+      sample_of_run_is_masked(layout, flaw.mask, run, i)
+    }
+
     samples[start..start + size].copy_from(blended[done..done + size])
     done += size
   }
+}
+
+proof fn sample_of_run_is_masked(layout: Layout, mask: Mask, run: Run, index: Int) {
+  require layout.channels >= 1, layout.width * layout.channels <= layout.stride
+  require mask.width == layout.width, mask.height == layout.height, mask.covers(run)
+  require run.left * layout.channels <= index - run.y * layout.stride < run.right * layout.channels
+
+  claim is_masked_sample(layout, mask.bytes, index)
+
+  column = index - run.y * layout.stride
+  prove 0 <= column < layout.stride
+  index_splits(run.y, column, layout.stride)
+  quotient_bound(column, layout.channels, run.left)
+  quotient_bound(column, layout.channels, run.right)
+  prove mask.is_masked(column / layout.channels, run.y)
 }

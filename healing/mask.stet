@@ -11,10 +11,26 @@ pub data Mask { bytes: [u8], width: Size, height: Size } where bytes.size == wid
 // Masked pixels that are side by side in a row. `right` is just past the last of them.
 pub data Run { y: Size, left: Size, right: Size }
 
+pub spec fn Mask.is_inside(self, x: Int, y: Int) -> Bool { 0 <= x < @width and 0 <= y < @height }
+
+pub spec fn Mask.is_masked(self, x: Int, y: Int) -> Bool {
+  @is_inside(x, y) and (@bytes.get(y * @width + x) else 0) != 0
+}
+
+// Whether a run has a pixel, and only masked ones.
+pub spec fn Mask.covers(self, run: Run) -> Bool {
+  run.y < @height
+    and run.left < run.right <= @width
+    and every x in run.left..run.right { @is_masked(x, run.y) }
+}
+
 pub fn Mask.frame(self) -> Rect { Rect { left: 0, top: 0, right: @width, bottom: @height } }
 
 pub fn Mask.row(self, y: Int) -> [u8] {
   require 0 <= y < @height
+
+  claim result.size == @width
+  claim every x in 0..@width { (result[x] != 0) == @is_masked(x, y) }
 
   @bytes[y * @width..y * @width + @width]
 }
@@ -22,11 +38,18 @@ pub fn Mask.row(self, y: Int) -> [u8] {
 // Returns all the masked pixels, in reading order. Later steps work from these, so a thin cable
 // across a large picture costs only as much as its own pixels.
 pub fn Mask.runs(self) -> List<Run> {
+  claim every run in result { @covers(run) }
+
   var runs = List<Run>()
   for y in 0..@height {
+    invariant every run in runs { @covers(run) }
+
     row = @row(y)
     var x = 0
     while row[x..].find_where(byte => byte != 0) is some(gap) {
+      invariant 0 <= x <= @width
+      invariant every run in runs { @covers(run) }
+
       left = x + gap
       x = left + row[left..].find_or_end(0)
       runs.push(Run { y, left, right: x })

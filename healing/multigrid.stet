@@ -100,6 +100,7 @@ fn cycle(cells: [Cell], coarser: [Level], loads: [F64], edit values: [F64]) {
     leftovers[level.parents[i]] += cell.pull(after, values) + cell.pull(below, values)
   }
 
+  // allow(deep-input): each level halves the coordinates, so there are fewer than 64 of them.
   cycle(level.cells, coarser[1..], leftovers, edit corrections)
   for i, edit value in values { value += boost * corrections[level.parents[i]] }
 

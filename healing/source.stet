@@ -6,9 +6,12 @@ import ./mask { Mask, Run }
 
 // A mask that covers something, with its runs.
 pub type Flaw { pub readonly mask: Mask, pub readonly runs: List<Run>, pub readonly bounds: Rect }
+  claim every run in @runs { @mask.covers(run) }
 
 // Returns none if no pixel is masked. `bounds` holds the flaw and its border.
 pub fn Flaw.of(mask: Mask) -> Flaw? {
+  claim if result is some(flaw) { flaw.mask == mask }
+
   runs = mask.runs()
   var bounds = mask.surroundings(try runs.first())
   for run in runs { bounds = bounds.joined(mask.surroundings(run)) }
