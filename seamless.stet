@@ -7,8 +7,8 @@ import ./healing/blend { blend }
 import ./healing/geometry
 import ./healing/mask { Mask, Run }
 import ./healing/picture { Picture }
-import ./healing/search { best_source }
-import ./healing/source { Flaw }
+import ./healing/search { best_source, is_within }
+import ./healing/source { Flaw, is_source }
 
 pub type Layout = picture.Layout
 pub type Offset = geometry.Offset
@@ -60,13 +60,18 @@ export fn heal(
     is_masked_sample(layout, mask, i) or samples[i] == (old samples)[i]
   }
 
+  // The source is nearby, lies wholly inside the picture and includes no masked pixel.
+  claim if succeeds {
+    Offset { dx, dy } = result.source
+    is_source(mask_of(layout, mask), dx, dy) and is_within(options.search_radius, dx, dy)
+  }
+
   // A call that fails leaves the picture unchanged.
   claim if fails { samples == old samples }
 
   if not layout.fits(samples.size) { fail :bad_layout }
   if mask.size != layout.width * layout.height { fail :wrong_mask_size }
-  flaw =
-    Flaw.of(Mask { bytes: mask, width: layout.width, height: layout.height }) else fail :empty_mask
+  flaw = Flaw.of(mask_of(layout, mask)) else fail :empty_mask
 
   original = Picture { samples, layout }
   source = best_source(original, flaw, options.search_radius) else fail :no_source
@@ -75,6 +80,10 @@ export fn heal(
   // This is the only write, and nothing can fail after it.
   paste(edit samples, layout, flaw, blended.samples)
   Repair { source, clipped_samples: blended.clipped }
+}
+
+fn mask_of(layout: Layout, bytes: [u8]) -> Mask {
+  Mask { bytes, width: layout.width, height: layout.height }
 }
 
 // Whether the sample at `index` is a channel of a masked pixel.

@@ -24,6 +24,19 @@ pub spec fn Mask.covers(self, run: Run) -> Bool {
     and every x in run.left..run.right { @is_masked(x, run.y) }
 }
 
+pub spec fn Run.has(self, x: Int, y: Int) -> Bool { y == @y and @left <= x < @right }
+
+// Whether the runs have every masked pixel in the first `rows` rows.
+pub spec fn Mask.is_listed(self, runs: [Run], rows: Int) -> Bool {
+  every y in 0..rows {
+    every x in 0..@width {
+      if @is_masked(x, y) {
+        any run in runs { run.has(x, y) }
+      }
+    }
+  }
+}
+
 pub fn Mask.frame(self) -> Rect { Rect { left: 0, top: 0, right: @width, bottom: @height } }
 
 pub fn Mask.row(self, y: Int) -> [u8] {
@@ -39,16 +52,24 @@ pub fn Mask.row(self, y: Int) -> [u8] {
 // across a large picture costs only as much as its own pixels.
 pub fn Mask.runs(self) -> List<Run> {
   claim every run in result { @covers(run) }
+  claim @is_listed(result, @height)
 
   var runs = List<Run>()
   for y in 0..@height {
     invariant every run in runs { @covers(run) }
+    invariant @is_listed(runs, y)
 
     row = @row(y)
     var x = 0
     while row[x..].find_where(byte => byte != 0) is some(gap) {
       invariant 0 <= x <= @width
       invariant every run in runs { @covers(run) }
+      invariant @is_listed(runs, y)
+      invariant every done in 0..x {
+        if @is_masked(done, y) {
+          any run in runs { run.has(done, y) }
+        }
+      }
 
       left = x + gap
       x = left + row[left..].find_or_end(0)

@@ -3,7 +3,7 @@
 import parallel
 import ./geometry { Offset, Point, Rect }
 import ./picture { Picture }
-import ./source { Flaw }
+import ./source { Flaw, is_source }
 
 // Even a speck gets this much of a choice.
 const least_radius = 32
@@ -15,9 +15,17 @@ const least_grid_side = 2 * least_radius + 1
 const most_grid_side = 257
 const comparisons_per_grid = max_border * least_grid_side * least_grid_side
 
+pub spec fn is_within(radius: Size?, dx: Int, dy: Int) -> Bool {
+  if radius is some(limit) { -limit <= dx <= limit and -limit <= dy <= limit } else { true }
+}
+
 // Returns none only if no source qualifies: within `radius` if that's given, and otherwise
 // anywhere.
 pub fn best_source(picture: Picture, flaw: Flaw, radius: Size?) -> Offset? {
+  claim if result is some(it) {
+    is_source(flaw.mask, it.dx, it.dy) and is_within(radius, it.dx, it.dy)
+  }
+
   (first, window) = try nearby(flaw, radius)
   border = thinned(flaw.mask.border(flaw.runs)).map(point => picture.layout.index(point))
   grid_side = min((comparisons_per_grid / border.size).isqrt(), most_grid_side)
@@ -26,15 +34,12 @@ pub fn best_source(picture: Picture, flaw: Flaw, radius: Size?) -> Offset? {
   // far.
   var best = rate_row(picture, border, first, 1, 1)[0], offsets = window.intersection(flaw.leeway())
   loop {
+    invariant is_source(flaw.mask, best.dx, best.dy) and window.contains(best.dx, best.dy)
+    invariant offsets.intersection(window) == offsets
+
     across = (offsets.right - offsets.left).ceil_div(grid_side)
     down = (offsets.bottom - offsets.top).ceil_div(grid_side)
-    columns = (offsets.right - offsets.left).ceil_div(across)
-    rows = parallel.filled_by((offsets.bottom - offsets.top).ceil_div(down), row => {
-      start = Offset { dx: offsets.left, dy: offsets.top + row * down }
-      rate_row(picture, border, start, across, columns)
-    })
-
-    best = best_that_qualifies(flaw, rows.flatten(), best)
+    best = best_that_qualifies(flaw, rate_grid(picture, border, offsets, across, down), best)
     if across <= 1 and down <= 1 { return best.offset() }
     offsets = offsets.intersection(Rect.around(Point { x: best.dx, y: best.dy }, max(across, down)))
   }
@@ -44,6 +49,12 @@ pub fn best_source(picture: Picture, flaw: Flaw, radius: Size?) -> Offset? {
 // they reach at least twice as far as a source has to move to be clear of the flaw, which is little
 // for a long cable and much for a broad stain.
 fn nearby(flaw: Flaw, radius: Size?) -> (Offset, Rect)? {
+  claim if result is some((first, window)) {
+    is_source(flaw.mask, first.dx, first.dy)
+      and window.contains(first.dx, first.dy)
+      and if radius is some(given) { window == offsets_within(given) }
+  }
+
   if radius is some(given) {
     return (try flaw.first_source(offsets_within(given)), offsets_within(given))
   }
@@ -72,6 +83,9 @@ fn thinned(take border: List<Point>) -> List<Point> {
 
 // It takes reading all of a source to see that it qualifies, so the best are tried first.
 fn best_that_qualifies(flaw: Flaw, candidates: [Candidate], best_so_far: Candidate) -> Candidate {
+  claim result == best_so_far
+    or (candidates.has(result) and is_source(flaw.mask, result.dx, result.dy))
+
   for candidate in candidates.filter(it => it < best_so_far).sorted() {
     if flaw.qualifies(candidate.offset()) { return candidate }
   }
@@ -86,6 +100,27 @@ Candidate is Ordered
 
 fn Candidate.offset(self) -> Offset { Offset { dx: @dx, dy: @dy } }
 
+// Rates the offsets that are `across` apart in rows that are `down` apart.
+fn rate_grid(
+  picture: Picture,
+  border: [Int],
+  offsets: Rect,
+  across: Int,
+  down: Int,
+) -> List<Candidate> {
+  require across >= 1, down >= 1
+
+  claim every it in result { offsets.contains(it.dx, it.dy) }
+
+  columns = (offsets.right - offsets.left).ceil_div(across)
+  rows = parallel.filled_by((offsets.bottom - offsets.top).ceil_div(down), row => {
+    start = Offset { dx: offsets.left, dy: offsets.top + row * down }
+    rate_row(picture, border, start, across, columns)
+  })
+
+  rows.flatten()
+}
+
 // Rates `count` offsets that are `step` apart in a row. Doing them together reads the picture along
 // its rows, which is faster than going around one source after another.
 //
@@ -99,6 +134,9 @@ fn rate_row(
   step: Int,
   count: Size,
 ) -> List<Candidate> {
+  claim result.size == count
+  claim every i, it in result { it.dx == start.dx + i * step and it.dy == start.dy }
+
   Picture { samples, layout } = picture
   shift = layout.shift(start)
   var sums = List.filled(layout.channels, List.filled(count, 0)), squares = List.filled(count, 0)

@@ -4,9 +4,43 @@
 import ./geometry { Offset, Rect }
 import ./mask { Mask, Run }
 
+// The rule, pixel by pixel: whatever is within two pixels of a masked one has a source that's
+// inside the picture and isn't masked.
+pub spec fn is_source(mask: Mask, dx: Int, dy: Int) -> Bool {
+  every y in 0..mask.height {
+    every x in 0..mask.width {
+      if mask.is_masked(x, y) { is_clear(mask, x - 2, y - 2, x + 3, y + 3, dx, dy) }
+    }
+  }
+}
+
+// Whether that's so for each of the picture's pixels in a rectangle.
+pub spec fn is_clear(
+  mask: Mask,
+  left: Int,
+  top: Int,
+  right: Int,
+  bottom: Int,
+  dx: Int,
+  dy: Int,
+) -> Bool {
+  every y in top..bottom {
+    every x in left..right {
+      if mask.is_inside(x, y) {
+        mask.is_inside(x + dx, y + dy) and not mask.is_masked(x + dx, y + dy)
+      }
+    }
+  }
+}
+
+spec fn is_run_clear(mask: Mask, run: Run, dx: Int, dy: Int) -> Bool {
+  is_clear(mask, run.left - 2, run.y - 2, run.right + 2, run.y + 3, dx, dy)
+}
+
 // A mask that covers something, with its runs.
 pub type Flaw { pub readonly mask: Mask, pub readonly runs: List<Run>, pub readonly bounds: Rect }
   claim every run in @runs { @mask.covers(run) }
+  claim @mask.is_listed(@runs, @mask.height)
 
 // Returns none if no pixel is masked. `bounds` holds the flaw and its border.
 pub fn Flaw.of(mask: Mask) -> Flaw? {
@@ -29,11 +63,17 @@ pub fn Flaw.leeway(self) -> Rect {
 }
 
 pub fn Flaw.qualifies(self, offset: Offset) -> Bool {
+  claim if result { is_source(@mask, offset.dx, offset.dy) }
+
   @leeway().contains(offset.dx, offset.dy) and @overlap(offset, @runs.size / 2) is none
 }
 
 // Returns a source that qualifies, if any offset in `window` gives one.
 pub fn Flaw.first_source(self, window: Rect) -> Offset? {
+  claim if result is some(it) {
+    is_source(@mask, it.dx, it.dy) and window.contains(it.dx, it.dy)
+  }
+
   offsets = window.intersection(@leeway())
 
   // The run that overlaps at one offset is next to the one that did at the offset before it, or
@@ -59,8 +99,13 @@ data Overlap { run: Size, depth: Size }
 fn Flaw.overlap(self, offset: Offset, suspect: Size) -> Overlap? {
   require @leeway().contains(offset.dx, offset.dy), suspect < @runs.size
 
+  claim if result is none { is_source(@mask, offset.dx, offset.dy) }
+
   var start = suspect, end = suspect
   while end - start < @runs.size {
+    invariant 0 <= start <= end <= @runs.size
+    invariant every i in start..end { is_run_clear(@mask, @runs[i], offset.dx, offset.dy) }
+
     is_onward = start == 0 or (end < @runs.size and end - suspect <= suspect - start)
     run = if is_onward { end } else { start - 1 }
     depth = overlap_depth(@mask, @runs[run], offset)
@@ -73,8 +118,12 @@ fn Flaw.overlap(self, offset: Offset, suspect: Size) -> Overlap? {
 
 // Returns 0 if the source of one run and its border includes no masked pixel.
 fn overlap_depth(mask: Mask, run: Run, offset: Offset) -> Size {
+  claim if result == 0 { is_run_clear(mask, run, offset.dx, offset.dy) }
+
   area = mask.surroundings(run)
   for y in area.top..area.bottom {
+    invariant is_clear(mask, run.left - 2, run.y - 2, run.right + 2, y, offset.dx, offset.dy)
+
     stretch = mask.row(y + offset.dy)[area.left + offset.dx..area.right + offset.dx]
     if stretch.find_last_where(byte => byte != 0) is some(last) { return last + 1 }
   }
