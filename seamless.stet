@@ -7,7 +7,7 @@ import ./healing/blend { blend }
 import ./healing/geometry
 import ./healing/mask { Mask, Run }
 import ./healing/picture { Picture }
-import ./healing/search { best_source, is_within }
+import ./healing/search { best_source, has_no_source_within, is_within }
 import ./healing/source { Flaw, is_source }
 
 pub type Layout = picture.Layout
@@ -64,6 +64,11 @@ export fn heal(
   claim if succeeds {
     Offset { dx, dy } = result.source
     is_source(mask_of(layout, mask), dx, dy) and is_within(options.search_radius, dx, dy)
+  }
+
+  // It only says that there's no source if there really is none.
+  claim if fails :no_source {
+    has_no_source_within(mask_of(layout, mask), options.search_radius)
   }
 
   // A call that fails leaves the picture unchanged.

@@ -2,6 +2,7 @@
 
 import parallel
 import ./geometry { Offset, Point, Rect }
+import ./mask { Mask }
 import ./picture { Picture }
 import ./source { Flaw, is_source }
 
@@ -19,12 +20,18 @@ pub spec fn is_within(radius: Size?, dx: Int, dy: Int) -> Bool {
   if radius is some(limit) { -limit <= dx <= limit and -limit <= dy <= limit } else { true }
 }
 
+pub spec fn has_no_source_within(mask: Mask, radius: Size?) -> Bool {
+  every dx: Int, dy: Int { not (is_within(radius, dx, dy) and is_source(mask, dx, dy)) }
+}
+
 // Returns none only if no source qualifies: within `radius` if that's given, and otherwise
 // anywhere.
 pub fn best_source(picture: Picture, flaw: Flaw, radius: Size?) -> Offset? {
   claim if result is some(it) {
     is_source(flaw.mask, it.dx, it.dy) and is_within(radius, it.dx, it.dy)
   }
+
+  claim if result is none { has_no_source_within(flaw.mask, radius) }
 
   (first, window) = try nearby(flaw, radius)
   border = thinned(flaw.mask.border(flaw.runs)).map(point => picture.layout.index(point))
@@ -54,6 +61,8 @@ fn nearby(flaw: Flaw, radius: Size?) -> (Offset, Rect)? {
       and window.contains(first.dx, first.dy)
       and if radius is some(given) { window == offsets_within(given) }
   }
+
+  claim if result is none { has_no_source_within(flaw.mask, radius) }
 
   if radius is some(given) {
     return (try flaw.first_source(offsets_within(given)), offsets_within(given))

@@ -37,18 +37,47 @@ spec fn is_run_clear(mask: Mask, run: Run, dx: Int, dy: Int) -> Bool {
   is_clear(mask, run.left - 2, run.y - 2, run.right + 2, run.y + 3, dx, dy)
 }
 
+// Whether no offset in `window` gives a source.
+pub spec fn has_no_source(mask: Mask, window: Rect) -> Bool {
+  every dy in window.top..window.bottom {
+    every dx in window.left..window.right { not is_source(mask, dx, dy) }
+  }
+}
+
+// Whether every source keeps `area` inside the picture.
+spec fn is_kept_inside(mask: Mask, area: Rect) -> Bool {
+  every dx: Int, dy: Int {
+    if is_source(mask, dx, dy) {
+      0 <= area.left + dx
+        and area.right + dx <= mask.width
+        and 0 <= area.top + dy
+        and area.bottom + dy <= mask.height
+    }
+  }
+}
+
 // A mask that covers something, with its runs.
 pub type Flaw { pub readonly mask: Mask, pub readonly runs: List<Run>, pub readonly bounds: Rect }
   claim every run in @runs { @mask.covers(run) }
   claim @mask.is_listed(@runs, @mask.height)
+  claim is_kept_inside(@mask, @bounds)
 
 // Returns none if no pixel is masked. `bounds` holds the flaw and its border.
 pub fn Flaw.of(mask: Mask) -> Flaw? {
   claim if result is some(flaw) { flaw.mask == mask }
 
   runs = mask.runs()
+  prove every run in runs { is_kept_inside(mask, mask.surroundings(run)) } by {
+    run_is_kept_inside(mask, run)
+  }
+
   var bounds = mask.surroundings(try runs.first())
-  for run in runs { bounds = bounds.joined(mask.surroundings(run)) }
+  for run in runs {
+    invariant is_kept_inside(mask, bounds)
+
+    bounds = bounds.joined(mask.surroundings(run))
+  }
+
   Flaw { mask, runs, bounds }
 }
 
@@ -74,14 +103,21 @@ pub fn Flaw.first_source(self, window: Rect) -> Offset? {
     is_source(@mask, it.dx, it.dy) and window.contains(it.dx, it.dy)
   }
 
+  claim if result is none { has_no_source(@mask, window) }
+
   offsets = window.intersection(@leeway())
 
   // The run that overlaps at one offset is next to the one that did at the offset before it, or
   // above it. Without that hint, a coiled cable takes minutes, as so few of its runs ever overlap.
   var suspect_above = 0
   for dy in offsets.top..offsets.bottom {
+    invariant has_no_source(@mask, Rect { ..offsets, bottom: dy })
+
     var dx = offsets.left, suspect = suspect_above
     while dx < offsets.right {
+      invariant dx >= offsets.left
+      invariant every passed in offsets.left..dx { not is_source(@mask, passed, dy) }
+
       overlap = @overlap(Offset { dx, dy }, suspect) else return Offset { dx, dy }
       suspect = overlap.run
       if dx == offsets.left { suspect_above = suspect }
@@ -100,6 +136,9 @@ fn Flaw.overlap(self, offset: Offset, suspect: Size) -> Overlap? {
   require @leeway().contains(offset.dx, offset.dy), suspect < @runs.size
 
   claim if result is none { is_source(@mask, offset.dx, offset.dy) }
+  claim if result is some(it) {
+    every dx in offset.dx..offset.dx + it.depth { not is_source(@mask, dx, offset.dy) }
+  }
 
   var start = suspect, end = suspect
   while end - start < @runs.size {
@@ -109,6 +148,10 @@ fn Flaw.overlap(self, offset: Offset, suspect: Size) -> Overlap? {
     is_onward = start == 0 or (end < @runs.size and end - suspect <= suspect - start)
     run = if is_onward { end } else { start - 1 }
     depth = overlap_depth(@mask, @runs[run], offset)
+    prove every dx in offset.dx..offset.dx + depth { not is_source(@mask, dx, offset.dy) } by {
+      source_clears_run(@mask, @runs[run], dx, offset.dy)
+    }
+
     if depth > 0 { return Overlap { run, depth } }
     if is_onward { end += 1 } else { start -= 1 }
   }
@@ -119,14 +162,57 @@ fn Flaw.overlap(self, offset: Offset, suspect: Size) -> Overlap? {
 // Returns 0 if the source of one run and its border includes no masked pixel.
 fn overlap_depth(mask: Mask, run: Run, offset: Offset) -> Size {
   claim if result == 0 { is_run_clear(mask, run, offset.dx, offset.dy) }
+  claim every dx in offset.dx..offset.dx + result { not is_run_clear(mask, run, dx, offset.dy) }
 
   area = mask.surroundings(run)
   for y in area.top..area.bottom {
     invariant is_clear(mask, run.left - 2, run.y - 2, run.right + 2, y, offset.dx, offset.dy)
 
     stretch = mask.row(y + offset.dy)[area.left + offset.dx..area.right + offset.dx]
-    if stretch.find_last_where(byte => byte != 0) is some(last) { return last + 1 }
+    if stretch.find_last_where(byte => byte != 0) is some(last) {
+      spec hit = area.left + offset.dx + last
+      prove mask.is_masked(hit, y + offset.dy)
+      prove every dx in offset.dx..offset.dx + last + 1 {
+        not is_run_clear(mask, run, dx, offset.dy)
+      } by {
+        prove mask.is_inside(hit - dx, y)
+      }
+
+      return last + 1
+    }
   }
 
   0
+}
+
+proof fn source_clears_run(mask: Mask, run: Run, dx: Int, dy: Int) {
+  require mask.covers(run)
+
+  claim if is_source(mask, dx, dy) { is_run_clear(mask, run, dx, dy) }
+
+  if not is_source(mask, dx, dy) { return }
+  prove every x in run.left - 2..run.right + 2 {
+    is_clear(mask, x, run.y - 2, x + 1, run.y + 3, dx, dy)
+  } by {
+    nearest = min(max(x, run.left), run.right - 1)
+    prove mask.is_masked(nearest, run.y)
+    prove is_clear(mask, nearest - 2, run.y - 2, nearest + 3, run.y + 3, dx, dy)
+  }
+}
+
+proof fn run_is_kept_inside(mask: Mask, run: Run) {
+  require mask.covers(run)
+
+  claim is_kept_inside(mask, mask.surroundings(run))
+
+  area = mask.surroundings(run)
+  prove every dx: Int, dy: Int {
+    if is_source(mask, dx, dy) {
+      mask.is_inside(area.left + dx, area.top + dy)
+        and mask.is_inside(area.right - 1 + dx, area.bottom - 1 + dy)
+    }
+  } by {
+    source_clears_run(mask, run, dx, dy)
+    prove mask.is_inside(area.left, area.top) and mask.is_inside(area.right - 1, area.bottom - 1)
+  }
 }
