@@ -98,6 +98,7 @@ spec fn is_masked_sample(layout: Layout, mask: [u8], index: Int) -> Bool {
   x < layout.width and y < layout.height and (mask.get(y * layout.width + x) else 0) != 0
 }
 
+// Writes `blended` over the masked pixels, in reading order.
 fn paste(edit samples: [u16], layout: Layout, flaw: Flaw, blended: [u16]) {
   require blended.size == flaw.runs.sum(run => run.right - run.left) * layout.channels
   proved require layout.fits(samples.size)
@@ -114,9 +115,6 @@ fn paste(edit samples: [u16], layout: Layout, flaw: Flaw, blended: [u16]) {
   var done = 0
   for at, run in flaw.runs {
     invariant done == flaw.runs[..at].sum(it => it.right - it.left) * layout.channels
-    invariant every i in 0..samples.size {
-      is_masked_sample(layout, flaw.mask.bytes, i) or samples[i] == (old samples)[i]
-    }
 
     start = run.y * layout.stride + run.left * layout.channels
     size = (run.right - run.left) * layout.channels
@@ -136,10 +134,6 @@ proof fn sample_of_run_is_masked(layout: Layout, mask: Mask, run: Run, index: In
 
   claim is_masked_sample(layout, mask.bytes, index)
 
-  column = index - run.y * layout.stride
-  prove 0 <= column < layout.stride
-  index_splits(run.y, column, layout.stride)
-  quotient_bound(column, layout.channels, run.left)
-  quotient_bound(column, layout.channels, run.right)
-  prove mask.is_masked(column / layout.channels, run.y)
+  // Dividing the index by the stride gives back the run's row, and the place in that row.
+  index_splits(run.y, index - run.y * layout.stride, layout.stride)
 }

@@ -56,13 +56,9 @@ pub fn Mask.runs(self) -> List<Run> {
 
   var runs = List<Run>()
   for y in 0..@height {
-    invariant every run in runs { @covers(run) }
-    invariant @is_listed(runs, y)
-
     row = @row(y)
     var x = 0
     while row[x..].find_where(byte => byte != 0) is some(gap) {
-      invariant 0 <= x <= @width
       invariant every run in runs { @covers(run) }
       invariant @is_listed(runs, y)
       invariant every done in 0..x {

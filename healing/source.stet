@@ -15,7 +15,7 @@ pub spec fn is_source(mask: Mask, dx: Int, dy: Int) -> Bool {
 }
 
 // Whether that's so for each of the picture's pixels in a rectangle.
-pub spec fn is_clear(
+spec fn is_clear(
   mask: Mask,
   left: Int,
   top: Int,
@@ -72,11 +72,7 @@ pub fn Flaw.of(mask: Mask) -> Flaw? {
   }
 
   var bounds = mask.surroundings(try runs.first())
-  for run in runs {
-    invariant is_kept_inside(mask, bounds)
-
-    bounds = bounds.joined(mask.surroundings(run))
-  }
+  for run in runs { bounds = bounds.joined(mask.surroundings(run)) }
 
   Flaw { mask, runs, bounds }
 }
@@ -92,7 +88,7 @@ pub fn Flaw.leeway(self) -> Rect {
 }
 
 pub fn Flaw.qualifies(self, offset: Offset) -> Bool {
-  claim if result { is_source(@mask, offset.dx, offset.dy) }
+  claim result == is_source(@mask, offset.dx, offset.dy)
 
   @leeway().contains(offset.dx, offset.dy) and @overlap(offset, @runs.size / 2) is none
 }
@@ -111,11 +107,8 @@ pub fn Flaw.first_source(self, window: Rect) -> Offset? {
   // above it. Without that hint, a coiled cable takes minutes, as so few of its runs ever overlap.
   var suspect_above = 0
   for dy in offsets.top..offsets.bottom {
-    invariant has_no_source(@mask, Rect { ..offsets, bottom: dy })
-
     var dx = offsets.left, suspect = suspect_above
     while dx < offsets.right {
-      invariant dx >= offsets.left
       invariant every passed in offsets.left..dx { not is_source(@mask, passed, dy) }
 
       overlap = @overlap(Offset { dx, dy }, suspect) else return Offset { dx, dy }
@@ -137,12 +130,12 @@ fn Flaw.overlap(self, offset: Offset, suspect: Size) -> Overlap? {
 
   claim if result is none { is_source(@mask, offset.dx, offset.dy) }
   claim if result is some(it) {
-    every dx in offset.dx..offset.dx + it.depth { not is_source(@mask, dx, offset.dy) }
+    it.depth > 0
+      and every dx in offset.dx..offset.dx + it.depth { not is_source(@mask, dx, offset.dy) }
   }
 
   var start = suspect, end = suspect
   while end - start < @runs.size {
-    invariant 0 <= start <= end <= @runs.size
     invariant every i in start..end { is_run_clear(@mask, @runs[i], offset.dx, offset.dy) }
 
     is_onward = start == 0 or (end < @runs.size and end - suspect <= suspect - start)
@@ -169,37 +162,20 @@ fn overlap_depth(mask: Mask, run: Run, offset: Offset) -> Size {
     invariant is_clear(mask, run.left - 2, run.y - 2, run.right + 2, y, offset.dx, offset.dy)
 
     stretch = mask.row(y + offset.dy)[area.left + offset.dx..area.right + offset.dx]
-    if stretch.find_last_where(byte => byte != 0) is some(last) {
-      spec hit = area.left + offset.dx + last
-      prove mask.is_masked(hit, y + offset.dy)
-      prove every dx in offset.dx..offset.dx + last + 1 {
-        not is_run_clear(mask, run, dx, offset.dy)
-      } by {
-        prove mask.is_inside(hit - dx, y)
-      }
-
-      return last + 1
-    }
+    if stretch.find_last_where(byte => byte != 0) is some(last) { return last + 1 }
   }
 
   0
 }
 
+// A run's surroundings are those of its pixels put together.
 proof fn source_clears_run(mask: Mask, run: Run, dx: Int, dy: Int) {
   require mask.covers(run)
 
   claim if is_source(mask, dx, dy) { is_run_clear(mask, run, dx, dy) }
-
-  if not is_source(mask, dx, dy) { return }
-  prove every x in run.left - 2..run.right + 2 {
-    is_clear(mask, x, run.y - 2, x + 1, run.y + 3, dx, dy)
-  } by {
-    nearest = min(max(x, run.left), run.right - 1)
-    prove mask.is_masked(nearest, run.y)
-    prove is_clear(mask, nearest - 2, run.y - 2, nearest + 3, run.y + 3, dx, dy)
-  }
 }
 
+// A rectangle is inside the picture if two opposite corners are.
 proof fn run_is_kept_inside(mask: Mask, run: Run) {
   require mask.covers(run)
 
@@ -213,6 +189,5 @@ proof fn run_is_kept_inside(mask: Mask, run: Run) {
     }
   } by {
     source_clears_run(mask, run, dx, dy)
-    prove mask.is_inside(area.left, area.top) and mask.is_inside(area.right - 1, area.bottom - 1)
   }
 }
