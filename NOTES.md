@@ -16,3 +16,20 @@
 5. The repair has the detail of the source that was reported, and meets the light around it with no
    seam.
 6. Nothing of the flaw shows in the repair.
+
+## Other rules
+- The mask is all or nothing: a byte of 1 is as masked as one of 255.
+- Every channel is matched and blended alike, alpha included, on the numbers as they're stored.
+- The best match is the source whose border differs from the flaw's by the most even amount in each
+  channel, so one that's only lighter or of another tint matches perfectly. A tie goes to the nearer,
+  then the higher, then the one further left.
+- With no radius given, the search reaches 32 pixels across and down. That's doubled until it's at
+  least twice as far as the nearest source that qualifies.
+- With a reach of up to 32 pixels, every offset is tried. A wider search may go from a coarse grid to a
+  fine one, and so can miss the very best. A border of over 8,192 pixels is matched on that many.
+- Where the mask or its border reaches the picture's edge, the border stops there, and the light
+  follows the other sides.
+- A repaired sample is rounded to the nearest level. One that would pass 0 or 65,535 is cut off there,
+  and counted in `clipped_samples`.
+- The solver gives up after 200 iterations on any channel, unless the caller sets another limit.
+- The same input gives the same repair, on any number of threads.
