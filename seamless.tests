@@ -139,3 +139,12 @@ test "a channel that doesn't settle holds back those that did" {
   expect photo.heal(sketch, options) fails :unsettled
   expect photo == before
 }
+
+test "the solver gets 200 iterations, unless the caller sets another limit" {
+  expect Options {} == Options { search_radius: none, max_iterations: 200 }
+
+  // A long, thin flaw is among the slowest to settle. This one takes over 30 iterations.
+  sketch = Sketch.of(60_010, 1, (x, _) => 1 <= x < 30_000)
+  var photo = Photo.of(sketch, 1, noise)
+  expect photo.heal(sketch) succeeds
+}
