@@ -55,17 +55,21 @@ test "a repair solves Poisson's equation, and changes nothing else" (
   repair = photo.heal(sketch)
   expect sources.has(repair.source)
 
-  var expected = copy before.samples
+  // A sample that's within the solver's error of being cut off may be counted or not.
+  var expected = copy before.samples, surely_clipped = 0, maybe_clipped = 0
   for channel in 0..channels {
     exact = plain_repair(before, sketch, repair.source, channel)
     for i, point in sketch.masked_points() {
       at = point.y * before.layout.stride + point.x * channels + channel
       expect (F64(photo.samples[at]) - exact[i].clamp(0.0, 65535.0)).abs() <= 0.625
       expected[at] = photo.samples[at]
+      if not -0.625 <= exact[i] <= 65535.625 { surely_clipped += 1 }
+      if not -0.375 < exact[i] < 65535.375 { maybe_clipped += 1 }
     }
   }
 
   expect photo.samples == expected
+  expect surely_clipped <= repair.clipped_samples <= maybe_clipped
 }
 
 test "nothing of the flaw shows in the repair" (scribble: Scribble, channels: Channels) {
@@ -113,6 +117,45 @@ test "detail that would pass black or white is cut off there, and counted" {
   var dark: List<u16> = [9, 500, 7, 500, 1000, 100, 1000, 9]
   expect heal(edit dark, layout, sketch.bytes).clipped_samples == 1
   expect dark[2] == 0
+}
+
+test "a sample that just reaches black or white isn't counted as clipped" {
+  // The source's middle pixel is `peak` above its neighbors, and the flaw's are at `around`.
+  (around, peak, expected, clipped) = each(
+    (65_000, 534, 65_534, 0),
+    (65_000, 535, 65_535, 0),
+    (65_000, 536, 65_535, 1),
+    (500, -499, 1, 0),
+    (500, -500, 0, 0),
+    (500, -501, 0, 1),
+  )
+
+  sketch = Sketch.drawn(["..#....."])
+  row = [9, around, 7, around, 1000, 1000 + peak, 1000, 9]
+  var photo = Photo.of(sketch, 1, (x, _, _) => row[x])
+  expect photo.heal(sketch).clipped_samples == clipped
+  expect photo.at(2, 0, 0) == expected
+}
+
+test "a sample is rounded to the nearest level before it's cut off" {
+  // The flaw is the mean of its four neighbors, plus how far its source is above the mean of its
+  // own.
+  (around, quarters, expected, clipped) = each(
+    (30_000, 1, 30_000, 0),
+    (30_000, 3, 30_001, 0),
+    (65_535, 1, 65_535, 0),
+    (65_535, 3, 65_535, 1),
+    (0, -1, 0, 0),
+    (0, -3, 0, 1),
+  )
+
+  sketch = Sketch.of(8, 5, (x, y) => x == 2 and y == 2)
+  var photo = Photo.of(sketch, 1, (x, y, _) => {
+    if x < 4 { around } else if x == 5 and y == 1 { 1000 - quarters } else { 1000 }
+  })
+
+  expect photo.heal(sketch).clipped_samples == clipped
+  expect photo.at(2, 2, 0) == expected
 }
 
 test "a call that fails changes nothing" {
