@@ -19,16 +19,28 @@ fn plain_mismatch(photo: Photo, border: [Point], offset: Offset) -> Int {
   total
 }
 
-test "it chooses what a plain search does" (scribble: Scribble, channels: Channels, radius: u8?) {
-  sketch = scribble.sketch()
-  photo = Photo.of(sketch, channels, noise)
+// Tries every offset within `radius`. Of those that tie, the first in reading order is kept.
+fn plain_search(photo: Photo, sketch: Sketch, radius: Int) -> Offset? {
   border = sketch.border_points()
-  limit = radius.map(it => Int(it % 21))
-  expected = sketch.sources(limit else 20).min_by(offset => {
+  sketch.sources(radius).min_by(offset => {
     (plain_mismatch(photo, border, offset), offset.dx * offset.dx + offset.dy * offset.dy)
   })
+}
 
-  expect search(photo, sketch, limit) == expected
+test "it chooses what a plain search does" (scribble: Scribble, channels: Channels, radius: u8?) {
+  sketch = scribble.sketch()
+
+  // The fewer levels a picture has, the more of its sources tie.
+  levels = each(65_536, 2, 1)
+  photo = Photo.of(sketch, channels, (x, y, channel) => noise(x, y, channel) % levels)
+  limit = radius.map(it => Int(it % 21))
+  expect search(photo, sketch, limit) == plain_search(photo, sketch, limit else 20)
+}
+
+test "it chooses what a plain search does, out to the default reach" (x: u8, y: u8, seed: u8) {
+  sketch = Sketch.of(90, 90, (across, down) => across == x % 90 and down == y % 90)
+  photo = Photo.of(sketch, 1, (across, down, _) => noise(across, down, seed))
+  expect search(photo, sketch) == plain_search(photo, sketch, 32)
 }
 
 test "the same texture is found under other light" {
@@ -47,6 +59,74 @@ test "the same texture is found under other light" {
 test "where all match alike, the nearest wins" {
   sketch = Sketch.of(30, 30, (x, y) => 10 <= x < 20 and y == 15)
   expect search(Photo.of(sketch, 1, (_, _, _) => 500), sketch) == Offset { dx: 0, dy: -3 }
+}
+
+test "nearness is measured in a straight line" {
+  // Five pixels straight up would do too, and is as many steps away.
+  sketch = Sketch.of(40, 40, (x, y) => x == y and 10 <= x < 30)
+  expect search(Photo.of(sketch, 1, (_, _, _) => 500), sketch) == Offset { dx: 2, dy: -3 }
+}
+
+test "a tie goes to the higher, and then to the one further left" {
+  // A speck in the middle, one near the top, and one in a picture of a single row.
+  (height, y, expected) = each(
+    (15, 7, Offset { dx: 0, dy: -3 }),
+    (15, 2, Offset { dx: -3, dy: 0 }),
+    (1, 0, Offset { dx: -3, dy: 0 }),
+  )
+
+  sketch = Sketch.of(15, height, (across, down) => across == 7 and down == y)
+  expect search(Photo.of(sketch, 1, (_, _, _) => 500), sketch) == expected
+}
+
+// Noise, with a copy of the flaw's border at `offset`. No other source matches, or comes close.
+fn with_match_at(sketch: Sketch, offset: Offset) -> Photo {
+  var photo = Photo.of(sketch, 1, noise)
+  mask = sketch.mask()
+  for point in mask.border(mask.runs()) {
+    at = (point.y + offset.dy) * photo.layout.stride + point.x + offset.dx
+    photo.samples[at] = u16(noise(point.x, point.y, 0))
+  }
+
+  photo
+}
+
+test "a speck's search reaches 32 pixels to each side and corner, and no further" {
+  sketch = Sketch.of(81, 81, (x, y) => x == 40 and y == 40)
+  (across, down) = (each(-1, 0, 1), each(-1, 0, 1))
+  if across == 0 and down == 0 { return }
+
+  edge = Offset { dx: 32 * across, dy: 32 * down }
+  expect search(with_match_at(sketch, edge), sketch) == edge
+
+  beyond = Offset { dx: 33 * across, dy: 33 * down }
+  photo = with_match_at(sketch, beyond)
+  expect search(photo, sketch) != beyond
+  expect search(photo, sketch, 33) == beyond
+}
+
+test "the reach is doubled until it's twice as far as the nearest source" {
+  (nearest, reach) = each((16, 32), (17, 64), (32, 64), (33, 128), (64, 128))
+
+  // A bar along a picture that's one pixel thick, which has to move by its length and its border.
+  (across, down) = each((1, 0), (-1, 0), (0, 1), (0, -1))
+  sketch = Sketch.of(1 + 500 * across.abs(), 1 + 500 * down.abs(), (x, y) => {
+    200 <= x + y < 200 + nearest - 2
+  })
+
+  expect sketch.sources(nearest - 1).is_empty() and not sketch.sources(nearest).is_empty()
+
+  edge = Offset { dx: reach * across, dy: reach * down }
+  expect search(with_match_at(sketch, edge), sketch) == edge
+
+  beyond = Offset { dx: (reach + 1) * across, dy: (reach + 1) * down }
+  expect search(with_match_at(sketch, beyond), sketch) != beyond
+}
+
+test "every offset within 32 pixels is tried, however long the border is" {
+  sketch = Sketch.of(2200, 71, (x, y) => 40 <= x < 2160 and y == 35)
+  offset = Offset { dx: 31, dy: -19 }
+  expect search(with_match_at(sketch, offset), sketch) == offset
 }
 
 test "the search reaches as far as the flaw needs, unless the caller limits it" {
@@ -71,6 +151,39 @@ test "a match that lies between the coarse grid's offsets is found" {
   expect search(photo, sketch, 1000) == Offset { dx, dy: 0 }
 }
 
+test "a thick cable's match is found between the coarse grid's rows" {
+  // It runs from the left edge to the right, so it can only move up or down. The grid has
+  // every second row of the shorter picture, and every third of the taller.
+  sketch = Sketch.of(8, each(640, 900), (_, y) => 10 <= y < 150)
+  dy = each(450..453)
+
+  // A slope that steepens down the picture, so that it's like the flaw's in just one place.
+  photo = Photo.of(sketch, 1, (_, y, _) => {
+    along = if y < 200 { y + dy } else { y }
+    if along < 400 { 0 } else { (along - 400) * (along - 400) / 4 }
+  })
+
+  expect search(photo, sketch) == Offset { dx: 0, dy }
+}
+
+test "a match is found between both the coarse grid's rows and its columns" {
+  sketch = Sketch.of(300, 540, (x, y) => x == 5 and y == 5)
+  offset = Offset { dx: each(200..202), dy: each(400..403) }
+
+  // A bowl, whose slope is like the flaw's in just one place. It's cut off where it would be white.
+  photo = Photo.of(sketch, 1, (x, y, _) => {
+    (across, down) = if x < 10 and y < 10 {
+      (x - 5, y - 5)
+    } else {
+      (x - 5 - offset.dx, y - 5 - offset.dy)
+    }
+
+    min((across + 30).pow(2) + (down + 30).pow(2), 65_535)
+  })
+
+  expect search(photo, sketch, 600) == offset
+}
+
 test "the only source is found, even if the coarse grid misses it" {
   // The mask fits only at the far end of the row, and there are too many offsets to rate them all.
   length = each(600..604)
@@ -83,4 +196,11 @@ test "a long border is thinned evenly, on all of its sides" {
   kept = thinned(border)
   expect kept.map(point => point.y) == List.filled_by(max_border, y => y)
   for x in 0..4 { expect kept.count(point => point.x == x) == max_border / 4 }
+}
+
+test "a border is matched on all of its pixels, up to 8,192 of them" {
+  size = each(8191, 8192, 8193, 16_383, 16_384, 20_000)
+  kept = thinned(List.filled_by(size, x => Point { x, y: 0 }))
+  expect Set.of(kept).size == kept.size and kept.size == min(size, 8192)
+  expect kept[0].x <= 2 and kept[kept.size - 1].x >= size - 3
 }
