@@ -204,3 +204,19 @@ test "a border is matched on all of its pixels, up to 8,192 of them" {
   expect Set.of(kept).size == kept.size and kept.size == min(size, 8192)
   expect kept[0].x <= 2 and kept[kept.size - 1].x >= size - 3
 }
+
+// Searches for the source of a ring, in the corner of a square picture. test/search_work.sh limits
+// the work that this takes.
+fn search_for_ring(outer: Int, inner: Int, side: Int) -> Offset? {
+  center = outer + 5
+  sketch = Sketch.of(side, side, (x, y) => {
+    inner <= ((x - center).pow(2) + (y - center).pow(2)).isqrt() <= outer
+  })
+
+  search(Photo.of(sketch, 1, noise), sketch)
+}
+
+test "a closed loop only has a source if it can move clear of itself" {
+  expect search_for_ring(20, 20, 100) is not none
+  expect search_for_ring(20, 20, 60) is none
+}

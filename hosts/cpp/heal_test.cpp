@@ -3,6 +3,7 @@
 #include <chrono>
 #include <cstdio>
 #include <cstdlib>
+#include <ctime>
 #include <future>
 
 #include "studio.hpp"
@@ -85,6 +86,20 @@ static void a_cover_shot_of_48_megapixels_is_healed() {
   expect_healed("a cover's cable", clean, studio::cable(clean, 30));
   expect_healed("a cover's coiled cable", clean, studio::coil(clean, 1000, 10));
   expect_healed("a cover's broad stain", clean, studio::scuff(clean, 3000, 4000, 750));
+}
+
+// This once took minutes, and now takes about 3 s. test/search_work.sh has tighter limits.
+static void a_loop_across_a_cover_shot_is_refused_in_seconds() {
+  Image image{6000, 8000};
+  const Mask mask = studio::coil(image, 2000, 10);
+  const std::clock_t start = std::clock();
+  try {
+    seamless::heal(image.rgb, image.layout(), mask);
+    EXPECT(false);
+  } catch (const seamless::NotHealed &refusal) {
+    EXPECT(refusal.problem == Problem::no_source);
+  }
+  EXPECT(double(std::clock() - start) / CLOCKS_PER_SEC < 40);
 }
 
 static void a_crop_is_healed_inside_its_layer() {
@@ -174,6 +189,7 @@ static void threads_can_heal_their_own_layers_at_once() {
 int main() {
   each_kind_of_flaw_is_healed();
   a_cover_shot_of_48_megapixels_is_healed();
+  a_loop_across_a_cover_shot_is_refused_in_seconds();
   a_crop_is_healed_inside_its_layer();
   a_refusal_says_why_and_changes_nothing();
   a_mask_that_overlaps_the_samples_is_refused();

@@ -1,0 +1,22 @@
+#!/bin/sh
+# Limits the work of the searches that could take minutes at full size. `stet eval --cost` counts it
+# in units that don't depend on how fast or busy the machine is.
+set -eu
+
+# Takes a name, a limit in millions of units, and something that has to be true.
+expect_within() {
+  report=$(stet eval healing/search.tests --cost "$3")
+  work=$(echo "$report" | sed -n 's/.*[^0-9]\([0-9][0-9]*\) units of work.*/\1/p')
+  if ! echo "$report" | grep -q '=> true' || [ -z "$work" ] || [ "$work" -gt "$2"000000 ]; then
+    echo "FAILED: $1 should take at most $2 million units of work."
+    echo "$report"
+    exit 1
+  fi
+
+  echo "$1 took $((work / 1000000)) million units of work."
+}
+
+# Each limit is about twice what it takes. Without its hints, a thin loop takes ten times as much.
+expect_within "A thin loop" 6000 'search_for_ring(800, 800, 3400) is not none'
+expect_within "A thin loop with no source" 4500 'search_for_ring(800, 800, 2600) is none'
+expect_within "A broad stain" 14000 'search_for_ring(800, 0, 3400) is not none'
