@@ -121,6 +121,11 @@ static void a_crop_is_healed_inside_its_layer() {
   EXPECT(layer.rgb == expected.rgb);
 }
 
+static void the_defaults_are_the_documented_ones() {
+  const seamless::Options options;
+  EXPECT(!options.search_radius && options.max_iterations == 200 && options.memory_limit == 0);
+}
+
 static void a_refusal_says_why_and_changes_nothing() {
   const Image before = studio::backdrop(100, 80);
   const Mask mask = studio::scuff(before, 50, 40, 15);
@@ -140,6 +145,8 @@ static void a_refusal_says_why_and_changes_nothing() {
   EXPECT(is_refused(Problem::empty_mask, before.layout(), Mask(mask.size(), 0)));
   EXPECT(is_refused(Problem::no_source, before.layout(), Mask(mask.size(), 1)));
   EXPECT(is_refused(Problem::no_source, before.layout(), mask, {.search_radius = 5}));
+  EXPECT(is_refused(Problem::no_source, before.layout(), mask, {.search_radius = 0}));
+  EXPECT(is_refused(Problem::unsettled, before.layout(), mask, {.max_iterations = 0}));
   EXPECT(is_refused(Problem::unsettled, before.layout(), mask, {.max_iterations = 1}));
 }
 
@@ -191,6 +198,7 @@ int main() {
   a_cover_shot_of_48_megapixels_is_healed();
   a_loop_across_a_cover_shot_is_refused_in_seconds();
   a_crop_is_healed_inside_its_layer();
+  the_defaults_are_the_documented_ones();
   a_refusal_says_why_and_changes_nothing();
   a_mask_that_overlaps_the_samples_is_refused();
   running_out_of_memory_at_any_point_changes_nothing();
