@@ -66,9 +66,18 @@ export fn heal(
     is_source(mask_of(layout, mask), dx, dy) and is_within(options.search_radius, dx, dy)
   }
 
-  // It only says that there's no source if there really is none.
-  claim if fails :no_source {
-    has_no_source_within(mask_of(layout, mask), options.search_radius)
+  // A call is refused for the first of these problems that it has, and never for one that it
+  // hasn't.
+  claim if not describes_picture(layout, samples.size) {
+    fails :bad_layout
+  } else if mask.size != layout.width * layout.height {
+    fails :wrong_mask_size
+  } else if every byte in mask { byte == 0 } {
+    fails :empty_mask
+  } else if has_no_source_within(mask_of(layout, mask), options.search_radius) {
+    fails :no_source
+  } else {
+    succeeds or fails :unsettled
   }
 
   // A call that fails leaves the picture unchanged.
@@ -89,6 +98,15 @@ export fn heal(
 
 fn mask_of(layout: Layout, bytes: [u8]) -> Mask {
   Mask { bytes, width: layout.width, height: layout.height }
+}
+
+// Whether there's a pixel, no row runs into the next, and the last pixel is within the samples.
+spec fn describes_picture(layout: Layout, sample_count: Int) -> Bool {
+  Layout { width, height, channels, stride } = layout
+  last_sample = (height - 1) * stride + (width - 1) * channels + (channels - 1)
+  min(width, min(height, channels)) >= 1
+    and width * channels <= stride
+    and last_sample < sample_count
 }
 
 // Whether the sample at `index` is a channel of a masked pixel.

@@ -65,6 +65,7 @@ pub type Flaw { pub readonly mask: Mask, pub readonly runs: List<Run>, pub reado
 // Returns none if no pixel is masked. `bounds` holds the flaw and its border.
 pub fn Flaw.of(mask: Mask) -> Flaw? {
   claim if result is some(flaw) { flaw.mask == mask }
+  claim (result is none) == every byte in mask.bytes { byte == 0 }
 
   runs = mask.runs()
   prove every run in runs { is_kept_inside(mask, mask.surroundings(run)) } by {
