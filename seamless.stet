@@ -7,7 +7,7 @@ import ./healing/blend { blend }
 import ./healing/geometry
 import ./healing/mask { Mask, Run }
 import ./healing/picture { Picture }
-import ./healing/search { best_source, has_no_source_within, is_within }
+import ./healing/search { best_source, has_no_source_within, is_within, is_within_default_reach }
 import ./healing/source { Flaw, is_source }
 
 pub type Layout = picture.Layout
@@ -64,6 +64,11 @@ export fn heal(
   claim if succeeds {
     Offset { dx, dy } = result.source
     is_source(mask_of(layout, mask), dx, dy) and is_within(options.search_radius, dx, dy)
+  }
+
+  // With no radius given, it's no further away than the flaw needs.
+  claim if succeeds and options.search_radius is none {
+    is_within_default_reach(mask_of(layout, mask), result.source.dx, result.source.dy)
   }
 
   // A call is refused for the first of these problems that it has, and never for one that it

@@ -24,11 +24,39 @@ pub spec fn has_no_source_within(mask: Mask, radius: Size?) -> Bool {
   every dx: Int, dy: Int { not (is_within(radius, dx, dy) and is_source(mask, dx, dy)) }
 }
 
+// Whether the search reaches this far when the caller gives no radius: 32 pixels, doubled until
+// that's at least twice as far as the nearest source.
+spec fn is_default_reach(mask: Mask, reach: Int) -> Bool {
+  is_doubled_from(32, reach)
+    and not is_blocked_out_to(mask, reach / 2)
+    and (reach == 32 or is_blocked_out_to(mask, reach / 4))
+}
+
+spec fn is_blocked_out_to(mask: Mask, reach: Int) -> Bool {
+  every dy in -reach..reach + 1 {
+    every dx in -reach..reach + 1 { not is_source(mask, dx, dy) }
+  }
+}
+
+spec fn is_doubled_from(start: Int, number: Int) -> Bool {
+  number == start or (number > 0 and number % 2 == 0 and is_doubled_from(start, number / 2))
+}
+
+pub spec fn is_within_default_reach(mask: Mask, dx: Int, dy: Int) -> Bool {
+  any reach: Int {
+    is_default_reach(mask, reach) and max(dx.abs(), dy.abs()) <= reach
+  }
+}
+
 // Returns none only if no source qualifies: within `radius` if that's given, and otherwise
 // anywhere.
 pub fn best_source(picture: Picture, flaw: Flaw, radius: Size?) -> Offset? {
   claim if result is some(it) {
     is_source(flaw.mask, it.dx, it.dy) and is_within(radius, it.dx, it.dy)
+  }
+
+  claim if result is some(it) and radius is none {
+    is_within_default_reach(flaw.mask, it.dx, it.dy)
   }
 
   claim if result is none { has_no_source_within(flaw.mask, radius) }
@@ -59,7 +87,8 @@ fn nearby(flaw: Flaw, radius: Size?) -> (Offset, Rect)? {
   claim if result is some((first, window)) {
     is_source(flaw.mask, first.dx, first.dy)
       and window.contains(first.dx, first.dy)
-      and if radius is some(given) { window == offsets_within(given) }
+      and window == offsets_within(radius else window.right - 1)
+      and if radius is none { is_default_reach(flaw.mask, window.right - 1) }
   }
 
   claim if result is none { has_no_source_within(flaw.mask, radius) }
@@ -71,6 +100,9 @@ fn nearby(flaw: Flaw, radius: Size?) -> (Offset, Rect)? {
   leeway = flaw.leeway()
   var half = least_radius / 2
   loop {
+    invariant is_doubled_from(32, 2 * half) and half >= 16
+    invariant half == 16 or is_blocked_out_to(flaw.mask, half / 2)
+
     window = offsets_within(half)
     if flaw.first_source(window) is some(first) { return (first, offsets_within(2 * half)) }
     if window.intersection(leeway) == leeway { return none }
