@@ -65,9 +65,17 @@ pub inline fn Cell.pull(self, side: Int, values: [F64]) -> F64 {
   F64(@links[side].weight) * values[@links[side].cell]
 }
 
+// The left side of one cell's equation, added up in the same order as `apply` does.
+pub spec fn left_side(cell: Cell, own: F64, values: [F64]) -> F64 {
+  pulls = cell.links.map(link => F64(link.weight) * (values.get(link.cell) else 0.0))
+  cell.diagonal * own - ((pulls[above] + pulls[below]) + (pulls[before] + pulls[after]))
+}
+
 // Works out the left side of each cell's equation.
 pub fn apply(cells: [Cell], values: [F64], edit out: [F64]) {
   require values.size == cells.size, out.size == cells.size
+
+  claim every i, cell in cells { identical(out[i], left_side(cell, values[i], values)) }
 
   for i, cell in cells {
     vertical = cell.pull(above, values) + cell.pull(below, values)

@@ -2,7 +2,7 @@
 
 import math
 import ./geometry { Point }
-import ./grid { Cell, apply }
+import ./grid { Cell, apply, left_side }
 import ./multigrid { Multigrid }
 
 // A solution has settled when no value can be further than this from the exact one. The unit is one
@@ -11,14 +11,43 @@ pub const max_error = 0.125
 
 pub type Solver { cells: [Cell], guide: Multigrid, max_iterations: Size, max_residual: F64 }
 
-// `points` are where the cells are. Returns none if the solver doesn't settle.
+// Whether `values` meet each cell's equation to within `limit`.
+spec fn meets(cells: [Cell], loads: [F64], values: [F64], limit: F64) -> Bool {
+  loads.size == cells.size and values.size == cells.size and every i, cell in cells {
+    (loads[i] - left_side(cell, values[i], values)).abs() <= limit
+  }
+}
+
+// Whether a residual within `limit` means an error within 1/8 of a level.
 //
 // A small residual doesn't mean a small error: across a broad flaw, the error can be a million
 // times larger. But it's at most the largest residual times the largest value that a load of 1 on
 // every cell would give, since no value falls when a load rises. A rough solution for that load
 // bounds it, because one that's within 1/2 on each equation is at least half of the exact one.
+spec fn is_safe_limit(cells: [Cell], limit: F64) -> Bool {
+  any response: List<F64>, peak: F64 {
+    meets(cells, cells.map(_ => 1.0), response, 0.5)
+      and every value in response { not value > peak }
+      and identical(limit, 0.125 / (2.0 * peak))
+  }
+}
+
+// Whether `values` are known to be within 1/8 of a level of the exact solution.
+pub spec fn is_settled(cells: [Cell], loads: [F64], values: [F64]) -> Bool {
+  any limit: F64 {
+    is_safe_limit(cells, limit) and meets(cells, loads, values, limit)
+  }
+}
+
+pub spec fn Solver.is_for(self, cells: [Cell]) -> Bool {
+  identical(@cells, cells) and is_safe_limit(cells, @max_residual)
+}
+
+// `points` are where the cells are. Returns none if the solver doesn't settle.
 pub fn Solver.new(cells: [Cell], points: [Point], max_iterations: Size) -> Solver? {
   from cells
+
+  claim if result is some(solver) { solver.is_for(cells) }
 
   var solver = Solver {
     cells,
@@ -29,6 +58,9 @@ pub fn Solver.new(cells: [Cell], points: [Point], max_iterations: Size) -> Solve
 
   response = try solver.solve(List.filled(cells.size, 1.0))
   solver.max_residual = max_error / (2.0 * largest(response))
+  prove identical(List.filled(cells.size, 1.0), cells.map(_ => 1.0))
+  prove meets(cells, cells.map(_ => 1.0), response, 0.5)
+  prove is_safe_limit(cells, solver.max_residual)
   solver
 }
 
@@ -36,23 +68,34 @@ pub fn Solver.new(cells: [Cell], points: [Point], max_iterations: Size) -> Solve
 pub fn Solver.solve(self, loads: [F64]) -> List<F64>? {
   require loads.size == @cells.size
 
-  var values = List.filled(loads.size, 0.0), residual = copy loads, iterations = 0
-  while not is_within(residual, @max_residual) {
-    if iterations == @max_iterations { return none }
-    iterations += @improve(edit values, edit residual, @max_iterations - iterations)
+  claim if result is some(values) { meets(@cells, loads, values, @max_residual) }
+  claim if result is some(values) and @is_for(@cells) { is_settled(@cells, loads, values) }
 
+  // Each iteration makes one estimate. It keeps to its limit, and never gives up sooner.
+  claim if result is none {
+    Multigrid.estimate.calls.size == @max_iterations
+  } else {
+    Multigrid.estimate.calls.size <= @max_iterations
+  }
+
+  var values = List.filled(loads.size, 0.0), residual = List.filled(loads.size, 0.0), iterations = 0
+  loop {
     // Rounding makes the running residual drift, so only a fresh one may end the loop.
     apply(@cells, values, edit residual)
     for i, load in loads { residual[i] = load - residual[i] }
-  }
+    if is_within(residual, @max_residual) { return values }
 
-  values
+    if iterations == @max_iterations { return none }
+    iterations += @improve(edit values, edit residual, @max_iterations - iterations)
+  }
 }
 
 // Iterates until the running residual is small enough or the budget is spent, and returns how many
 // iterations that took.
 fn Solver.improve(self, edit values: [F64], edit residual: [F64], budget: Int) -> Int {
   require residual.size == values.size, budget >= 1
+
+  claim result <= budget and Multigrid.estimate.calls.size == result
 
   var direction = List.filled(values.size, 0.0), effect = List.filled(values.size, 0.0)
   var estimate = List.filled(values.size, 0.0)
@@ -81,7 +124,14 @@ fn Solver.improve(self, edit values: [F64], edit residual: [F64], budget: Int) -
 fn is_within(residual: [F64], limit: F64) -> Bool { residual.all(it => it.abs() <= limit) }
 
 fn largest(values: [F64]) -> F64 {
+  claim every value in values { not value > result }
+
   var largest = 0.0
-  for value in values { largest = max(largest, value) }
+  for at, value in values {
+    invariant every done in values[..at] { not done > largest }
+
+    largest = max(largest, value)
+  }
+
   largest
 }
