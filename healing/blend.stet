@@ -6,6 +6,7 @@
 import parallel
 import ./geometry { Offset, Point }
 import ./grid { Grid }
+import ./mask { points_follow_runs, points_of }
 import ./picture { Picture }
 import ./solver { Solver }
 import ./source { Flaw }
@@ -46,9 +47,18 @@ pub fn blend(picture: Picture, flaw: Flaw, offset: Offset, max_iterations: Size)
 }
 
 fn masked_points(flaw: Flaw) -> List<Point> {
+  claim result == points_of(flaw.runs)
+  claim flaw.mask.has_just(result) by { points_follow_runs(flaw.runs) }
+
   var points = List<Point>()
-  for run in flaw.runs {
-    for x in run.left..run.right { points.push(Point { x, y: run.y }) }
+  for at, run in flaw.runs {
+    invariant points == points_of(flaw.runs[..at])
+
+    for x in run.left..run.right {
+      invariant points == points_of(flaw.runs[..at]) + run.points()[..x - run.left]
+
+      points.push(Point { x, y: run.y })
+    }
   }
 
   points

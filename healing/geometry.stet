@@ -7,6 +7,13 @@ pub fn Point.is_before(self, other: Point) -> Bool {
   @y < other.y or (@y == other.y and @x < other.x)
 }
 
+// Whether the points are in reading order, with none repeated.
+pub spec fn is_in_order(points: [Point]) -> Bool {
+  every j in 0..points.size {
+    every i in 0..j { (points[i].y, points[i].x) < (points[j].y, points[j].x) }
+  }
+}
+
 // How far a source is from the flaw. The pixel at (x, y) takes its detail from (x + dx, y + dy).
 pub data Offset { dx: Int, dy: Int }
 

@@ -1,6 +1,6 @@
 // Laplace's equation on the masked pixels: a cell for each, linked to its four neighbors.
 
-import ./geometry { Point, Rect }
+import ./geometry { Point, Rect, is_in_order }
 
 // A side with no cell beyond it has a weight of 0, and links to its own cell so that it can be read
 // like the others.
@@ -27,22 +27,105 @@ pub data Contact { cell: Size, outside: Point }
 
 pub data Grid { cells: List<Cell>, contacts: List<Contact> }
 
+// Whether this is Laplace's equation on `points`.
+pub spec fn Grid.is_of(self, points: [Point], frame: Rect) -> Bool {
+  @cells.size == points.size
+    and every i, cell in @cells { is_cell_of(cell, i, points, frame, 4) }
+    and are_contacts_of(@contacts, points, frame, points.size, 0)
+}
+
+// Whether a cell counts each neighbor that's in the frame, and is linked to those that have cells
+// too. This is about its first `sides` sides, and the rest are unlinked.
+spec fn is_cell_of(cell: Cell, i: Int, points: [Point], frame: Rect, sides: Int) -> Bool {
+  point = points.get(i) else return false
+  identical(cell.diagonal, neighbor_count(point, frame, sides)) and every side, link in cell.links {
+    if side < sides
+        and has_neighbor(point, frame, side)
+        and points.any(it => side_of(point, it) == side) {
+      link.weight == 1.0 and link.cell < points.size and side_of(point, points[link.cell]) == side
+    } else {
+      link.weight == 0.0 and link.cell == i
+    }
+  }
+}
+
+// Whether there's just one contact for each neighbor that's in the frame and has no cell. This is
+// about the first `cells` cells, and the first `sides` sides of the next.
+spec fn are_contacts_of(
+  contacts: [Contact],
+  points: [Point],
+  frame: Rect,
+  cells: Int,
+  sides: Int,
+) -> Bool {
+  every contact: Contact {
+    is_due = points.get(contact.cell) is some(point)
+      and side_of(point, contact.outside)
+        < (if contact.cell < cells { 4 } else if contact.cell == cells { sides } else { 0 })
+      and frame.contains(contact.outside.x, contact.outside.y)
+      and not points.has(contact.outside)
+
+    contacts.count_of(contact) == if is_due { 1 } else { 0 }
+  }
+}
+
+// Which side of `point` the other is on, or 4 if they aren't neighbors.
+spec fn side_of(point: Point, other: Point) -> Int {
+  match (other.x - point.x, other.y - point.y) {
+    (0, -1) => above
+    (-1, 0) => before
+    (1, 0) => after
+    (0, 1) => below
+    else => 4
+  }
+}
+
+spec fn has_neighbor(point: Point, frame: Rect, side: Int) -> Bool {
+  0 <= side < 4
+    and frame.left <= point.x + steps[side].x < frame.right
+    and frame.top <= point.y + steps[side].y < frame.bottom
+}
+
+spec fn neighbor_count(point: Point, frame: Rect, sides: Int) -> F64 {
+  if sides <= 0 { return 0.0 }
+  earlier = neighbor_count(point, frame, sides - 1)
+  if has_neighbor(point, frame, sides - 1) { earlier + 1.0 } else { earlier }
+}
+
 // `points` are the masked pixels, in reading order. Nothing is fixed beyond `frame`, so where the
 // mask reaches the picture's edge, a cell just has fewer neighbors.
 pub fn Grid.of(points: [Point], frame: Rect) -> Grid {
+  proved require is_in_order(points)
+
+  claim result.is_of(points, frame)
+
   var cells = List<Cell>(), contacts = List<Contact>()
 
   // The neighbors on any one side come in reading order too, so one cursor finds them all.
   var cursors = [0; 4]
   for i, point in points {
+    invariant cells.size == i
+    invariant every done, it in cells { is_cell_of(it, done, points, frame, 4) }
+    invariant are_contacts_of(contacts, points, frame, i, 0)
+    invariant i == points.size or are_behind(cursors, points, points[i])
+
     var cell = Cell.unlinked(i)
     for side, step in steps {
+      invariant is_cell_of(cell, i, points, frame, side)
+      invariant are_contacts_of(contacts, points, frame, i, side)
+      invariant are_behind(cursors, points, point)
+
       neighbor = Point { x: point.x + step.x, y: point.y + step.y }
+      prove every other: Point { (side_of(point, other) == side) == (other == neighbor) } by {
+        cases side
+      }
+
       if not frame.contains(neighbor.x, neighbor.y) { continue }
       cell.diagonal += 1.0
 
       edit at = cursors[side]
       while at < points.size - 1 and points[at].is_before(neighbor) { at += 1 }
+      prove (points[at] == neighbor) == points.has(neighbor)
       if points[at] == neighbor {
         cell.links[side] = Link { cell: u32(at), weight: 1.0 }
       } else {
@@ -54,6 +137,15 @@ pub fn Grid.of(points: [Point], frame: Rect) -> Grid {
   }
 
   Grid { cells, contacts }
+}
+
+// Whether no cursor has passed the neighbor that it's to find.
+spec fn are_behind(cursors: [Int; 4], points: [Point], point: Point) -> Bool {
+  every side, cursor in cursors {
+    0 <= cursor < points.size and every at in 0..cursor {
+      (points[at].y, points[at].x) < (point.y + steps[side].y, point.x + steps[side].x)
+    }
+  }
 }
 
 pub fn Cell.unlinked(index: Int) -> Cell {

@@ -1,6 +1,6 @@
 // The caller's mask, and the shape of the flaw that it covers.
 
-import ./geometry { Point, Rect }
+import ./geometry { Point, Rect, is_in_order }
 
 // A flaw's border is every unmasked pixel that's this close to a masked one, diagonals included.
 pub const border_width = 2
@@ -37,6 +37,30 @@ pub spec fn Mask.is_listed(self, runs: [Run], rows: Int) -> Bool {
   }
 }
 
+// Whether the runs are in reading order, and don't overlap.
+pub spec fn are_in_order(runs: [Run]) -> Bool {
+  every j in 0..runs.size {
+    every i in 0..j { (runs[i].y, runs[i].right) <= (runs[j].y, runs[j].left) }
+  }
+}
+
+pub spec fn points_of(runs: [Run]) -> [Point] {
+  run = runs.last() else return []
+  points_of(runs[..runs.size - 1]) + run.points()
+}
+
+pub spec fn Run.points(self) -> [Point] {
+  claim result.size == max(@right - @left, 0)
+  claim every i, point in result { point.x == @left + i and point.y == @y }
+
+  range_list(@left, @right).map(x => Point { x, y: @y })
+}
+
+// Whether these are the masked pixels, each once and in reading order.
+pub spec fn Mask.has_just(self, points: [Point]) -> Bool {
+  is_in_order(points) and every point: Point { points.has(point) == @is_masked(point.x, point.y) }
+}
+
 pub fn Mask.frame(self) -> Rect { Rect { left: 0, top: 0, right: @width, bottom: @height } }
 
 pub fn Mask.row(self, y: Int) -> [u8] {
@@ -52,15 +76,18 @@ pub fn Mask.row(self, y: Int) -> [u8] {
 // across a large picture costs only as much as its own pixels.
 pub fn Mask.runs(self) -> List<Run> {
   claim every run in result { @covers(run) }
-  claim @is_listed(result, @height)
+  claim @is_listed(result, @height) and are_in_order(result)
 
   var runs = List<Run>()
   for y in 0..@height {
+    invariant are_in_order(runs) and every run in runs { run.y < y }
+
     row = @row(y)
     var x = 0
     while row[x..].find_where(byte => byte != 0) is some(gap) {
       invariant every run in runs { @covers(run) }
       invariant @is_listed(runs, y)
+      invariant are_in_order(runs) and every run in runs { (run.y, run.right) <= (y, x) }
       invariant every done in 0..x {
         if @is_masked(done, y) {
           any run in runs { run.has(done, y) }
@@ -98,4 +125,22 @@ pub fn Mask.border(self, runs: [Run]) -> List<Point> {
   border.sort_by_int(point => point.y * @width + point.x)
   border.dedup()
   border
+}
+
+pub proof fn points_follow_runs(runs: [Run]) {
+  require are_in_order(runs)
+
+  claim is_in_order(points_of(runs))
+  claim every point: Point {
+    points_of(runs).has(point) == any run in runs { run.has(point.x, point.y) }
+  }
+
+  if runs.last() is some(last) {
+    points_follow_runs(runs[..runs.size - 1])
+    prove every point: Point {
+      if last.has(point.x, point.y) { last.points()[point.x - last.left] == point }
+    }
+
+    prove every point: Point { last.points().has(point) == last.has(point.x, point.y) }
+  }
 }

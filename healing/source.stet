@@ -2,7 +2,7 @@
 // qualifies if it's wholly inside the picture, and includes no masked pixel.
 
 import ./geometry { Offset, Rect }
-import ./mask { Mask, Run }
+import ./mask { Mask, Run, are_in_order }
 
 // The rule, pixel by pixel: whatever is within two pixels of a masked one has a source that's
 // inside the picture and isn't masked.
@@ -59,7 +59,7 @@ spec fn is_kept_inside(mask: Mask, area: Rect) -> Bool {
 // A mask that covers something, with its runs.
 pub type Flaw { pub readonly mask: Mask, pub readonly runs: List<Run>, pub readonly bounds: Rect }
   claim every run in @runs { @mask.covers(run) }
-  claim @mask.is_listed(@runs, @mask.height)
+  claim @mask.is_listed(@runs, @mask.height) and are_in_order(@runs)
   claim is_kept_inside(@mask, @bounds)
 
 // Returns none if no pixel is masked. `bounds` holds the flaw and its border.
