@@ -5,18 +5,85 @@
 
 import parallel
 import ./geometry { Offset, Point }
-import ./grid { Grid }
-import ./mask { points_follow_runs, points_of }
+import ./grid { Contact, Grid }
+import ./mask { Mask, points_follow_runs, points_of }
 import ./picture { Picture }
-import ./solver { Solver }
+import ./solver { Solver, is_settled }
 import ./source { Flaw }
 
 // `samples` has the masked pixels' new values, in reading order. `clipped` counts those that had to
 // be cut off at black or white.
 pub data Blend { samples: List<u16>, clipped: Size }
 
+// Whether each of `points` has its source's sample plus a correction, in every channel.
+pub spec fn is_blend(
+  picture: Picture,
+  mask: Mask,
+  points: [Point],
+  offset: Offset,
+  blended: [u16],
+) -> Bool {
+  every channel in 0..picture.layout.channels {
+    any correction: List<F64> {
+      is_correction(picture, mask, points, offset, channel, correction)
+        and is_corrected(picture, points, offset, channel, correction, blended)
+    }
+  }
+}
+
+spec fn is_corrected(
+  picture: Picture,
+  points: [Point],
+  offset: Offset,
+  channel: Int,
+  correction: [F64],
+  blended: [u16],
+) -> Bool {
+  correction.size == points.size and every i, point in points {
+    source = picture.at(point.x + offset.dx, point.y + offset.dy, channel)
+    blended.get(i * picture.layout.channels + channel) is some(sample)
+      and sample == (F64(source) + correction[i]).round().to_int_clamped(0, 65535)
+  }
+}
+
+// Whether this settles Laplace's equation on `points`, with the difference between the picture and
+// the source as its value at each unmasked neighbor.
+spec fn is_correction(
+  picture: Picture,
+  mask: Mask,
+  points: [Point],
+  offset: Offset,
+  channel: Int,
+  correction: [F64],
+) -> Bool {
+  any grid: Grid, loads: List<Int> {
+    grid.is_of(points, mask.frame())
+      and every i, load in loads { load == load_on(i, grid.contacts, picture, offset, channel) }
+      and is_settled(grid.cells, loads.map(load => F64(load)), correction)
+  }
+}
+
+spec fn load_on(
+  cell: Int,
+  contacts: [Contact],
+  picture: Picture,
+  offset: Offset,
+  channel: Int,
+) -> Int {
+  contacts.sum(contact => {
+    Point { x, y } = contact.outside
+    difference =
+      Int(picture.at(x, y, channel)) - Int(picture.at(x + offset.dx, y + offset.dy, channel))
+    if contact.cell == cell { difference } else { 0 }
+  })
+}
+
 // Returns none if the solver doesn't settle.
 pub fn blend(picture: Picture, flaw: Flaw, offset: Offset, max_iterations: Size) -> Blend? {
+  claim if result is some(it) {
+    is_blend(picture, flaw.mask, points_of(flaw.runs), offset, it.samples)
+  }
+
   Picture { samples, layout } = picture
   shift = layout.shift(offset)
   points = masked_points(flaw)
@@ -24,19 +91,31 @@ pub fn blend(picture: Picture, flaw: Flaw, offset: Offset, max_iterations: Size)
   solver = try Solver.new(grid.cells, points, max_iterations)
 
   corrections = parallel.filled_by(layout.channels, channel => {
-    var loads = List.filled(points.size, 0.0)
-    for contact in grid.contacts {
-      at = layout.index(contact.outside) + channel
-      loads[contact.cell] += F64(samples[at]) - F64(samples[at + shift])
-    }
-
-    solver.solve(loads)
+    solver.solve(loads_of(picture, grid, offset, channel).map(load => F64(load)))
   })
+
+  prove every channel, solution in corrections {
+    if solution is some(correction) {
+      is_correction(picture, flaw.mask, points, offset, channel, correction)
+    }
+  }
 
   var blended = List.filled(points.size * layout.channels, u16(0)), clipped = 0
   for channel, solution in corrections {
+    invariant blended.size == points.size * layout.channels
+    invariant every done in 0..channel {
+      corrections[done] is some(it) and is_corrected(picture, points, offset, done, it, blended)
+    }
+
     correction = try solution
     for i, point in points {
+      invariant blended.size == points.size * layout.channels
+      invariant every done in 0..channel {
+        corrections[done] is some(it) and is_corrected(picture, points, offset, done, it, blended)
+      }
+
+      invariant is_corrected(picture, points[..i], offset, channel, correction[..i], blended)
+
       level = (F64(samples[layout.index(point) + channel + shift]) + correction[i]).round()
       if not 0.0 <= level <= 65535.0 { clipped += 1 }
       blended[i * layout.channels + channel] = u16(level.to_int_clamped(0, 65535))
@@ -44,6 +123,26 @@ pub fn blend(picture: Picture, flaw: Flaw, offset: Offset, max_iterations: Size)
   }
 
   Blend { samples: blended, clipped }
+}
+
+// Adds up, for each cell, how much lighter its unmasked neighbors are than their sources.
+fn loads_of(picture: Picture, grid: Grid, offset: Offset, channel: Int) -> List<Int> {
+  claim result.size == grid.cells.size
+  claim every i, load in result { load == load_on(i, grid.contacts, picture, offset, channel) }
+
+  Picture { samples, layout } = picture
+  shift = layout.shift(offset)
+  var loads = List.filled(grid.cells.size, 0)
+  for done, contact in grid.contacts {
+    invariant every i, load in loads {
+      load == load_on(i, grid.contacts[..done], picture, offset, channel)
+    }
+
+    at = layout.index(contact.outside) + channel
+    loads[contact.cell] += Int(samples[at]) - Int(samples[at + shift])
+  }
+
+  loads
 }
 
 fn masked_points(flaw: Flaw) -> List<Point> {

@@ -30,3 +30,7 @@ internal fn Layout.shift(self, offset: Offset) -> Int {
 }
 
 pub data Picture { samples: [u16], layout: Layout }
+
+pub spec fn Picture.at(self, x: Int, y: Int, channel: Int) -> u16 {
+  @samples.get(y * @layout.stride + x * @layout.channels + channel) else 0
+}
