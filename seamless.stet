@@ -3,9 +3,9 @@
 
 pub module
 
-import ./healing/blend { blend }
-import ./healing/geometry
-import ./healing/mask { Mask, Run }
+import ./healing/blend { blend, is_blend }
+import ./healing/geometry { Point }
+import ./healing/mask { Mask, Run, points_of }
 import ./healing/picture { Picture }
 import ./healing/search { best_source, has_no_source_within, is_within, is_within_default_reach }
 import ./healing/source { Flaw, is_source }
@@ -71,6 +71,21 @@ export fn heal(
     is_within_default_reach(mask_of(layout, mask), result.source.dx, result.source.dy)
   }
 
+  // Every masked pixel is repaired from the source that's reported.
+  claim if succeeds {
+    any points: List<Point>, blended: List<u16> {
+      mask_of(layout, mask).has_just(points)
+        and is_blend(
+          Picture { samples: old samples, layout },
+          mask_of(layout, mask),
+          points,
+          result.source,
+          blended,
+        )
+        and is_pasted(Picture { samples, layout }, points, blended)
+    }
+  }
+
   // A call is refused for the first of these problems that it has, and never for one that it
   // hasn't.
   claim if not describes_picture(layout, samples.size) {
@@ -121,6 +136,16 @@ spec fn is_masked_sample(layout: Layout, mask: [u8], index: Int) -> Bool {
   x < layout.width and y < layout.height and (mask.get(y * layout.width + x) else 0) != 0
 }
 
+// Whether the picture has `blended` at `points`.
+spec fn is_pasted(picture: Picture, points: [Point], blended: [u16]) -> Bool {
+  channels = picture.layout.channels
+  every i, point in points {
+    every channel in 0..channels {
+      blended.get(i * channels + channel) == picture.at(point.x, point.y, channel)
+    }
+  }
+}
+
 // Writes `blended` over the masked pixels, in reading order.
 fn paste(edit samples: [u16], layout: Layout, flaw: Flaw, blended: [u16]) {
   require blended.size == flaw.runs.sum(run => run.right - run.left) * layout.channels
@@ -131,6 +156,8 @@ fn paste(edit samples: [u16], layout: Layout, flaw: Flaw, blended: [u16]) {
     is_masked_sample(layout, flaw.mask.bytes, i) or samples[i] == (old samples)[i]
   }
 
+  claim is_pasted(Picture { samples, layout }, points_of(flaw.runs), blended)
+
   // Once it starts to write, it finishes, so a repair is never left half done.
   claim never panics
   claim never allocates
@@ -138,6 +165,13 @@ fn paste(edit samples: [u16], layout: Layout, flaw: Flaw, blended: [u16]) {
   var done = 0
   for at, run in flaw.runs {
     invariant done == flaw.runs[..at].sum(it => it.right - it.left) * layout.channels
+    invariant done == points_of(flaw.runs[..at]).size * layout.channels
+    invariant is_pasted(Picture { samples, layout }, points_of(flaw.runs[..at]), blended)
+    invariant every point in points_of(flaw.runs[..at]) {
+      at == flaw.runs.size
+        or point.y * layout.stride + (point.x + 1) * layout.channels
+          <= flaw.runs[at].y * layout.stride + flaw.runs[at].left * layout.channels
+    }
 
     start = run.y * layout.stride + run.left * layout.channels
     size = (run.right - run.left) * layout.channels
