@@ -84,6 +84,17 @@ pub fn blend(picture: Picture, flaw: Flaw, offset: Offset, max_iterations: Size)
     is_blend(picture, flaw.mask, points_of(flaw.runs), offset, it.samples)
   }
 
+  // It only gives up if the solver does, on the rough solution or on a channel.
+  claim if result is none {
+    points = masked_points(flaw)
+    grid = Grid.of(points, flaw.mask.frame())
+    if Solver.new(grid.cells, points, max_iterations) is some(solver) {
+      any channel in 0..picture.layout.channels {
+        solver.solve(loads_of(picture, grid, offset, channel).map(load => F64(load))) is none
+      }
+    }
+  }
+
   Picture { samples, layout } = picture
   shift = layout.shift(offset)
   points = masked_points(flaw)

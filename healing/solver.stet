@@ -47,7 +47,11 @@ pub spec fn Solver.is_for(self, cells: [Cell]) -> Bool {
 pub fn Solver.new(cells: [Cell], points: [Point], max_iterations: Size) -> Solver? {
   from cells
 
-  claim if result is some(solver) { solver.is_for(cells) }
+  claim if result is some(solver) {
+    solver.is_for(cells) and solver.max_iterations == max_iterations
+  }
+
+  claim if result is none { Multigrid.estimate.calls.size == max_iterations }
 
   var solver = Solver {
     cells,
