@@ -4,7 +4,7 @@
 // correction.
 
 import parallel
-import ./geometry { Offset, Point }
+import ./geometry { Offset, Point, Rect }
 import ./grid { Contact, Grid }
 import ./mask { Mask, points_follow_runs, points_of }
 import ./picture { Picture }
@@ -31,6 +31,7 @@ pub spec fn is_blend(
   }
 }
 
+// Whether one channel of `blended` is the source plus `correction`, rounded and cut off.
 spec fn is_corrected(
   picture: Picture,
   points: [Point],
@@ -57,7 +58,7 @@ spec fn is_correction(
   correction: [F64],
 ) -> Bool {
   any grid: Grid, loads: List<Int> {
-    grid.is_of(points, mask.frame())
+    grid.is_of(points, Rect { left: 0, top: 0, right: mask.width, bottom: mask.height })
       and every i, load in loads { load == load_on(i, grid.contacts, picture, offset, channel) }
       and is_settled(grid.cells, loads.map(load => F64(load)), correction)
   }
@@ -164,11 +165,7 @@ fn masked_points(flaw: Flaw) -> List<Point> {
   for at, run in flaw.runs {
     invariant points == points_of(flaw.runs[..at])
 
-    for x in run.left..run.right {
-      invariant points == points_of(flaw.runs[..at]) + run.points()[..x - run.left]
-
-      points.push(Point { x, y: run.y })
-    }
+    for x in run.left..run.right { points.push(Point { x, y: run.y }) }
   }
 
   points

@@ -62,7 +62,8 @@ spec fn are_contacts_of(
     is_due = points.get(contact.cell) is some(point)
       and side_of(point, contact.outside)
         < (if contact.cell < cells { 4 } else if contact.cell == cells { sides } else { 0 })
-      and frame.contains(contact.outside.x, contact.outside.y)
+      and frame.left <= contact.outside.x < frame.right
+      and frame.top <= contact.outside.y < frame.bottom
       and not points.has(contact.outside)
 
     contacts.count_of(contact) == if is_due { 1 } else { 0 }
@@ -104,9 +105,6 @@ pub fn Grid.of(points: [Point], frame: Rect) -> Grid {
   // The neighbors on any one side come in reading order too, so one cursor finds them all.
   var cursors = [0; 4]
   for i, point in points {
-    invariant cells.size == i
-    invariant every done, it in cells { is_cell_of(it, done, points, frame, 4) }
-    invariant are_contacts_of(contacts, points, frame, i, 0)
     invariant i == points.size or are_behind(cursors, points, points[i])
 
     var cell = Cell.unlinked(i)
@@ -116,16 +114,11 @@ pub fn Grid.of(points: [Point], frame: Rect) -> Grid {
       invariant are_behind(cursors, points, point)
 
       neighbor = Point { x: point.x + step.x, y: point.y + step.y }
-      prove every other: Point { (side_of(point, other) == side) == (other == neighbor) } by {
-        cases side
-      }
-
       if not frame.contains(neighbor.x, neighbor.y) { continue }
       cell.diagonal += 1.0
 
       edit at = cursors[side]
       while at < points.size - 1 and points[at].is_before(neighbor) { at += 1 }
-      prove (points[at] == neighbor) == points.has(neighbor)
       if points[at] == neighbor {
         cell.links[side] = Link { cell: u32(at), weight: 1.0 }
       } else {

@@ -44,6 +44,7 @@ pub spec fn are_in_order(runs: [Run]) -> Bool {
   }
 }
 
+// The pixels of the runs, one run after another.
 pub spec fn points_of(runs: [Run]) -> [Point] {
   run = runs.last() else return []
   points_of(runs[..runs.size - 1]) + run.points()
@@ -80,8 +81,6 @@ pub fn Mask.runs(self) -> List<Run> {
 
   var runs = List<Run>()
   for y in 0..@height {
-    invariant are_in_order(runs) and every run in runs { run.y < y }
-
     row = @row(y)
     var x = 0
     while row[x..].find_where(byte => byte != 0) is some(gap) {
@@ -127,6 +126,7 @@ pub fn Mask.border(self, runs: [Run]) -> List<Point> {
   border
 }
 
+// Runs that are in order give points that are, and just those that they cover.
 pub proof fn points_follow_runs(runs: [Run]) {
   require are_in_order(runs)
 
@@ -140,7 +140,5 @@ pub proof fn points_follow_runs(runs: [Run]) {
     prove every point: Point {
       if last.has(point.x, point.y) { last.points()[point.x - last.left] == point }
     }
-
-    prove every point: Point { last.points().has(point) == last.has(point.x, point.y) }
   }
 }

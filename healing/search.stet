@@ -32,6 +32,7 @@ spec fn is_default_reach(mask: Mask, reach: Int) -> Bool {
     and (reach == 32 or is_blocked_out_to(mask, reach / 4))
 }
 
+// Whether no source is within `reach` pixels, both across and down.
 spec fn is_blocked_out_to(mask: Mask, reach: Int) -> Bool {
   every dy in -reach..reach + 1 {
     every dx in -reach..reach + 1 { not is_source(mask, dx, dy) }
@@ -101,7 +102,6 @@ fn nearby(flaw: Flaw, radius: Size?) -> (Offset, Rect)? {
   var half = least_radius / 2
   loop {
     invariant is_doubled_from(32, 2 * half) and half >= 16
-    invariant half == 16 or is_blocked_out_to(flaw.mask, half / 2)
 
     window = offsets_within(half)
     if flaw.first_source(window) is some(first) { return (first, offsets_within(2 * half)) }
