@@ -31,5 +31,6 @@
   follows the other sides.
 - A repaired sample is rounded to the nearest level. One that would pass 0 or 65,535 is cut off there,
   and counted in `clipped_samples`.
-- The solver gives up after 200 iterations on any channel, unless the caller sets another limit.
+- The solver gives up after 200 iterations on any channel, or on the rough solution that it works out
+  first, unless the caller sets another limit.
 - The same input gives the same repair, on any number of threads.

@@ -57,25 +57,39 @@ On a 48-megapixel RGB picture with four cores, a scuff takes about 0.05 s, a tap
 and a stain of a million pixels 2 s. A large repair needs about 250 bytes for each masked pixel.
 
 ## What's proved
-For every picture, mask and option:
+For every picture, mask and option, if the call returns or is refused:
 - Every sample outside the mask stays bit for bit the same, and so does the padding between rows.
-- The source that's reported, with its border, is wholly inside the picture, includes no masked pixel,
-  and is within `search_radius` if you gave one.
-- `no_source` means that there really is none: within `search_radius` if you gave one, and otherwise
-  anywhere in the picture.
+- The source that's reported, with its border, is wholly inside the picture and includes no masked
+  pixel. It's within `search_radius` if you gave one, and otherwise within the default reach that
+  [NOTES.md](NOTES.md) gives.
+- Every masked sample is written. It's the sample of the source that's reported, plus a correction,
+  rounded and cut off at black and white. The corrections meet Poisson's equation for that source and
+  the pixels around the mask, to within the solver's limit on the residual.
+- `bad_layout`, `wrong_mask_size`, `empty_mask` and `no_source` are each given exactly when they apply,
+  the first in that order. `no_source` means that there really is none: within `search_radius` if you
+  gave one, and otherwise anywhere in the picture.
+- Any other call is healed, or is `unsettled`, and that only after the solver has spent all of
+  `max_iterations` on one set of equations. It never spends more than that on one.
 - A call that's refused, with any of the five problems, leaves the picture unchanged.
 - The step that writes the repair can't panic, and doesn't allocate.
 
 ## What's checked on every call
-Before it writes, the solver works out a fresh residual, and refuses unless that puts every value within
-1/8 of a level of the exact solution, before rounding. The bound behind that is tested, and not proved.
-Indexes and sums elsewhere are checked as they run, and a bug there would throw `std::logic_error`.
+The solver's steps aren't proved. The corrections meet their equations because it works out a fresh
+residual before anything is written, and refuses unless that's within its limit. It's proved that no
+repair gets past that check, and that the limit is worked out as healing/solver.stet says.
+
+Indexes and sums outside the write are checked as they run, and a bug there would throw `std::logic_error`.
 
 ## What's only tested
-- The repair solves Poisson's equation for the source that was reported, compared with Gaussian
-  elimination on generated masks, and nothing of the flaw shows in it.
-- The source is the best match, compared with a plain search on small pictures.
-- Ordinary flaws settle, up to a million pixels, and the other three refusals are given when they should be.
+- The limit on the residual puts every value within 1/8 of a level of the exact solution, before
+  rounding. That's tested on the error that's hardest to see, and repairs are compared with Gaussian
+  elimination on generated masks.
+- Ordinary flaws settle, up to a million pixels. A solver that never settled would meet every claim.
+- Nothing of the flaw shows in the repair, and `clipped_samples` is the right count.
+- The source is the best match, and ties go as NOTES.md says. That's compared with a plain search out
+  to 32 pixels. Beyond that, matches are planted at the edges of the reach and between the coarse grid's
+  offsets.
+- A call ends, and the search stays quick. test/search_work.sh limits its work on a thin loop and a broad stain.
 - The C++ header, calls from several threads, and that running out of memory changes nothing.
 
 ## Where things are
@@ -85,3 +99,4 @@ Indexes and sums elsewhere are checked as they run, and a bug there would throw 
 | healing/mask, source, search | The flaw's shape, which sources qualify, and which is best |
 | healing/blend, grid, solver, multigrid | Poisson's equation, and how it's solved |
 | hosts/cpp/ | The C++ header, the demo and the tests |
+| test/ | The scripts that run the C++ tests, and limit the search's work |

@@ -100,7 +100,7 @@ export fn heal(
     succeeds or fails :unsettled
   }
 
-  // It only says that the solver didn't settle if that has had all of the caller's iterations.
+  // `unsettled` only comes from the blend, which is given all of the caller's iterations.
   claim if fails :unsettled { blend(max_iterations: options.max_iterations) returned none }
 
   // A call that fails leaves the picture unchanged.
