@@ -88,10 +88,7 @@ static void a_cover_shot_of_48_megapixels_is_healed() {
   expect_healed("a cover's broad stain", clean, studio::scuff(clean, 3000, 4000, 750));
 }
 
-// This once took minutes, and now takes about 3 s. test/search_work.sh has tighter limits.
-static void a_loop_across_a_cover_shot_is_refused_in_seconds() {
-  Image image{6000, 8000};
-  const Mask mask = studio::coil(image, 2000, 10);
+static double cpu_seconds_to_find_no_source(Image &image, const Mask &mask) {
   const std::clock_t start = std::clock();
   try {
     seamless::heal(image.rgb, image.layout(), mask);
@@ -99,7 +96,15 @@ static void a_loop_across_a_cover_shot_is_refused_in_seconds() {
   } catch (const seamless::NotHealed &refusal) {
     EXPECT(refusal.problem == Problem::no_source);
   }
-  EXPECT(double(std::clock() - start) / CLOCKS_PER_SEC < 40);
+  return double(std::clock() - start) / CLOCKS_PER_SEC;
+}
+
+// Millions of offsets have to be ruled out, which takes a second or two. test/search_work.sh has
+// tighter limits.
+static void a_loop_or_dust_across_a_cover_shot_is_refused_in_seconds() {
+  Image image{6000, 8000};
+  EXPECT(cpu_seconds_to_find_no_source(image, studio::coil(image, 2000, 10)) < 20);
+  EXPECT(cpu_seconds_to_find_no_source(image, studio::dust(image, 2200, 4000)) < 20);
 }
 
 static void a_crop_is_healed_inside_its_layer() {
@@ -196,7 +201,7 @@ static void threads_can_heal_their_own_layers_at_once() {
 int main() {
   each_kind_of_flaw_is_healed();
   a_cover_shot_of_48_megapixels_is_healed();
-  a_loop_across_a_cover_shot_is_refused_in_seconds();
+  a_loop_or_dust_across_a_cover_shot_is_refused_in_seconds();
   a_crop_is_healed_inside_its_layer();
   the_defaults_are_the_documented_ones();
   a_refusal_says_why_and_changes_nothing();

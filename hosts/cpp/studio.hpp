@@ -1,8 +1,10 @@
 // A made-up studio backdrop and some flaws to put on it, for the demo and the tests.
 #pragma once
 
+#include <algorithm>
 #include <cmath>
 #include <cstdint>
+#include <random>
 #include <vector>
 
 #include "seamless.hpp"
@@ -84,6 +86,18 @@ inline Mask coil(const Image &image, int radius, int thickness) {
     double across = x - image.width / 2, down = y - image.height / 2;
     return std::abs(std::sqrt(across * across + down * down) - radius) < thickness / 2.0;
   });
+}
+
+// Specks four pixels across, strewn over a square of `spread` pixels in the middle.
+inline Mask dust(const Image &image, int count, int spread) {
+  Mask mask(size_t(image.width) * image.height);
+  std::mt19937 random;
+  for (int i = 0; i < count; i++) {
+    int left = (image.width - spread) / 2 + int(random() % spread);
+    int top = (image.height - spread) / 2 + int(random() % spread);
+    for (int y = top; y < top + 4; y++) std::fill_n(&mask[size_t(y) * image.width + left], 4, 255);
+  }
+  return mask;
 }
 
 // Paints the masked pixels a blotchy gray.
