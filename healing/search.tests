@@ -1,5 +1,6 @@
 import ./photos { Channels, Photo, noise }
-import ./sketches { Scribble, Sketch }
+import ./picture { Layout }
+import ./sketches { Scatter, Scribble, Sketch }
 
 fn search(photo: Photo, sketch: Sketch, radius: Size? = none) -> Offset? {
   best_source(photo.picture(), Flaw.of(sketch.mask()) else panic("the mask is empty"), radius)
@@ -219,4 +220,13 @@ fn search_for_ring(outer: Int, inner: Int, side: Int) -> Offset? {
 test "a closed loop only has a source if it can move clear of itself" {
   expect search_for_ring(20, 20, 100) is not none
   expect search_for_ring(20, 20, 60) is none
+}
+
+// Searches a large, black picture for the source of a mask of many pieces. test/search_work.sh
+// limits the work that this takes too.
+fn search_for_scatter(count: Size, side: Size, is_ragged: Bool) -> Offset? {
+  width = 4500
+  sketch = Scatter { count, side, is_ragged }.sketch(3000, width, 1)
+  layout = Layout { width, height: width, channels: 1, stride: width }
+  search(Photo { samples: List.filled(width * width, u16(0)), layout }, sketch)
 }

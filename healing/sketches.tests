@@ -1,5 +1,6 @@
 // Masks for tests.
 
+import random
 import ./geometry { Offset, Point }
 import ./mask { Mask }
 
@@ -14,6 +15,25 @@ pub fn Sketch.of(width: Size, height: Size, is_masked: fn(Int, Int) -> Bool) -> 
 // Each # is a masked pixel.
 pub fn Sketch.drawn(rows: [Str]) -> Sketch {
   Sketch.of(rows[0].size, rows.size, (x, y) => rows[y][x] == '#')
+}
+
+// A mask of `count` square pieces, each `side` pixels across. A ragged one lacks a third of its
+// pixels.
+pub data Scatter { count: Size, side: Size, is_ragged: Bool = false }
+
+// Strews the pieces over the top left `spread` pixels, across and down, of a square picture.
+pub fn Scatter.sketch(self, spread: Size, width: Size, seed: u8) -> Sketch {
+  var bytes = List.filled(width * width, u8(0)), rng = random.new(seed)
+  for _ in 0..@count {
+    (left, top) = (rng.below(spread - @side), rng.below(spread - @side))
+    for y in top..top + @side {
+      for x in left..left + @side {
+        if not @is_ragged or rng.below(3) > 0 { bytes[y * width + x] = 255 }
+      }
+    }
+  }
+
+  Sketch { bytes, width, height: width }
 }
 
 pub fn Sketch.mask(self) -> Mask { Mask { bytes: @bytes, width: @width, height: @height } }

@@ -20,3 +20,11 @@ expect_within() {
 expect_within "A thin loop" 6000 'search_for_ring(800, 800, 3400) is not none'
 expect_within "A thin loop with no source" 4500 'search_for_ring(800, 800, 2600) is none'
 expect_within "A broad stain" 14000 'search_for_ring(800, 0, 3400) is not none'
+
+# Whatever its pieces are like, a mask may take 600 units for each of the picture's 20 million
+# pixels. These have just enough pieces to leave few sources or none, which is the most work.
+for scatter in '4500, 1, false' '2500, 4, false' '700, 16, false' '200, 64, false' \
+  '700, 16, true' '200, 64, true'; do
+  expect_within "A scatter of ($scatter)" 12000 "search_for_scatter($scatter) is none"
+done
+expect_within "A scatter with a source" 12000 'search_for_scatter(1500, 4, false) is not none'
