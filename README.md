@@ -89,7 +89,8 @@ Indexes and sums outside the write are checked as they run, and a bug there woul
 - The source is the best match, and ties go as NOTES.md says. That's compared with a plain search out
   to 32 pixels. Beyond that, matches are planted at the edges of the reach and between the coarse grid's
   offsets.
-- A call ends, and the search stays quick. test/search_work.sh limits its work on a thin loop and a broad stain.
+- A call ends, and the search stays quick. test/search_work.sh limits its work on a thin loop, a broad
+  stain, and masks of many pieces.
 - The C++ header, calls from several threads, and that running out of memory changes nothing.
 
 ## Where things are

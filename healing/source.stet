@@ -104,18 +104,21 @@ pub fn Flaw.first_source(self, window: Rect) -> Offset? {
 
   offsets = window.intersection(@leeway())
 
-  // The run that overlaps at one offset is next to the one that did at the offset before it, or
-  // above it. Without that hint, a coiled cable takes minutes, as so few of its runs ever overlap.
+  // In a flaw of one piece, the run that overlaps at one offset is next to the one that did at the
+  // offset before it, or above it. In dust it could be any, so the further off the suspect was, the
+  // more of the row is left to the sieve.
   var suspect_above = 0
   for dy in offsets.top..offsets.bottom {
-    var dx = offsets.left, suspect = suspect_above
+    var dx = offsets.left, suspect = suspect_above, sieve = Sieve.of(offsets, dy)
     while dx < offsets.right {
       invariant every passed in offsets.left..dx { not is_source(@mask, passed, dy) }
+      invariant sieve.is_sound(@mask)
 
       overlap = @overlap(Offset { dx, dy }, suspect) else return Offset { dx, dy }
+      sieve.sift(self, pairs_per_run * ((overlap.run - suspect).abs() + 1))
       suspect = overlap.run
       if dx == offsets.left { suspect_above = suspect }
-      dx += overlap.depth
+      dx = sieve.next_open(min(dx + overlap.depth, offsets.right))
     }
   }
 
@@ -167,6 +170,75 @@ fn overlap_depth(mask: Mask, run: Run, offset: Offset) -> Size {
   }
 
   0
+}
+
+// The sieve gets through about this many pairs of runs while `overlap` looks one run further each
+// way. Giving the two equal time keeps the sieve from costing much where it's of no use.
+const pairs_per_run = 16
+
+// Rules out offsets in one row, from `left` on. Taking a run along the whole row finds everything
+// that it lands on, for little more than it costs to try at one offset. An offset that's still open
+// may not qualify either.
+type Sieve { left: Int, dy: Int, is_blocked: List<Bool>, turn: u32 = 0, budget: Int = 0 }
+
+spec fn Sieve.is_sound(self, mask: Mask) -> Bool {
+  every i, is_blocked in @is_blocked { not (is_blocked and is_source(mask, @left + i, @dy)) }
+}
+
+fn Sieve.of(offsets: Rect, dy: Int) -> Sieve {
+  width = max(offsets.right - offsets.left, 0)
+  Sieve { left: offsets.left, dy, is_blocked: List.filled(width, false) }
+}
+
+// Returns the first offset from `dx` on that isn't ruled out, or the end of the row.
+fn Sieve.next_open(self, dx: Int) -> Int {
+  claim result >= dx and every passed in dx..result { @is_blocked.get(passed - @left) == true }
+
+  rest = @is_blocked[dx - @left..]
+  dx + (rest.find(false) else rest.size)
+}
+
+// Does about as much work as it takes to compare so many pairs of runs.
+fn Sieve.sift(edit self, flaw: Flaw, pairs: Int) {
+  claim if (old self).is_sound(flaw.mask) { @is_sound(flaw.mask) }
+
+  @budget += pairs
+  while @budget > 0 {
+    // Neighboring runs rule out much the same offsets. Steps of the golden ratio keep them apart.
+    @turn = @turn +% 0x9e3779b9
+    run = flaw.runs[Int((i128(@turn) * i128(flaw.runs.size)) >> 32)]
+    area = flaw.mask.surroundings(run)
+    @budget -= pairs_per_run
+
+    for other in flaw.runs[flaw.runs.partition_point(it => it.y < area.top + @dy)..] {
+      invariant if (old self).is_sound(flaw.mask) { @is_sound(flaw.mask) }
+
+      if other.y >= area.bottom + @dy { break }
+      prove every dx in other.left - area.right + 1..other.right - area.left {
+        not is_source(flaw.mask, dx, @dy)
+      } by {
+        source_misses_run(flaw.mask, run, other, dx, @dy)
+      }
+
+      start = max(other.left - area.right + 1 - @left, 0)
+      end = min(other.right - area.left - @left, @is_blocked.size)
+      if start < end { @is_blocked[start..end].fill(true) }
+      @budget -= 1
+    }
+  }
+}
+
+// An offset that moves one run's surroundings onto another run gives no source.
+proof fn source_misses_run(mask: Mask, run: Run, other: Run, dx: Int, dy: Int) {
+  require mask.covers(run), mask.covers(other)
+  require mask.surroundings(run).top <= other.y - dy < mask.surroundings(run).bottom
+  require other.left - mask.surroundings(run).right < dx < other.right - mask.surroundings(run).left
+
+  claim not is_source(mask, dx, dy)
+
+  x = max(mask.surroundings(run).left, other.left - dx)
+  prove mask.is_inside(x, other.y - dy) and mask.is_masked(x + dx, other.y)
+  source_clears_run(mask, run, dx, dy)
 }
 
 // A run's surroundings are those of its pixels put together.

@@ -16,10 +16,10 @@ expect_within() {
   echo "$1 took $((work / 1000000)) million units of work."
 }
 
-# Each limit is about twice what it takes. Without its hints, a thin loop takes ten times as much.
+# Each limit is about twice what it takes.
 expect_within "A thin loop" 6000 'search_for_ring(800, 800, 3400) is not none'
 expect_within "A thin loop with no source" 4500 'search_for_ring(800, 800, 2600) is none'
-expect_within "A broad stain" 14000 'search_for_ring(800, 0, 3400) is not none'
+expect_within "A broad stain" 4000 'search_for_ring(800, 0, 3400) is not none'
 
 # Whatever its pieces are like, a mask may take 600 units for each of the picture's 20 million
 # pixels. These have just enough pieces to leave few sources or none, which is the most work.
