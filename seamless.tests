@@ -1,5 +1,5 @@
 import ./healing/photos { Channels, Photo, noise }
-import ./healing/sketches { Scribble, Sketch }
+import ./healing/sketches { Scatter, Scribble, Sketch }
 
 fn Photo.heal(edit self, sketch: Sketch, options: Options = Options {}) -> Repair {
   heal(edit @samples, @layout, sketch.bytes, options)
@@ -105,6 +105,17 @@ test "a cable from one edge to the other is undone too" {
     Photo.of(sketch, 3, (x, y, c) => if sketch.is_masked(x, y) { 0 } else { cloth(x, y, c) })
   expect photo.heal(sketch).source == Offset { dx: 0, dy: -7 }
   expect photo == Photo.of(sketch, 3, cloth)
+}
+
+fn weave(x: Int, y: Int, channel: Int) -> Int { noise(x % 5, y % 7, channel) }
+
+test "dust that leaves few sources is undone from one whose weave is in step" {
+  sketch = Scatter { count: 140, side: 4 }.sketch(500, 700, 2)
+  var photo =
+    Photo.of(sketch, 1, (x, y, c) => if sketch.is_masked(x, y) { 0 } else { weave(x, y, c) })
+  Offset { dx, dy } = photo.heal(sketch).source
+  expect (dx % 5, dy % 7) == (0, 0)
+  expect photo == Photo.of(sketch, 1, weave)
 }
 
 test "detail that would pass black or white is cut off there, and counted" {
