@@ -192,6 +192,42 @@ test "the only source is found, even if the coarse grid misses it" {
   expect search(Photo.of(sketch, 1, noise), sketch) == Offset { dx: length, dy: 0 }
 }
 
+type Move = Int where 3 <= it <= 99
+
+// Specks so dense that hardly any offset gives a source, placed so that those in `spared` do.
+fn dust_sparing(spared: [Offset], seed: Int) -> Sketch {
+  var sketch = Sketch.of(400, 400, (_, _) => false)
+  for i in 0..1500 {
+    (x, y) = (noise(i, 0, seed) % 298, noise(i, 1, seed) % 298)
+    is_in_the_way = spared.any(it => {
+      is_near_mask(sketch, x + it.dx, y + it.dy) or is_near_mask(sketch, x - it.dx, y - it.dy)
+    })
+
+    if not is_in_the_way { sketch.bytes[y * 400 + x] = 255 }
+  }
+
+  sketch
+}
+
+fn is_near_mask(sketch: Sketch, x: Int, y: Int) -> Bool {
+  steps = [-2, -1, 0, 1, 2]
+  steps.any(down => steps.any(across => sketch.is_masked(x + across, y + down)))
+}
+
+test "the best of a few sources is chosen, wherever they lie" (moves: [(Move, Move); 3], seed: u8) {
+  set_time_limit(120s)
+  spared = moves.map(((dx, dy)) => Offset { dx, dy })
+  sketch = dust_sparing(spared, seed)
+  expect search(with_match_at(sketch, spared[0]), sketch, 99) == spared[0]
+}
+
+test "every source is compared, if there are up to 256" {
+  // These have a dx from 600 to 855, and the coarse grid only has every fourth.
+  sketch = Sketch.of(1457, 1, (x, _) => x < 600)
+  offset = Offset { dx: each(600, 601, 727, 854, 855), dy: 0 }
+  expect search(with_match_at(sketch, offset), sketch) == offset
+}
+
 test "a long border is thinned evenly, on all of its sides" {
   border = List.filled_by(4 * max_border, i => Point { x: i % 4, y: i / 4 })
   kept = thinned(border)
