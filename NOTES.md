@@ -25,8 +25,9 @@
   then the higher, then the one further left.
 - With no radius given, the search reaches 32 pixels across and down. That's doubled until it's at
   least twice as far as the nearest source that qualifies.
-- With a reach of up to 32 pixels, every offset is tried. A wider search may go from a coarse grid to a
-  fine one, and so can miss the very best. A border of over 8,192 pixels is matched on that many.
+- Every source is compared if the reach is up to 32 pixels, or if at most 256 qualify within it.
+  Otherwise the search may go from a coarse grid to a fine one, and so can miss the very best.
+- A border of over 8,192 pixels is matched on that many.
 - Where the mask or its border reaches the picture's edge, the border stops there, and the light
   follows the other sides.
 - A repaired sample is rounded to the nearest level. One that would pass 0 or 65,535 is cut off there,

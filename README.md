@@ -87,8 +87,8 @@ Indexes and sums outside the write are checked as they run, and a bug there woul
 - Ordinary flaws settle, up to a million pixels. A solver that never settled would meet every claim.
 - Nothing of the flaw shows in the repair, and `clipped_samples` is the right count.
 - The source is the best match, and ties go as NOTES.md says. That's compared with a plain search out
-  to 32 pixels. Beyond that, matches are planted at the edges of the reach and between the coarse grid's
-  offsets.
+  to 32 pixels. Beyond that, matches are planted at the edges of the reach, between the coarse grid's
+  offsets, and among the few sources that dust leaves.
 - A call ends, and the search stays quick. test/search_work.sh limits its work on a thin loop, a broad
   stain, and masks of many pieces.
 - The C++ header, calls from several threads, and that running out of memory changes nothing.

@@ -16,6 +16,10 @@ const least_grid_side = 2 * least_radius + 1
 const most_grid_side = 257
 const comparisons_per_grid = max_border * least_grid_side * least_grid_side
 
+// A mask of many pieces may leave so few sources that a coarse grid lands on none. So this many are
+// rated whether they're on it or not.
+const listed_sources = 256
+
 pub spec fn is_within(radius: Size?, dx: Int, dy: Int) -> Bool {
   if radius is some(limit) { -limit <= dx <= limit and -limit <= dy <= limit } else { true }
 }
@@ -68,7 +72,7 @@ pub fn best_source(picture: Picture, flaw: Flaw, radius: Size?) -> Offset? {
 
   // A window with too many offsets is tried on a coarse grid, and then again around the best so
   // far.
-  var best = rate_row(picture, border, first, 1, 1)[0], offsets = window.intersection(flaw.leeway())
+  var best = rate(picture, border, first), offsets = window.intersection(flaw.leeway())
   loop {
     invariant is_source(flaw.mask, best.dx, best.dy) and window.contains(best.dx, best.dy)
     invariant offsets.intersection(window) == offsets
@@ -76,9 +80,16 @@ pub fn best_source(picture: Picture, flaw: Flaw, radius: Size?) -> Offset? {
     across = (offsets.right - offsets.left).ceil_div(grid_side)
     down = (offsets.bottom - offsets.top).ceil_div(grid_side)
     best = best_that_qualifies(flaw, rate_grid(picture, border, offsets, across, down), best)
-    if across <= 1 and down <= 1 { return best.offset() }
+    if across <= 1 and down <= 1 { break }
     offsets = offsets.intersection(Rect.around(Point { x: best.dx, y: best.dy }, max(across, down)))
   }
+
+  for source in flaw.sources(window, listed_sources) {
+    candidate = rate(picture, border, source)
+    if candidate < best { best = candidate }
+  }
+
+  best.offset()
 }
 
 // Returns the offsets that count as nearby, and one of them that qualifies. Unless the caller says,
@@ -95,7 +106,7 @@ fn nearby(flaw: Flaw, radius: Size?) -> (Offset, Rect)? {
   claim if result is none { has_no_source_within(flaw.mask, radius) }
 
   if radius is some(given) {
-    return (try flaw.first_source(offsets_within(given)), offsets_within(given))
+    return (try flaw.sources(offsets_within(given), 1).first(), offsets_within(given))
   }
 
   leeway = flaw.leeway()
@@ -104,7 +115,7 @@ fn nearby(flaw: Flaw, radius: Size?) -> (Offset, Rect)? {
     invariant is_doubled_from(32, 2 * half) and half >= 16
 
     window = offsets_within(half)
-    if flaw.first_source(window) is some(first) { return (first, offsets_within(2 * half)) }
+    if flaw.sources(window, 1).first() is some(first) { return (first, offsets_within(2 * half)) }
     if window.intersection(leeway) == leeway { return none }
     half *= 2
   }
@@ -140,6 +151,10 @@ data Candidate { mismatch: i128, distance_squared: i128, dy: Int, dx: Int }
 Candidate is Ordered
 
 fn Candidate.offset(self) -> Offset { Offset { dx: @dx, dy: @dy } }
+
+fn rate(picture: Picture, border: [Int], offset: Offset) -> Candidate {
+  rate_row(picture, border, offset, 1, 1)[0]
+}
 
 // Rates the offsets that are `across` apart in rows that are `down` apart.
 fn rate_grid(

@@ -37,10 +37,17 @@ spec fn is_run_clear(mask: Mask, run: Run, dx: Int, dy: Int) -> Bool {
   is_clear(mask, run.left - 2, run.y - 2, run.right + 2, run.y + 3, dx, dy)
 }
 
-// Whether no offset in `window` gives a source.
-pub spec fn has_no_source(mask: Mask, window: Rect) -> Bool {
+spec fn are_sources(offsets: [Offset], mask: Mask, window: Rect) -> Bool {
+  every it in offsets {
+    is_source(mask, it.dx, it.dy) and window.contains(it.dx, it.dy)
+  }
+}
+
+spec fn has_every_source(sources: [Offset], mask: Mask, window: Rect) -> Bool {
   every dy in window.top..window.bottom {
-    every dx in window.left..window.right { not is_source(mask, dx, dy) }
+    every dx in window.left..window.right {
+      if is_source(mask, dx, dy) { sources.has(Offset { dx, dy }) }
+    }
   }
 }
 
@@ -94,35 +101,55 @@ pub fn Flaw.qualifies(self, offset: Offset) -> Bool {
   @leeway().contains(offset.dx, offset.dy) and @overlap(offset, @runs.size / 2) is none
 }
 
-// Returns a source that qualifies, if any offset in `window` gives one.
-pub fn Flaw.first_source(self, window: Rect) -> Offset? {
-  claim if result is some(it) {
-    is_source(@mask, it.dx, it.dy) and window.contains(it.dx, it.dy)
-  }
+// Returns the first `limit` sources in `window` that qualify, in reading order.
+pub fn Flaw.sources(self, window: Rect, limit: Size) -> List<Offset> {
+  require limit >= 1
 
-  claim if result is none { has_no_source(@mask, window) }
+  claim are_sources(result, @mask, window)
+
+  // A list that's shorter has them all.
+  claim if result.size < limit { has_every_source(result, @mask, window) }
 
   offsets = window.intersection(@leeway())
 
   // In a flaw of one piece, the run that overlaps at one offset is next to the one that did at the
   // offset before it, or above it. In dust it could be any, so the further off the suspect was, the
   // more of the row is left to the sieve.
-  var suspect_above = 0
+  var sources = List<Offset>(), suspect_above = 0
   for dy in offsets.top..offsets.bottom {
+    invariant are_sources(sources, @mask, window)
+    invariant has_every_source(sources, @mask, Rect { ..offsets, bottom: dy })
+
     var dx = offsets.left, suspect = suspect_above, sieve = Sieve.of(offsets, dy)
     while dx < offsets.right {
-      invariant every passed in offsets.left..dx { not is_source(@mask, passed, dy) }
+      invariant are_sources(sources, @mask, window)
+      invariant has_every_source(sources, @mask, Rect { ..offsets, bottom: dy })
+      invariant every passed in offsets.left..dx {
+        if is_source(@mask, passed, dy) { sources.has(Offset { dx: passed, dy }) }
+      }
+
       invariant sieve.is_sound(@mask)
 
-      overlap = @overlap(Offset { dx, dy }, suspect) else return Offset { dx, dy }
-      sieve.sift(self, pairs_per_run * ((overlap.run - suspect).abs() + 1))
-      suspect = overlap.run
-      if dx == offsets.left { suspect_above = suspect }
-      dx = sieve.next_open(min(dx + overlap.depth, offsets.right))
+      if @overlap(Offset { dx, dy }, suspect) is some(overlap) {
+        sieve.sift(self, pairs_per_run * ((overlap.run - suspect).abs() + 1))
+        suspect = overlap.run
+        if dx == offsets.left { suspect_above = suspect }
+        dx = sieve.next_open(min(dx + overlap.depth, offsets.right))
+      } else {
+        wanted = min(limit - sources.size, offsets.right - dx)
+        count = 1 + @clearance(Offset { dx, dy }, wanted - 1)
+        sources.append(List.filled_by(count, i => Offset { dx: dx + i, dy }))
+        prove every added in dx..dx + count { sources.has(Offset { dx: added, dy }) } by {
+          prove sources[sources.size - count + added - dx] == Offset { dx: added, dy }
+        }
+
+        if sources.size == limit { return sources }
+        dx += count
+      }
     }
   }
 
-  none
+  sources
 }
 
 // A run whose source includes a masked pixel, and will until it has moved `depth` to the right.
@@ -170,6 +197,47 @@ fn overlap_depth(mask: Mask, run: Run, offset: Offset) -> Size {
   }
 
   0
+}
+
+// How far a source can move to the right and still qualify, up to `most`. This only reads what it
+// would move onto, which for a broad stain is far less than the whole of each source.
+fn Flaw.clearance(self, source: Offset, most: Size) -> Size {
+  proved require is_source(@mask, source.dx, source.dy)
+
+  claim result <= most
+  claim every dx in source.dx..source.dx + result + 1 { is_source(@mask, dx, source.dy) }
+
+  var room = most
+  for done, run in @runs {
+    invariant every dx in source.dx..source.dx + room + 1 {
+      every i in 0..done { is_run_clear(@mask, @runs[i], dx, source.dy) }
+    }
+
+    proof source_clears_run(@mask, run, source.dx, source.dy)
+    room = run_clearance(@mask, run, source, room)
+  }
+
+  room
+}
+
+fn run_clearance(mask: Mask, run: Run, source: Offset, most: Size) -> Size {
+  proved require is_run_clear(mask, run, source.dx, source.dy)
+
+  claim result <= most
+  claim every dx in source.dx..source.dx + result + 1 { is_run_clear(mask, run, dx, source.dy) }
+
+  area = mask.surroundings(run)
+  var room = most
+  for y in area.top..area.bottom {
+    invariant every dx in source.dx..source.dx + room + 1 {
+      is_clear(mask, run.left - 2, run.y - 2, run.right + 2, y, dx, source.dy)
+    }
+
+    ahead = mask.row(y + source.dy)[area.right + source.dx..area.right + source.dx + room]
+    room = ahead.find_where(byte => byte != 0) else room
+  }
+
+  room
 }
 
 // The sieve gets through about this many pairs of runs while `overlap` looks one run further each

@@ -41,5 +41,6 @@ test "skipping past an overlap never misses a source" (scribble: Scribble, size:
   sketch = scribble.sketch()
   radius = Int(size % 21)
   window = Rect.around(Point { x: 0, y: 0 }, radius)
-  expect flaw_of(sketch).first_source(window) == sketch.sources(radius).first()
+  limit = each(1, 7, 1000)
+  expect flaw_of(sketch).sources(window, limit) == sketch.sources(radius).first_items(limit)
 }
