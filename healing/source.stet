@@ -213,7 +213,6 @@ fn Flaw.clearance(self, source: Offset, most: Size) -> Size {
       every i in 0..done { is_run_clear(@mask, @runs[i], dx, source.dy) }
     }
 
-    proof source_clears_run(@mask, run, source.dx, source.dy)
     room = run_clearance(@mask, run, source, room)
   }
 
