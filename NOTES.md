@@ -2,11 +2,18 @@
 
 ## Open questions
 - **Should a mask over several separate flaws get a source for each?** SPEC.md speaks of one flaw and
-  one source. So a call uses one offset for the whole mask, however many pieces that has.
+  one source. So a call uses one offset for the whole mask, however many pieces that has. Pieces
+  that are many or far apart, even two specks in opposite corners, may then have no source, or only a
+  distant one. And their borders are matched as one, so uneven light across them can outweigh a weave
+  that's out of step. A source for each piece would mend both, but a call would report a list.
+- **Should a source be judged by its inside too?** SPEC.md only asks that its border match. So a source
+  may enclose a smaller flaw that isn't masked, which is then copied into the repair. The alternative is
+  to mark down a source whose inside is unlike its border.
 - **Does the border count as part of the source?** It's read to match and to blend, so here it does:
   it too has to be inside the image and free of masked pixels.
 - **How near is "nearby"?** SPEC.md doesn't say. The caller may give a radius, and otherwise it grows
-  with the flaw.
+  with the flaw. A larger radius makes the grid coarser, so it can give a worse match than a smaller
+  one. The alternative is to always search the default reach as well.
 
 ## Rules that must always hold
 1. Every pixel outside my mask stays bit for bit the same.
@@ -33,5 +40,6 @@
 - A repaired sample is rounded to the nearest level. One that would pass 0 or 65,535 is cut off there,
   and counted in `clipped_samples`.
 - The solver gives up after 200 iterations on any channel, or on the rough solution that it works out
-  first, unless the caller sets another limit.
+  first, unless the caller sets another limit. A flaw whose middle is some 50,000 pixels or more from
+  any unmasked pixel may not settle.
 - The same input gives the same repair, on any number of threads.

@@ -45,16 +45,18 @@ int main() {
   at (x, y) takes its detail from (x + dx, y + dy).
 - **The mask** should cover all of the flaw and its shadow, since the repair meets whatever is just
   outside. Sources are judged by their borders, so one may enclose a smaller flaw that isn't masked.
-  Heal the small ones first, or mask close neighbors together.
+  Heal the small ones first, or mask close neighbors together. Flaws that are far apart heal better
+  with a call each.
 - **A fourth argument** sets `search_radius`, `max_iterations` and `memory_limit`. See
   [seamless.hpp](hosts/cpp/seamless.hpp).
 - **`refusal.problem`** is `no_source`, `unsettled`, `empty_mask`, `wrong_mask_size` or `bad_layout`.
   Running out of memory throws `std::bad_alloc`.
 - **Threads** may heal different pictures at once. A call uses several cores, unless its thread has
-  called `seamless_limit_threads(1)`.
+  called `seamless_limit_threads(1)`. Leave it just over 1 MiB of stack.
 
 On a 48-megapixel RGB picture with four cores, a scuff takes about 0.05 s, a tape mark or a cable 0.2 s,
-and a stain of a million pixels 2 s. A large repair needs about 250 bytes for each masked pixel.
+and a stain of a million pixels 2 s. A mask of many pieces that has few sources or none takes 1 to 7 s.
+With the default reach, a large RGB repair needs about 300 bytes for each masked pixel, and a scuff 3 MB.
 
 ## What's proved
 For every picture, mask and option, if the call returns or is refused:
