@@ -71,6 +71,13 @@ export fn heal(
     is_within_default_reach(mask_of(layout, mask), result.source.dx, result.source.dy)
   }
 
+  // It's the one that the search chose, so `wider_is_no_worse` holds for the caller too.
+  claim if succeeds {
+    Flaw.of(mask_of(layout, mask)) is some(masked)
+      and best_source(Picture { samples: old samples, layout }, masked, options.search_radius)
+        == result.source
+  }
+
   // Every masked pixel is repaired from the source that's reported.
   claim if succeeds {
     any points: List<Point>, blended: List<u16> {

@@ -67,7 +67,7 @@ pub fn best_source(picture: Picture, flaw: Flaw, radius: Size?) -> Offset? {
   claim if result is none { has_no_source_within(flaw.mask, radius) }
 
   (first, window) = try nearby(flaw, radius)
-  border = thinned(flaw.mask.border(flaw.runs)).map(point => picture.layout.index(point))
+  border = border_to_match(picture, flaw)
   grid_side = min((comparisons_per_grid / border.size).isqrt(), most_grid_side)
 
   // A window with too many offsets is tried on a coarse grid, and then again around the best so
@@ -90,6 +90,17 @@ pub fn best_source(picture: Picture, flaw: Flaw, radius: Size?) -> Offset? {
   }
 
   best.offset()
+}
+
+// A radius of at least the default reach gives the source that no radius does, or a better one.
+pub proof fn wider_is_no_worse(picture: Picture, flaw: Flaw, radius: Size, reach: Int) {
+  require is_default_reach(flaw.mask, reach), radius >= reach
+
+  claim if best_source(picture, flaw, none) returns some(usual)
+      and best_source(picture, flaw, radius) returns some(wide) {
+    border = border_to_match(picture, flaw)
+    rate(picture, border, wide) <= rate(picture, border, usual)
+  }
 }
 
 // Returns the offsets that count as nearby, and one of them that qualifies. Unless the caller says,
@@ -122,6 +133,11 @@ fn nearby(flaw: Flaw, radius: Size?) -> (Offset, Rect)? {
 }
 
 fn offsets_within(radius: Int) -> Rect { Rect.around(Point { x: 0, y: 0 }, radius) }
+
+// Where the pixels that sources are matched on are, among the picture's samples.
+fn border_to_match(picture: Picture, flaw: Flaw) -> List<Int> {
+  thinned(flaw.mask.border(flaw.runs)).map(point => picture.layout.index(point))
+}
 
 // Keeps one pixel from each of `max_border` equal stretches. Which one varies, or on a straight
 // cable they could all be on the same side.

@@ -185,6 +185,47 @@ test "a match is found between both the coarse grid's rows and its columns" {
   expect search(photo, sketch, 600) == offset
 }
 
+type Period = Int where 2 <= it <= 16
+type Length = Int where 1 <= it <= 80
+type Widening = Int where 0 <= it <= 400
+
+// A flaw on a square of cloth, whose weave repeats across and down, on a plain backdrop.
+data Cloth { across: Period, down: Period, half_side: u8, has_grain: Bool, flaw: (Length, Length) }
+
+fn Cloth.sketch(self) -> Sketch {
+  Sketch.of(600, 600, (x, y) => 0 <= x - 260 < @flaw.0 and 0 <= y - 260 < @flaw.1)
+}
+
+fn Cloth.sample(self, x: Int, y: Int) -> Int {
+  is_on_cloth = max((x - 260).abs(), (y - 260).abs()) <= @half_side
+  level = if is_on_cloth { 26_000 + noise(x % @across, y % @down, 0) / 8 } else { 30_000 }
+  if @has_grain { level + noise(x, y, 1) / 256 } else { level }
+}
+
+// The flaw's nearest source is across its shorter side and its border.
+fn Cloth.default_reach(self) -> Int {
+  var reach = 32
+  while reach < 2 * (min(@flaw.0, @flaw.1) + 2) { reach *= 2 }
+  reach
+}
+
+test "widening the search beyond the default never gives a worse source" (
+  cloth: Cloth,
+  widening: Widening,
+) {
+  set_time_limit(120s)
+  sketch = cloth.sketch()
+  photo = Photo.of(sketch, 1, (x, y, _) => cloth.sample(x, y))
+  border = sketch.mask().border(sketch.mask().runs())
+  ranks = [none, cloth.default_reach() + widening].map(radius => {
+    source = search(photo, sketch, radius) else panic("there's no source")
+    Offset { dx, dy } = source
+    (plain_mismatch(photo, border, source), dx * dx + dy * dy, dy, dx)
+  })
+
+  expect ranks[1] <= ranks[0]
+}
+
 test "the only source is found, even if the coarse grid misses it" {
   // The mask fits only at the far end of the row, and there are too many offsets to rate them all.
   length = each(600..604)
