@@ -12,17 +12,18 @@
 - **Does the border count as part of the source?** It's read to match and to blend, so here it does:
   it too has to be inside the image and free of masked pixels.
 - **How near is "nearby"?** SPEC.md doesn't say. The caller may give a radius, and otherwise it grows
-  with the flaw. A larger radius makes the grid coarser, so it can give a worse match than a smaller
-  one. The alternative is to always search the default reach as well.
+  with the flaw.
 
 ## Rules that must always hold
 1. Every pixel outside my mask stays bit for bit the same.
-2. The source lies wholly inside the image, and includes no masked pixel.
+2. The source is within the radius that I gave, lies wholly inside the image, and includes no masked
+   pixel.
 3. If no source qualifies, the solver doesn't settle or the call is refused, my picture is unchanged.
 4. I'm only told that there's no source when there really is none.
 5. The repair has the detail of the source that was reported, and meets the light around it with no
    seam.
 6. Nothing of the flaw shows in the repair.
+7. Widening the search beyond the default never gets me a worse source than leaving it alone.
 
 ## Other rules
 - The mask is all or nothing: a byte of 1 is as masked as one of 255.
@@ -32,6 +33,9 @@
   then the higher, then the one further left.
 - With no radius given, the search reaches 32 pixels across and down. That's doubled until it's at
   least twice as far as the nearest source that qualifies.
+- A radius of at least that default reach gives the better of two sources: the one that a search of
+  the whole radius finds, and the one with no radius. A smaller radius only makes the first search,
+  and never looks beyond itself.
 - Every source is compared if the reach is up to 32 pixels, or if at most 256 qualify within it.
   Otherwise the search may go from a coarse grid to a fine one, and so can miss the very best.
 - A border of over 8,192 pixels is matched on that many.

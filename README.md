@@ -49,6 +49,10 @@ int main() {
   with a call each.
 - **A fourth argument** sets `search_radius`, `max_iterations` and `memory_limit`. See
   [seamless.hpp](hosts/cpp/seamless.hpp).
+- **`search_radius`** is a hard limit. One that's at least the default reach, which
+  [NOTES.md](NOTES.md) gives, gets the source that no radius does, or a better one. It searches both
+  areas, so it can take as long as two calls. A wide search may still miss the very best source, and
+  of two wide radii, the larger may give the worse one.
 - **`refusal.problem`** is `no_source`, `unsettled`, `empty_mask`, `wrong_mask_size` or `bad_layout`.
   Running out of memory throws `std::bad_alloc`.
 - **Threads** may heal different pictures at once. A call uses several cores, unless its thread has
@@ -64,6 +68,8 @@ For every picture, mask and option, if the call returns or is refused:
 - The source that's reported, with its border, is wholly inside the picture and includes no masked
   pixel. It's within `search_radius` if you gave one, and otherwise within the default reach that
   [NOTES.md](NOTES.md) gives.
+- A `search_radius` of at least the default reach gives a source that the search rates as well as the
+  one with no radius, or better. That it rates them as NOTES.md says is only tested.
 - Every masked sample is written. It's the sample of the source that's reported, plus a correction,
   rounded and cut off at black and white. The corrections meet Poisson's equation for that source and
   the pixels around the mask, to within the solver's limit on the residual.
@@ -90,9 +96,10 @@ Indexes and sums outside the write are checked as they run, and a bug there woul
 - Nothing of the flaw shows in the repair, and `clipped_samples` is the right count.
 - The source is the best match, and ties go as NOTES.md says. That's compared with a plain search out
   to 32 pixels. Beyond that, matches are planted at the edges of the reach, between the coarse grid's
-  offsets, and among the few sources that dust leaves.
+  offsets, and among the few sources that dust leaves. Wide searches are compared with the default one
+  on generated cloth.
 - A call ends, and the search stays quick. test/search_work.sh limits its work on a thin loop, a broad
-  stain, and masks of many pieces.
+  stain, and masks of many pieces, and with a small radius and a wide one.
 - The C++ header, calls from several threads, and that running out of memory changes nothing.
 
 ## Where things are

@@ -17,7 +17,7 @@ export const default_max_iterations = 200
 
 pub data Options {
   // The source is at most this many pixels away, both across and down. With none, the search
-  // reaches as far as the flaw needs.
+  // reaches as far as the flaw needs. A radius of at least that never gives a worse source.
   search_radius: Size? = none,
   // How long the solver may work on each channel before it gives up.
   max_iterations: Size = default_max_iterations,

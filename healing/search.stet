@@ -68,6 +68,24 @@ pub fn best_source(picture: Picture, flaw: Flaw, radius: Size?) -> Offset? {
 
   (first, window) = try nearby(flaw, radius)
   border = border_to_match(picture, flaw)
+  best = best_in(picture, flaw, border, window, first)
+
+  // A wider window has a coarser grid, which may step over what the default one finds. Neither
+  // search starts from the other's answer, since that would change where it looks closely.
+  if radius is not none and default_window(flaw, radius) is some((usual_first, usual_window)) {
+    usual = best_in(picture, flaw, border, usual_window, usual_first)
+    if rate(picture, border, usual) < rate(picture, border, best) { return usual }
+  }
+
+  best
+}
+
+// Returns the best source that it finds in `window`, where `first` is one.
+fn best_in(picture: Picture, flaw: Flaw, border: [Int], window: Rect, first: Offset) -> Offset {
+  proved require is_source(flaw.mask, first.dx, first.dy), window.contains(first.dx, first.dy)
+
+  claim is_source(flaw.mask, result.dx, result.dy) and window.contains(result.dx, result.dy)
+
   grid_side = min((comparisons_per_grid / border.size).isqrt(), most_grid_side)
 
   // A window with too many offsets is tried on a coarse grid, and then again around the best so
@@ -101,11 +119,16 @@ pub proof fn wider_is_no_worse(picture: Picture, flaw: Flaw, radius: Size, reach
     border = border_to_match(picture, flaw)
     rate(picture, border, wide) <= rate(picture, border, usual)
   }
+
+  prove every other: Int {
+    if is_default_reach(flaw.mask, other) { other == reach }
+  } by {
+    reach_is_at_least(flaw.mask, reach, other)
+    reach_is_at_least(flaw.mask, other, reach)
+  }
 }
 
-// Returns the offsets that count as nearby, and one of them that qualifies. Unless the caller says,
-// they reach at least twice as far as a source has to move to be clear of the flaw, which is little
-// for a long cable and much for a broad stain.
+// Returns the offsets that count as nearby, and one of them that qualifies.
 fn nearby(flaw: Flaw, radius: Size?) -> (Offset, Rect)? {
   claim if result is some((first, window)) {
     is_source(flaw.mask, first.dx, first.dy)
@@ -116,15 +139,44 @@ fn nearby(flaw: Flaw, radius: Size?) -> (Offset, Rect)? {
 
   claim if result is none { has_no_source_within(flaw.mask, radius) }
 
-  if radius is some(given) {
-    return (try flaw.sources(offsets_within(given), 1).first(), offsets_within(given))
+  given = radius else return default_window(flaw, none)
+  (try flaw.sources(offsets_within(given), 1).first(), offsets_within(given))
+}
+
+// Returns the offsets within the default reach, and one of them that qualifies. They reach at least
+// twice as far as a source has to move to be clear of the flaw, which is little for a long cable
+// and much for a broad stain. It returns none as soon as the reach would pass `limit`.
+fn default_window(flaw: Flaw, limit: Size?) -> (Offset, Rect)? {
+  claim if result is some((first, window)) {
+    reach = window.right - 1
+    is_default_reach(flaw.mask, reach)
+      and is_within(limit, reach, reach)
+      and window == offsets_within(reach)
+      and flaw.sources(offsets_within(reach / 2), 1).first() == first
+      and is_source(flaw.mask, first.dx, first.dy)
+      and window.contains(first.dx, first.dy)
+  }
+
+  claim if result is none and limit is none { has_no_source_within(flaw.mask, none) }
+  claim if result is none {
+    every reach: Int {
+      not (is_default_reach(flaw.mask, reach) and is_within(limit, reach, reach))
+    }
   }
 
   leeway = flaw.leeway()
   var half = least_radius / 2
   loop {
     invariant is_doubled_from(32, 2 * half) and half >= 16
+    invariant half == 16 or is_blocked_out_to(flaw.mask, half / 2)
 
+    prove every reach: Int {
+      if is_default_reach(flaw.mask, reach) { 2 * half <= reach }
+    } by {
+      reach_is_at_least(flaw.mask, reach, 2 * half)
+    }
+
+    if limit is some(most) and 2 * half > most { return none }
     window = offsets_within(half)
     if flaw.sources(window, 1).first() is some(first) { return (first, offsets_within(2 * half)) }
     if window.intersection(leeway) == leeway { return none }
@@ -244,4 +296,22 @@ fn add_differences(target: u16, sources: [u16], step: Size, edit sums: [Int], ed
     sums[i] += difference
     squares[i] += difference * difference
   }
+}
+
+// The doubling doesn't stop short of `step`, if the step before it found no source.
+proof fn reach_is_at_least(mask: Mask, reach: Int, step: Int) {
+  require is_default_reach(mask, reach), is_doubled_from(32, step)
+  require step == 32 or is_blocked_out_to(mask, step / 4)
+
+  claim step <= reach
+
+  doublings_are_apart(reach, step)
+}
+
+proof fn doublings_are_apart(less: Int, more: Int) {
+  require is_doubled_from(32, less), is_doubled_from(32, more)
+
+  claim less >= 32 and if less < more { 2 * less <= more }
+
+  if less != 32 and more != 32 { doublings_are_apart(less / 2, more / 2) }
 }

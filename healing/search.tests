@@ -226,6 +226,24 @@ test "widening the search beyond the default never gives a worse source" (
   expect ranks[1] <= ranks[0]
 }
 
+test "a good source nearby doesn't hide a better one between the coarse grid's offsets" {
+  sketch = Sketch.of(1000, 1, (x, _) => 10 <= x < 14)
+  dx = each(700..704)
+
+  // The flaw's slope is at `dx`. Its border is also 21 pixels away, with one sample a level off.
+  // The coarse grid steps over that, and would lose its way to `dx` if it started from there.
+  var photo = Photo.of(sketch, 1, (x, _, _) => {
+    along = if x < 20 { x + dx } else { x }
+    if along < 600 { 0 } else { min((along - 600) * (along - 600), 65_535) }
+  })
+
+  for x in [8, 9, 14, 15] { photo.samples[x + 21] = photo.samples[x] }
+  photo.samples[8 + 21] += 1
+
+  expect search(photo, sketch) == Offset { dx: 21, dy: 0 }
+  expect search(photo, sketch, 1000) == Offset { dx, dy: 0 }
+}
+
 test "the only source is found, even if the coarse grid misses it" {
   // The mask fits only at the far end of the row, and there are too many offsets to rate them all.
   length = each(600..604)
@@ -285,13 +303,13 @@ test "a border is matched on all of its pixels, up to 8,192 of them" {
 
 // Searches for the source of a ring, in the corner of a square picture. test/search_work.sh limits
 // the work that this takes.
-fn search_for_ring(outer: Int, inner: Int, side: Int) -> Offset? {
+fn search_for_ring(outer: Int, inner: Int, side: Int, radius: Size? = none) -> Offset? {
   center = outer + 5
   sketch = Sketch.of(side, side, (x, y) => {
     inner <= ((x - center).pow(2) + (y - center).pow(2)).isqrt() <= outer
   })
 
-  search(Photo.of(sketch, 1, noise), sketch)
+  search(Photo.of(sketch, 1, noise), sketch, radius)
 }
 
 test "a closed loop only has a source if it can move clear of itself" {
@@ -301,9 +319,9 @@ test "a closed loop only has a source if it can move clear of itself" {
 
 // Searches a large, black picture for the source of a mask of many pieces. test/search_work.sh
 // limits the work that this takes too.
-fn search_for_scatter(count: Size, side: Size, is_ragged: Bool) -> Offset? {
+fn search_for_scatter(count: Size, side: Size, is_ragged: Bool, radius: Size? = none) -> Offset? {
   width = 4500
   sketch = Scatter { count, side, is_ragged }.sketch(3000, width, 1)
   layout = Layout { width, height: width, channels: 1, stride: width }
-  search(Photo { samples: List.filled(width * width, u16(0)), layout }, sketch)
+  search(Photo { samples: List.filled(width * width, u16(0)), layout }, sketch, radius)
 }

@@ -28,3 +28,9 @@ for scatter in '4500, 1, false' '2500, 4, false' '700, 16, false' '200, 64, fals
   expect_within "A scatter of ($scatter)" 12000 "search_for_scatter($scatter) is none"
 done
 expect_within "A scatter with a source" 12000 'search_for_scatter(1500, 4, false) is not none'
+
+# A small radius doesn't look for the default reach, which here takes 7,000 million units.
+expect_within "A scatter with a small radius" 400 'search_for_scatter(1500, 4, false, 100) is none'
+
+# A wide radius may take as long as the broad stain's search above, and one more like it.
+expect_within "A broad stain with a wide radius" 3800 'search_for_ring(800, 0, 3400, 9999) is not none'

@@ -18,7 +18,7 @@ using Repair = seamless_Repair;
 
 struct Options {
   // The source is at most this many pixels away, both across and down. With none, the search
-  // reaches as far as the flaw needs.
+  // reaches as far as the flaw needs. A radius of at least that never gives a worse source.
   std::optional<uint32_t> search_radius = std::nullopt;
   // How long the solver may work on each channel before it gives up.
   uint32_t max_iterations = seamless_default_max_iterations;
