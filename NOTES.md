@@ -1,19 +1,5 @@
 # Notes
 
-## Open questions
-- **Should a mask over several separate flaws get a source for each?** SPEC.md speaks of one flaw and
-  one source. So a call uses one offset for the whole mask, however many pieces that has. Pieces
-  that are many or far apart, even two specks in opposite corners, may then have no source, or only a
-  distant one. And their borders are matched as one, so uneven light across them can outweigh a weave
-  that's out of step. A source for each piece would mend both, but a call would report a list.
-- **Should a source be judged by its inside too?** SPEC.md only asks that its border match. So a source
-  may enclose a smaller flaw that isn't masked, which is then copied into the repair. The alternative is
-  to mark down a source whose inside is unlike its border.
-- **Does the border count as part of the source?** It's read to match and to blend, so here it does:
-  it too has to be inside the image and free of masked pixels.
-- **How near is "nearby"?** SPEC.md doesn't say. The caller may give a radius, and otherwise it grows
-  with the flaw.
-
 ## Rules that must always hold
 1. Every pixel outside my mask stays bit for bit the same.
 2. The source is within the radius that I gave, lies wholly inside the image, and includes no masked
@@ -27,12 +13,16 @@
 
 ## Other rules
 - The mask is all or nothing: a byte of 1 is as masked as one of 255.
+- One source serves the whole mask, however many pieces that has, and their borders are matched as
+  one. So pieces that are many or far apart may have no source, or only a distant one.
+- The border counts as part of the source, so it too has to be inside the image and clear of the mask.
+- A source is judged by its border alone, and not by what's inside it.
 - Every channel is matched and blended alike, alpha included, on the numbers as they're stored.
 - The best match is the source whose border differs from the flaw's by the most even amount in each
   channel, so one that's only lighter or of another tint matches perfectly. A tie goes to the nearer,
   then the higher, then the one further left.
-- With no radius given, the search reaches 32 pixels across and down. That's doubled until it's at
-  least twice as far as the nearest source that qualifies.
+- With no radius given, the reach grows with the flaw. It's 32 pixels across and down, doubled until
+  it's at least twice as far as the nearest source that qualifies.
 - A radius of at least that default reach gives the better of two sources: the one that a search of
   the whole radius finds, and the one with no radius. A smaller radius only makes the first search,
   and never looks beyond itself.
