@@ -3,18 +3,21 @@
 ## Rules that must always hold
 1. Every pixel outside my mask stays bit for bit the same.
 2. The source is within the radius that I gave, lies wholly inside the image, and includes no masked
-   pixel.
+   pixel of any flaw, and no pixel of my subject.
 3. If no source qualifies, the solver doesn't settle or the call is refused, my picture is unchanged.
+   Otherwise every flaw is healed. It's never just some of them.
 4. I'm only told that there's no source when there really is none.
 5. The repair has the detail of the source that was reported, and meets the light around it with no
    seam.
 6. Nothing of the flaw shows in the repair.
 7. Widening the search beyond the default never gets me a worse source than leaving it alone.
+8. My subject stays bit for bit the same, and nothing of it gets into a repair: whatever its samples
+   are, I get the same sources and the same repairs.
 
 ## Other rules
-- The mask is all or nothing: a byte of 1 is as masked as one of 255.
-- One source serves the whole mask, however many pieces that has, and their borders are matched as
-  one. So pieces that are many or far apart may have no source, or only a distant one.
+- A mask is all or nothing, and so is a subject mask: a byte of 1 counts as much as one of 255.
+- In `heal`, one source serves the whole mask, however many pieces that has, and their borders are
+  matched as one. So pieces that are many or far apart may have no source, or only a distant one.
 - The border counts as part of the source, so it too has to be inside the image and clear of the mask.
 - A source is judged by its border alone, and not by what's inside it.
 - Every channel is matched and blended alike, alpha included, on the numbers as they're stored.
@@ -37,3 +40,20 @@
   first, unless the caller sets another limit. A flaw whose middle is some 50,000 pixels or more from
   any unmasked pixel may not settle.
 - The same input gives the same repair, on any number of threads.
+
+## Other rules of `heal_each`
+- A pixel in both masks is subject, and isn't masked.
+- Masked pixels that are at most two apart, both across and down, are one flaw, and so is any chain of
+  them, even across a strand of the subject. The rules above apply to each flaw by itself. Sources may
+  overlap each other.
+- The subject is no part of a border, and the light follows the other sides, as at the picture's edge.
+  An unmasked pixel beyond a thin strand is still border, if it's within two of the flaw.
+- A part of a flaw is walled in if no steps up, down, left or right through masked pixels lead from it
+  to a border pixel. It takes its source's samples plus, in each channel, the mean by which the flaw's
+  whole border exceeds the source's, however long that border is. It needs no iterations, so it's never
+  `unsettled`.
+- A flaw with no border adds nothing to its source's samples, and all its sources match equally.
+- Flaws are listed in reading order of their first pixels. `no_source` lists every flaw that has none,
+  and only if there's no such flaw does `unsettled` list every one that didn't settle.
+- A subject mask that's given with the wrong size, even an empty one, is `wrong_mask_size`. A mask that
+  lies wholly on the subject is `empty_mask`.
