@@ -102,10 +102,11 @@ pub fn Mask.runs(self) -> List<Run> {
   runs
 }
 
+pub fn Run.area(self) -> Rect { Rect { left: @left, top: @y, right: @right, bottom: @y + 1 } }
+
 // The pixels of a run, and all those of the picture that are within `border_width` of them.
 pub fn Mask.surroundings(self, run: Run) -> Rect {
-  own = Rect { left: run.left, top: run.y, right: run.right, bottom: run.y + 1 }
-  own.grown(border_width).intersection(@frame())
+  run.area().grown(border_width).intersection(@frame())
 }
 
 // Returns each pixel of the border once, in reading order.

@@ -1,0 +1,104 @@
+// The caller's two masks together. Each pixel of the picture is subject or backdrop, and each pixel
+// of the backdrop is flawed or clean.
+
+import ./geometry { Point, Rect }
+import ./mask { Mask, Run, are_in_order }
+
+pub data Scene { mask: Mask, subject: Mask? = none }
+  where if subject is some(it) { it.width == mask.width and it.height == mask.height } else { true }
+
+pub spec fn Scene.is_backdrop(self, x: Int, y: Int) -> Bool {
+  @mask.is_inside(x, y) and not (@subject is some(subject) and subject.is_masked(x, y))
+}
+
+pub spec fn Scene.is_flawed(self, x: Int, y: Int) -> Bool {
+  @is_backdrop(x, y) and @mask.is_masked(x, y)
+}
+
+pub spec fn Scene.is_clean(self, x: Int, y: Int) -> Bool {
+  @is_backdrop(x, y) and not @mask.is_masked(x, y)
+}
+
+// Whether a run has a pixel, and only flawed ones.
+pub spec fn Scene.covers(self, run: Run) -> Bool {
+  @mask.covers(run) and every x in run.left..run.right { @is_backdrop(x, run.y) }
+}
+
+pub inline fn Scene.has_backdrop_at(self, x: Int, y: Int) -> Bool {
+  claim result == @is_backdrop(x, y)
+
+  @mask.frame().contains(x, y) and not (@subject is some(subject) and subject.row(y)[x] != 0)
+}
+
+// Returns all the flawed pixels, in reading order.
+pub fn Scene.runs(self) -> List<Run> {
+  claim are_in_order(result) and every run in result { @covers(run) }
+  claim every x: Int, y: Int {
+    if @is_flawed(x, y) {
+      any run in result { run.has(x, y) }
+    }
+  }
+
+  var runs = List<Run>()
+  for brushed in @mask.runs() { runs.append(@backdrop_in(brushed)) }
+
+  runs
+}
+
+// Returns the parts of a run that aren't on the subject.
+fn Scene.backdrop_in(self, run: Run) -> List<Run> {
+  require run.y < @mask.height, run.left < run.right <= @mask.width
+
+  claim are_in_order(result) and every part in result {
+    part.y == run.y
+      and run.left <= part.left < part.right <= run.right
+      and every x in part.left..part.right { @is_backdrop(x, run.y) }
+  }
+
+  claim every x in run.left..run.right {
+    if @is_backdrop(x, run.y) {
+      any part in result { part.has(x, run.y) }
+    }
+  }
+
+  subject = @subject else return [run]
+  row = subject.row(run.y)
+  var parts = List<Run>(), x = run.left
+  while row[x..run.right].find(0) is some(gap) {
+    left = x + gap
+    x = left + (row[left..run.right].find_where(byte => byte != 0) else (run.right - left))
+    parts.push(Run { y: run.y, left, right: x })
+  }
+
+  parts
+}
+
+// Returns rectangles that together hold a flawed run and its border, and nothing else.
+pub fn Scene.surroundings(self, run: Run) -> List<Rect> {
+  area = @mask.surroundings(run)
+  if not @has_subject_in(area) { return [area] }
+
+  var areas = List<Rect>()
+  for y in area.top..area.bottom {
+    parts = @backdrop_in(Run { y, left: area.left, right: area.right })
+    areas.append(parts.map(part => part.area()))
+  }
+
+  areas
+}
+
+fn Scene.has_subject_in(self, area: Rect) -> Bool {
+  subject = @subject else return false
+  for y in area.top..area.bottom {
+    if subject.row(y)[area.left..area.right].any(byte => byte != 0) { return true }
+  }
+
+  false
+}
+
+// Returns each pixel of the runs' border once, in reading order.
+pub fn Scene.border(self, runs: [Run]) -> List<Point> {
+  var border = @mask.border(runs)
+  border.retain(point => @has_backdrop_at(point.x, point.y))
+  border
+}
