@@ -7,6 +7,7 @@ import ./healing/blend { blend, is_blend }
 import ./healing/geometry { Point }
 import ./healing/mask { Mask, Run, points_of }
 import ./healing/picture { Picture }
+import ./healing/scene { Region, Scene }
 import ./healing/search { best_source, has_no_source_within, is_within, is_within_default_reach }
 import ./healing/source { Flaw, is_source }
 
@@ -63,17 +64,18 @@ export fn heal(
   // The source is nearby, lies wholly inside the picture and includes no masked pixel.
   claim if succeeds {
     Offset { dx, dy } = result.source
-    is_source(mask_of(layout, mask), dx, dy) and is_within(options.search_radius, dx, dy)
+    is_source(whole_mask(layout, mask), dx, dy) and is_within(options.search_radius, dx, dy)
   }
 
   // With no radius given, it's no further away than the flaw needs.
   claim if succeeds and options.search_radius is none {
-    is_within_default_reach(mask_of(layout, mask), result.source.dx, result.source.dy)
+    is_within_default_reach(whole_mask(layout, mask), result.source.dx, result.source.dy)
   }
 
   // It's the one that the search chose, so `wider_is_no_worse` holds for the caller too.
   claim if succeeds {
-    Flaw.of(mask_of(layout, mask)) is some(masked)
+    all = whole_mask(layout, mask)
+    Flaw.of(all, all.runs) is some(masked)
       and best_source(Picture { samples: old samples, layout }, masked, options.search_radius)
         == result.source
   }
@@ -101,7 +103,7 @@ export fn heal(
     fails :wrong_mask_size
   } else if every byte in mask { byte == 0 } {
     fails :empty_mask
-  } else if has_no_source_within(mask_of(layout, mask), options.search_radius) {
+  } else if has_no_source_within(whole_mask(layout, mask), options.search_radius) {
     fails :no_source
   } else {
     succeeds or fails :unsettled
@@ -115,19 +117,27 @@ export fn heal(
 
   if not layout.fits(samples.size) { fail :bad_layout }
   if mask.size != layout.width * layout.height { fail :wrong_mask_size }
-  flaw = Flaw.of(mask_of(layout, mask)) else fail :empty_mask
+  region = whole_mask(layout, mask)
+  flaw = Flaw.of(region, region.runs) else fail :empty_mask
 
   original = Picture { samples, layout }
   source = best_source(original, flaw, options.search_radius) else fail :no_source
-  blended = blend(original, flaw, source, options.max_iterations) else fail :unsettled
+  blended = blend(original, region, source, options.max_iterations) else fail :unsettled
 
   // This is the only write, and nothing can fail after it.
-  paste(edit samples, layout, flaw, blended.samples)
+  paste(edit samples, layout, region, blended.samples)
   Repair { source, clipped_samples: blended.clipped }
 }
 
 fn mask_of(layout: Layout, bytes: [u8]) -> Mask {
   Mask { bytes, width: layout.width, height: layout.height }
+}
+
+fn whole_mask(layout: Layout, bytes: [u8]) -> Region {
+  claim result.scene == Scene { mask: mask_of(layout, bytes), subject: none }
+  claim every x: Int, y: Int { result.has(x, y) == mask_of(layout, bytes).is_masked(x, y) }
+
+  Scene { mask: mask_of(layout, bytes) }.whole()
 }
 
 // Whether there's a pixel, no row runs into the next, and the last pixel is within the samples.
@@ -157,36 +167,38 @@ spec fn is_pasted(picture: Picture, points: [Point], blended: [u16]) -> Bool {
 }
 
 // Writes `blended` over the masked pixels, in reading order.
-fn paste(edit samples: [u16], layout: Layout, flaw: Flaw, blended: [u16]) {
-  require blended.size == flaw.runs.sum(run => run.right - run.left) * layout.channels
+fn paste(edit samples: [u16], layout: Layout, region: Region, blended: [u16]) {
+  require blended.size == region.runs.sum(run => run.right - run.left) * layout.channels
   proved require layout.fits(samples.size)
-  proved require flaw.mask.width == layout.width, flaw.mask.height == layout.height
+  proved require region.scene.mask.width == layout.width, region.scene.mask.height == layout.height
 
   claim every i in 0..samples.size {
-    is_masked_sample(layout, flaw.mask.bytes, i) or samples[i] == (old samples)[i]
+    is_masked_sample(layout, region.scene.mask.bytes, i) or samples[i] == (old samples)[i]
   }
 
-  claim is_pasted(Picture { samples, layout }, points_of(flaw.runs), blended)
+  claim is_pasted(Picture { samples, layout }, points_of(region.runs), blended)
 
   // Once it starts to write, it finishes, so a repair is never left half done.
   claim never panics
   claim never allocates
 
   var done = 0
-  for at, run in flaw.runs {
-    invariant done == flaw.runs[..at].sum(it => it.right - it.left) * layout.channels
-    invariant done == points_of(flaw.runs[..at]).size * layout.channels
-    invariant is_pasted(Picture { samples, layout }, points_of(flaw.runs[..at]), blended)
-    invariant every point in points_of(flaw.runs[..at]) {
-      at == flaw.runs.size
+  for at, run in region.runs {
+    invariant done == region.runs[..at].sum(it => it.right - it.left) * layout.channels
+    invariant done == points_of(region.runs[..at]).size * layout.channels
+    invariant is_pasted(Picture { samples, layout }, points_of(region.runs[..at]), blended)
+    invariant every point in points_of(region.runs[..at]) {
+      at == region.runs.size
         or point.y * layout.stride + (point.x + 1) * layout.channels
-          <= flaw.runs[at].y * layout.stride + flaw.runs[at].left * layout.channels
+          <= region.runs[at].y * layout.stride + region.runs[at].left * layout.channels
     }
 
     start = run.y * layout.stride + run.left * layout.channels
     size = (run.right - run.left) * layout.channels
-    prove every i in start..start + size { is_masked_sample(layout, flaw.mask.bytes, i) } by {
-      sample_of_run_is_masked(layout, flaw.mask, run, i)
+    prove every i in start..start + size {
+      is_masked_sample(layout, region.scene.mask.bytes, i)
+    } by {
+      sample_of_run_is_masked(layout, region.scene.mask, run, i)
     }
 
     samples[start..start + size].copy_from(blended[done..done + size])

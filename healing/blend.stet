@@ -8,8 +8,8 @@ import ./geometry { Offset, Point, Rect }
 import ./grid { Contact, Grid }
 import ./mask { Mask, points_follow_runs, points_of }
 import ./picture { Picture }
+import ./scene { Region }
 import ./solver { Solver, is_settled }
-import ./source { Flaw }
 
 // `samples` has the masked pixels' new values, in reading order. `clipped` counts those that had to
 // be cut off at black or white.
@@ -80,15 +80,15 @@ spec fn load_on(
 }
 
 // Returns none if the solver doesn't settle.
-pub fn blend(picture: Picture, flaw: Flaw, offset: Offset, max_iterations: Size) -> Blend? {
+pub fn blend(picture: Picture, region: Region, offset: Offset, max_iterations: Size) -> Blend? {
   claim if result is some(it) {
-    is_blend(picture, flaw.mask, points_of(flaw.runs), offset, it.samples)
+    is_blend(picture, region.scene.mask, points_of(region.runs), offset, it.samples)
   }
 
   // It only gives up if the solver does, on the rough solution or on a channel.
   claim if result is none {
-    points = masked_points(flaw)
-    grid = Grid.of(points, flaw.mask.frame())
+    points = masked_points(region)
+    grid = Grid.of(points, region.scene.mask.frame())
     if Solver.new(grid.cells, points, max_iterations) is some(solver) {
       any channel in 0..picture.layout.channels {
         solver.solve(loads_of(picture, grid, offset, channel).map(load => F64(load))) is none
@@ -98,8 +98,8 @@ pub fn blend(picture: Picture, flaw: Flaw, offset: Offset, max_iterations: Size)
 
   Picture { samples, layout } = picture
   shift = layout.shift(offset)
-  points = masked_points(flaw)
-  grid = Grid.of(points, flaw.mask.frame())
+  points = masked_points(region)
+  grid = Grid.of(points, region.scene.mask.frame())
   solver = try Solver.new(grid.cells, points, max_iterations)
 
   corrections = parallel.filled_by(layout.channels, channel => {
@@ -108,7 +108,7 @@ pub fn blend(picture: Picture, flaw: Flaw, offset: Offset, max_iterations: Size)
 
   prove every channel, solution in corrections {
     if solution is some(correction) {
-      is_correction(picture, flaw.mask, points, offset, channel, correction)
+      is_correction(picture, region.scene.mask, points, offset, channel, correction)
     }
   }
 
@@ -157,13 +157,13 @@ fn loads_of(picture: Picture, grid: Grid, offset: Offset, channel: Int) -> List<
   loads
 }
 
-fn masked_points(flaw: Flaw) -> List<Point> {
-  claim result == points_of(flaw.runs)
-  claim flaw.mask.has_just(result) by { points_follow_runs(flaw.runs) }
+fn masked_points(region: Region) -> List<Point> {
+  claim result == points_of(region.runs)
+  claim region.has_just(result) by { points_follow_runs(region.runs) }
 
   var points = List<Point>()
-  for at, run in flaw.runs {
-    invariant points == points_of(flaw.runs[..at])
+  for at, run in region.runs {
+    invariant points == points_of(region.runs[..at])
 
     for x in run.left..run.right { points.push(Point { x, y: run.y }) }
   }

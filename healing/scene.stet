@@ -1,7 +1,7 @@
 // The caller's two masks together. Each pixel of the picture is subject or backdrop, and each pixel
 // of the backdrop is flawed or clean.
 
-import ./geometry { Point, Rect }
+import ./geometry { Point, Rect, is_in_order }
 import ./mask { Mask, Run, are_in_order }
 
 pub data Scene { mask: Mask, subject: Mask? = none }
@@ -24,6 +24,11 @@ pub spec fn Scene.covers(self, run: Run) -> Bool {
   @mask.covers(run) and every x in run.left..run.right { @is_backdrop(x, run.y) }
 }
 
+// Whether a run has a pixel, and no clean one.
+pub spec fn Scene.is_obstacle(self, run: Run) -> Bool {
+  run.left < run.right and every x in run.left..run.right { not @is_clean(x, run.y) }
+}
+
 pub inline fn Scene.has_backdrop_at(self, x: Int, y: Int) -> Bool {
   claim result == @is_backdrop(x, y)
 
@@ -31,7 +36,7 @@ pub inline fn Scene.has_backdrop_at(self, x: Int, y: Int) -> Bool {
 }
 
 // Returns all the flawed pixels, in reading order.
-pub fn Scene.runs(self) -> List<Run> {
+fn Scene.runs(self) -> List<Run> {
   claim are_in_order(result) and every run in result { @covers(run) }
   claim every x: Int, y: Int {
     if @is_flawed(x, y) {
@@ -96,9 +101,49 @@ fn Scene.has_subject_in(self, area: Rect) -> Bool {
   false
 }
 
-// Returns each pixel of the runs' border once, in reading order.
-pub fn Scene.border(self, runs: [Run]) -> List<Point> {
-  var border = @mask.border(runs)
-  border.retain(point => @has_backdrop_at(point.x, point.y))
+// Returns all that a source has to keep clear of, row by row. `flawed` is the scene's runs.
+pub fn Scene.obstacles(self, flawed: [Run]) -> List<Run> {
+  proved require every run in flawed { @covers(run) }
+
+  claim every run in result { @is_obstacle(run) }
+
+  subject = @subject else return flawed
+  var obstacles = subject.runs()
+  obstacles.extend(flawed)
+  obstacles.sort_by(run => run.y)
+  obstacles
+}
+
+// Flawed pixels that are dealt with together.
+pub type Region { pub readonly scene: Scene, pub readonly runs: List<Run> }
+  claim are_in_order(@runs) and every run in @runs { @scene.covers(run) }
+
+pub fn Region.of(scene: Scene, take runs: List<Run>) -> Region {
+  proved require are_in_order(runs) and every run in runs { scene.covers(run) }
+
+  Region { scene, runs }
+}
+
+// All of the flawed pixels, as one region.
+pub fn Scene.whole(self) -> Region {
+  claim result.scene == self
+  claim every x: Int, y: Int { result.has(x, y) == @is_flawed(x, y) }
+
+  Region.of(self, @runs())
+}
+
+pub spec fn Region.has(self, x: Int, y: Int) -> Bool {
+  any run in @runs { run.has(x, y) }
+}
+
+// Whether these are its pixels, each once and in reading order.
+pub spec fn Region.has_just(self, points: [Point]) -> Bool {
+  is_in_order(points) and every point: Point { points.has(point) == @has(point.x, point.y) }
+}
+
+// Returns each pixel of the border once, in reading order.
+pub fn Region.border(self) -> List<Point> {
+  var border = @scene.mask.border(@runs)
+  border.retain(point => @scene.has_backdrop_at(point.x, point.y))
   border
 }

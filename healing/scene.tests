@@ -10,9 +10,9 @@ test "a stroke across the subject is cut there" {
 
 test "the subject is neither flawed nor part of a border" (shoot: Shoot) {
   stage = shoot.stage()
-  runs = stage.scene().runs()
-  expect points_in(runs) == stage.flawed_points()
-  expect stage.scene().border(runs) == stage.border_of(stage.flawed_points())
+  whole = stage.scene().whole()
+  expect points_in(whole.runs) == stage.flawed_points()
+  expect whole.border() == stage.border_of(stage.flawed_points())
 }
 
 test "a run's surroundings are the backdrop within two pixels of it" (shoot: Shoot) {

@@ -2,8 +2,8 @@
 
 import parallel
 import ./geometry { Offset, Point, Rect }
-import ./mask { Mask }
 import ./picture { Picture }
+import ./scene { Region }
 import ./source { Flaw, is_source }
 
 // Even a speck gets this much of a choice.
@@ -24,22 +24,24 @@ pub spec fn is_within(radius: Size?, dx: Int, dy: Int) -> Bool {
   if radius is some(limit) { -limit <= dx <= limit and -limit <= dy <= limit } else { true }
 }
 
-pub spec fn has_no_source_within(mask: Mask, radius: Size?) -> Bool {
-  every dx: Int, dy: Int { not (is_within(radius, dx, dy) and is_source(mask, dx, dy)) }
+pub spec fn has_no_source_within(region: Region, radius: Size?) -> Bool {
+  every dx: Int, dy: Int {
+    not (is_within(radius, dx, dy) and is_source(region, dx, dy))
+  }
 }
 
 // Whether the search reaches this far when the caller gives no radius: 32 pixels, doubled until
 // that's at least twice as far as the nearest source.
-spec fn is_default_reach(mask: Mask, reach: Int) -> Bool {
+spec fn is_default_reach(region: Region, reach: Int) -> Bool {
   is_doubled_from(32, reach)
-    and not is_blocked_out_to(mask, reach / 2)
-    and (reach == 32 or is_blocked_out_to(mask, reach / 4))
+    and not is_blocked_out_to(region, reach / 2)
+    and (reach == 32 or is_blocked_out_to(region, reach / 4))
 }
 
 // Whether no source is within `reach` pixels, both across and down.
-spec fn is_blocked_out_to(mask: Mask, reach: Int) -> Bool {
+spec fn is_blocked_out_to(region: Region, reach: Int) -> Bool {
   every dy in -reach..reach + 1 {
-    every dx in -reach..reach + 1 { not is_source(mask, dx, dy) }
+    every dx in -reach..reach + 1 { not is_source(region, dx, dy) }
   }
 }
 
@@ -47,9 +49,9 @@ spec fn is_doubled_from(start: Int, number: Int) -> Bool {
   number == start or (number > 0 and number % 2 == 0 and is_doubled_from(start, number / 2))
 }
 
-pub spec fn is_within_default_reach(mask: Mask, dx: Int, dy: Int) -> Bool {
+pub spec fn is_within_default_reach(region: Region, dx: Int, dy: Int) -> Bool {
   any reach: Int {
-    is_default_reach(mask, reach) and max(dx.abs(), dy.abs()) <= reach
+    is_default_reach(region, reach) and max(dx.abs(), dy.abs()) <= reach
   }
 }
 
@@ -57,14 +59,14 @@ pub spec fn is_within_default_reach(mask: Mask, dx: Int, dy: Int) -> Bool {
 // anywhere.
 pub fn best_source(picture: Picture, flaw: Flaw, radius: Size?) -> Offset? {
   claim if result is some(it) {
-    is_source(flaw.mask, it.dx, it.dy) and is_within(radius, it.dx, it.dy)
+    is_source(flaw.region, it.dx, it.dy) and is_within(radius, it.dx, it.dy)
   }
 
   claim if result is some(it) and radius is none {
-    is_within_default_reach(flaw.mask, it.dx, it.dy)
+    is_within_default_reach(flaw.region, it.dx, it.dy)
   }
 
-  claim if result is none { has_no_source_within(flaw.mask, radius) }
+  claim if result is none { has_no_source_within(flaw.region, radius) }
 
   (first, window) = try nearby(flaw, radius)
   border = border_to_match(picture, flaw)
@@ -82,17 +84,18 @@ pub fn best_source(picture: Picture, flaw: Flaw, radius: Size?) -> Offset? {
 
 // Returns the best source that it finds in `window`, where `first` is one.
 fn best_in(picture: Picture, flaw: Flaw, border: [Int], window: Rect, first: Offset) -> Offset {
-  proved require is_source(flaw.mask, first.dx, first.dy), window.contains(first.dx, first.dy)
+  proved require is_source(flaw.region, first.dx, first.dy), window.contains(first.dx, first.dy)
 
-  claim is_source(flaw.mask, result.dx, result.dy) and window.contains(result.dx, result.dy)
+  claim is_source(flaw.region, result.dx, result.dy) and window.contains(result.dx, result.dy)
 
-  grid_side = min((comparisons_per_grid / border.size).isqrt(), most_grid_side)
+  // A flaw that the subject surrounds may have no border.
+  grid_side = min((comparisons_per_grid / max(border.size, 1)).isqrt(), most_grid_side)
 
   // A window with too many offsets is tried on a coarse grid, and then again around the best so
   // far.
   var best = rate(picture, border, first), offsets = window.intersection(flaw.leeway())
   loop {
-    invariant is_source(flaw.mask, best.dx, best.dy) and window.contains(best.dx, best.dy)
+    invariant is_source(flaw.region, best.dx, best.dy) and window.contains(best.dx, best.dy)
     invariant offsets.intersection(window) == offsets
 
     across = (offsets.right - offsets.left).ceil_div(grid_side)
@@ -112,7 +115,7 @@ fn best_in(picture: Picture, flaw: Flaw, border: [Int], window: Rect, first: Off
 
 // A radius of at least the default reach gives the source that no radius does, or a better one.
 pub proof fn wider_is_no_worse(picture: Picture, flaw: Flaw, radius: Size, reach: Int) {
-  require is_default_reach(flaw.mask, reach), radius >= reach
+  require is_default_reach(flaw.region, reach), radius >= reach
 
   claim if best_source(picture, flaw, none) returns some(usual)
       and best_source(picture, flaw, radius) returns some(wide) {
@@ -121,23 +124,23 @@ pub proof fn wider_is_no_worse(picture: Picture, flaw: Flaw, radius: Size, reach
   }
 
   prove every other: Int {
-    if is_default_reach(flaw.mask, other) { other == reach }
+    if is_default_reach(flaw.region, other) { other == reach }
   } by {
-    reach_is_at_least(flaw.mask, reach, other)
-    reach_is_at_least(flaw.mask, other, reach)
+    reach_is_at_least(flaw.region, reach, other)
+    reach_is_at_least(flaw.region, other, reach)
   }
 }
 
 // Returns the offsets that count as nearby, and one of them that qualifies.
 fn nearby(flaw: Flaw, radius: Size?) -> (Offset, Rect)? {
   claim if result is some((first, window)) {
-    is_source(flaw.mask, first.dx, first.dy)
+    is_source(flaw.region, first.dx, first.dy)
       and window.contains(first.dx, first.dy)
       and window == offsets_within(radius else window.right - 1)
-      and if radius is none { is_default_reach(flaw.mask, window.right - 1) }
+      and if radius is none { is_default_reach(flaw.region, window.right - 1) }
   }
 
-  claim if result is none { has_no_source_within(flaw.mask, radius) }
+  claim if result is none { has_no_source_within(flaw.region, radius) }
 
   given = radius else return default_window(flaw, none)
   (try flaw.sources(offsets_within(given), 1).first(), offsets_within(given))
@@ -149,18 +152,18 @@ fn nearby(flaw: Flaw, radius: Size?) -> (Offset, Rect)? {
 fn default_window(flaw: Flaw, limit: Size?) -> (Offset, Rect)? {
   claim if result is some((first, window)) {
     reach = window.right - 1
-    is_default_reach(flaw.mask, reach)
+    is_default_reach(flaw.region, reach)
       and is_within(limit, reach, reach)
       and window == offsets_within(reach)
       and flaw.sources(offsets_within(reach / 2), 1).first() == first
-      and is_source(flaw.mask, first.dx, first.dy)
+      and is_source(flaw.region, first.dx, first.dy)
       and window.contains(first.dx, first.dy)
   }
 
-  claim if result is none and limit is none { has_no_source_within(flaw.mask, none) }
+  claim if result is none and limit is none { has_no_source_within(flaw.region, none) }
   claim if result is none {
     every reach: Int {
-      not (is_default_reach(flaw.mask, reach) and is_within(limit, reach, reach))
+      not (is_default_reach(flaw.region, reach) and is_within(limit, reach, reach))
     }
   }
 
@@ -168,12 +171,12 @@ fn default_window(flaw: Flaw, limit: Size?) -> (Offset, Rect)? {
   var half = least_radius / 2
   loop {
     invariant is_doubled_from(32, 2 * half) and half >= 16
-    invariant half == 16 or is_blocked_out_to(flaw.mask, half / 2)
+    invariant half == 16 or is_blocked_out_to(flaw.region, half / 2)
 
     prove every reach: Int {
-      if is_default_reach(flaw.mask, reach) { 2 * half <= reach }
+      if is_default_reach(flaw.region, reach) { 2 * half <= reach }
     } by {
-      reach_is_at_least(flaw.mask, reach, 2 * half)
+      reach_is_at_least(flaw.region, reach, 2 * half)
     }
 
     if limit is some(most) and 2 * half > most { return none }
@@ -188,7 +191,7 @@ fn offsets_within(radius: Int) -> Rect { Rect.around(Point { x: 0, y: 0 }, radiu
 
 // Where the pixels that sources are matched on are, among the picture's samples.
 fn border_to_match(picture: Picture, flaw: Flaw) -> List<Int> {
-  thinned(flaw.mask.border(flaw.runs)).map(point => picture.layout.index(point))
+  thinned(flaw.region.border()).map(point => picture.layout.index(point))
 }
 
 // Keeps one pixel from each of `max_border` equal stretches. Which one varies, or on a straight
@@ -204,7 +207,7 @@ fn thinned(take border: List<Point>) -> List<Point> {
 // It takes reading all of a source to see that it qualifies, so the best are tried first.
 fn best_that_qualifies(flaw: Flaw, candidates: [Candidate], best_so_far: Candidate) -> Candidate {
   claim result == best_so_far
-    or (candidates.has(result) and is_source(flaw.mask, result.dx, result.dy))
+    or (candidates.has(result) and is_source(flaw.region, result.dx, result.dy))
 
   for candidate in candidates.filter(it => it < best_so_far).sorted() {
     if flaw.qualifies(candidate.offset()) { return candidate }
@@ -299,9 +302,9 @@ fn add_differences(target: u16, sources: [u16], step: Size, edit sums: [Int], ed
 }
 
 // The doubling doesn't stop short of `step`, if the step before it found no source.
-proof fn reach_is_at_least(mask: Mask, reach: Int, step: Int) {
-  require is_default_reach(mask, reach), is_doubled_from(32, step)
-  require step == 32 or is_blocked_out_to(mask, step / 4)
+proof fn reach_is_at_least(region: Region, reach: Int, step: Int) {
+  require is_default_reach(region, reach), is_doubled_from(32, step)
+  require step == 32 or is_blocked_out_to(region, step / 4)
 
   claim step <= reach
 

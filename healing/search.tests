@@ -3,7 +3,8 @@ import ./picture { Layout }
 import ./sketches { Scatter, Scribble, Sketch }
 
 fn search(photo: Photo, sketch: Sketch, radius: Size? = none) -> Offset? {
-  best_source(photo.picture(), Flaw.of(sketch.mask()) else panic("the mask is empty"), radius)
+  region = sketch.region()
+  best_source(photo.picture(), Flaw.of(region, region.runs) else panic("the mask is empty"), radius)
 }
 
 // The variance of the borders' difference, worked out from every pair of pixels.

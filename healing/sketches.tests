@@ -3,6 +3,7 @@
 import random
 import ./geometry { Offset, Point }
 import ./mask { Mask }
+import ./scene { Region, Scene }
 
 pub data Sketch { bytes: List<u8>, width: Size, height: Size } where bytes.size == width * height
 
@@ -37,6 +38,10 @@ pub fn Scatter.sketch(self, spread: Size, width: Size, seed: u8) -> Sketch {
 }
 
 pub fn Sketch.mask(self) -> Mask { Mask { bytes: @bytes, width: @width, height: @height } }
+
+pub fn Sketch.scene(self) -> Scene { Scene { mask: @mask() } }
+
+pub fn Sketch.region(self) -> Region { @scene().whole() }
 
 pub fn Sketch.contains(self, x: Int, y: Int) -> Bool { 0 <= x < @width and 0 <= y < @height }
 

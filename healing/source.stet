@@ -1,88 +1,90 @@
 // Decides which sources qualify. A source is the flaw and its border, moved by an offset. It
-// qualifies if it's wholly inside the picture, and includes no masked pixel.
+// qualifies if it's wholly inside the picture, and includes no masked pixel and none of the
+// subject.
 
 import ./geometry { Offset, Rect }
-import ./mask { Mask, Run, are_in_order }
+import ./mask { Mask, Run }
+import ./scene { Region, Scene }
 
-// The rule, pixel by pixel: whatever is within two pixels of a masked one has a source that's
-// inside the picture and isn't masked.
-pub spec fn is_source(mask: Mask, dx: Int, dy: Int) -> Bool {
-  every y in 0..mask.height {
-    every x in 0..mask.width {
-      if mask.is_masked(x, y) { is_clear(mask, x - 2, y - 2, x + 3, y + 3, dx, dy) }
-    }
-  }
-}
-
-// Whether that's so for each of the picture's pixels in a rectangle.
-spec fn is_clear(
-  mask: Mask,
-  left: Int,
-  top: Int,
-  right: Int,
-  bottom: Int,
-  dx: Int,
-  dy: Int,
-) -> Bool {
-  every y in top..bottom {
-    every x in left..right {
-      if mask.is_inside(x, y) {
-        mask.is_inside(x + dx, y + dy) and not mask.is_masked(x + dx, y + dy)
+// The rule, pixel by pixel: whatever backdrop is within two pixels of the flaw has a clean source.
+pub spec fn is_source(region: Region, dx: Int, dy: Int) -> Bool {
+  every run in region.runs {
+    every y in run.y - 2..run.y + 3 {
+      every x in run.left - 2..run.right + 2 {
+        if region.scene.is_backdrop(x, y) { region.scene.is_clean(x + dx, y + dy) }
       }
     }
   }
 }
 
-spec fn is_run_clear(mask: Mask, run: Run, dx: Int, dy: Int) -> Bool {
-  is_clear(mask, run.left - 2, run.y - 2, run.right + 2, run.y + 3, dx, dy)
+// Whether each pixel of `area` has a clean source.
+spec fn is_clear(scene: Scene, area: Rect, dx: Int, dy: Int) -> Bool {
+  misses(scene.mask, area, dx, dy) and if scene.subject is some(it) { misses(it, area, dx, dy) }
 }
 
-spec fn are_sources(offsets: [Offset], mask: Mask, window: Rect) -> Bool {
-  every it in offsets {
-    is_source(mask, it.dx, it.dy) and window.contains(it.dx, it.dy)
+// Whether the source of `area` is inside the picture, and has no pixel of one of the two masks.
+spec fn misses(mask: Mask, area: Rect, dx: Int, dy: Int) -> Bool {
+  every y in area.top..area.bottom {
+    every x in area.left..area.right {
+      mask.is_inside(x + dx, y + dy) and not mask.is_masked(x + dx, y + dy)
+    }
   }
 }
 
-spec fn has_every_source(sources: [Offset], mask: Mask, window: Rect) -> Bool {
+spec fn are_sources(offsets: [Offset], region: Region, window: Rect) -> Bool {
+  every it in offsets {
+    is_source(region, it.dx, it.dy) and window.contains(it.dx, it.dy)
+  }
+}
+
+spec fn has_every_source(sources: [Offset], region: Region, window: Rect) -> Bool {
   every dy in window.top..window.bottom {
     every dx in window.left..window.right {
-      if is_source(mask, dx, dy) { sources.has(Offset { dx, dy }) }
+      if is_source(region, dx, dy) { sources.has(Offset { dx, dy }) }
     }
   }
 }
 
 // Whether every source keeps `area` inside the picture.
-spec fn is_kept_inside(mask: Mask, area: Rect) -> Bool {
+spec fn is_kept_inside(region: Region, area: Rect) -> Bool {
   every dx: Int, dy: Int {
-    if is_source(mask, dx, dy) {
+    if is_source(region, dx, dy) {
       0 <= area.left + dx
-        and area.right + dx <= mask.width
+        and area.right + dx <= region.scene.mask.width
         and 0 <= area.top + dy
-        and area.bottom + dy <= mask.height
+        and area.bottom + dy <= region.scene.mask.height
     }
   }
 }
 
-// A mask that covers something, with its runs.
-pub type Flaw { pub readonly mask: Mask, pub readonly runs: List<Run>, pub readonly bounds: Rect }
-  claim every run in @runs { @mask.covers(run) }
-  claim @mask.is_listed(@runs, @mask.height) and are_in_order(@runs)
-  claim is_kept_inside(@mask, @bounds)
-
-// Returns none if no pixel is masked. `bounds` holds the flaw and its border.
-pub fn Flaw.of(mask: Mask) -> Flaw? {
-  claim if result is some(flaw) { flaw.mask == mask }
-  claim (result is none) == every byte in mask.bytes { byte == 0 }
-
-  runs = mask.runs()
-  prove every run in runs { is_kept_inside(mask, mask.surroundings(run)) } by {
-    run_is_kept_inside(mask, run)
+// A region that's to have one source. `areas` together hold it and its border, and `bounds` holds
+// those.
+pub type Flaw {
+  pub readonly region: read Region,
+  areas: List<Rect>,
+  bounds: Rect,
+  obstacles: [Run],
+}
+  claim every area in @areas { area.left < area.right and area.top < area.bottom }
+  claim every dx: Int, dy: Int {
+    is_source(@region, dx, dy) == every area in @areas { is_clear(@region.scene, area, dx, dy) }
   }
 
-  var bounds = mask.surroundings(try runs.first())
-  for run in runs { bounds = bounds.joined(mask.surroundings(run)) }
+  claim is_kept_inside(@region, @bounds)
+  claim every run in @obstacles { @region.scene.is_obstacle(run) }
 
-  Flaw { mask, runs, bounds }
+// Returns none if the region is empty. The scene's `obstacles` only serve to speed up the search.
+pub fn Flaw.of(region: Region, obstacles: [Run]) -> Flaw? {
+  proved require every run in obstacles { region.scene.is_obstacle(run) }
+
+  claim if result is some(flaw) { flaw.region == region }
+  claim (result is none) == region.runs.is_empty()
+
+  areas = region.runs.flat_map(run => region.scene.surroundings(run))
+  var bounds = try areas.first()
+  for area in areas { bounds = bounds.joined(area) }
+
+  Flaw { region, areas, bounds, obstacles }
 }
 
 // The offsets that keep the source inside the picture, with dx across and dy down.
@@ -90,49 +92,49 @@ pub fn Flaw.leeway(self) -> Rect {
   Rect {
     left: -@bounds.left,
     top: -@bounds.top,
-    right: @mask.width - @bounds.right + 1,
-    bottom: @mask.height - @bounds.bottom + 1,
+    right: @region.scene.mask.width - @bounds.right + 1,
+    bottom: @region.scene.mask.height - @bounds.bottom + 1,
   }
 }
 
 pub fn Flaw.qualifies(self, offset: Offset) -> Bool {
-  claim result == is_source(@mask, offset.dx, offset.dy)
+  claim result == is_source(@region, offset.dx, offset.dy)
 
-  @leeway().contains(offset.dx, offset.dy) and @overlap(offset, @runs.size / 2) is none
+  @leeway().contains(offset.dx, offset.dy) and @overlap(offset, @areas.size / 2) is none
 }
 
 // Returns the first `limit` sources in `window` that qualify, in reading order.
 pub fn Flaw.sources(self, window: Rect, limit: Size) -> List<Offset> {
   require limit >= 1
 
-  claim are_sources(result, @mask, window)
+  claim are_sources(result, @region, window)
 
   // A list that's shorter has them all.
-  claim if result.size < limit { has_every_source(result, @mask, window) }
+  claim if result.size < limit { has_every_source(result, @region, window) }
 
   offsets = window.intersection(@leeway())
 
-  // In a flaw of one piece, the run that overlaps at one offset is next to the one that did at the
+  // In a flaw of one piece, the area that overlaps at one offset is next to the one that did at the
   // offset before it, or above it. In dust it could be any, so the further off the suspect was, the
   // more of the row is left to the sieve.
   var sources = List<Offset>(), suspect_above = 0
   for dy in offsets.top..offsets.bottom {
-    invariant are_sources(sources, @mask, window)
-    invariant has_every_source(sources, @mask, Rect { ..offsets, bottom: dy })
+    invariant are_sources(sources, @region, window)
+    invariant has_every_source(sources, @region, Rect { ..offsets, bottom: dy })
 
     var dx = offsets.left, suspect = suspect_above, sieve = Sieve.of(offsets, dy)
     while dx < offsets.right {
-      invariant are_sources(sources, @mask, window)
-      invariant has_every_source(sources, @mask, Rect { ..offsets, bottom: dy })
+      invariant are_sources(sources, @region, window)
+      invariant has_every_source(sources, @region, Rect { ..offsets, bottom: dy })
       invariant every passed in offsets.left..dx {
-        if is_source(@mask, passed, dy) { sources.has(Offset { dx: passed, dy }) }
+        if is_source(@region, passed, dy) { sources.has(Offset { dx: passed, dy }) }
       }
 
-      invariant sieve.is_sound(@mask)
+      invariant sieve.is_sound(@region)
 
       if @overlap(Offset { dx, dy }, suspect) is some(overlap) {
-        sieve.sift(self, pairs_per_run * ((overlap.run - suspect).abs() + 1))
-        suspect = overlap.run
+        sieve.sift(self, pairs_per_area * ((overlap.area - suspect).abs() + 1))
+        suspect = overlap.area
         if dx == offsets.left { suspect_above = suspect }
         dx = sieve.next_open(min(dx + overlap.depth, offsets.right))
       } else {
@@ -152,45 +154,45 @@ pub fn Flaw.sources(self, window: Rect, limit: Size) -> List<Offset> {
   sources
 }
 
-// A run whose source includes a masked pixel, and will until it has moved `depth` to the right.
-data Overlap { run: Size, depth: Size }
+// An area whose source isn't clean, and won't be until it has moved `depth` to the right.
+data Overlap { area: Size, depth: Size }
 
-// Returns none if the source includes no masked pixel. It looks outward from the run `suspect`.
+// Returns none if the whole source is clean. It looks outward from the area `suspect`.
 fn Flaw.overlap(self, offset: Offset, suspect: Size) -> Overlap? {
-  require @leeway().contains(offset.dx, offset.dy), suspect < @runs.size
+  require @leeway().contains(offset.dx, offset.dy), suspect < @areas.size
 
-  claim if result is none { is_source(@mask, offset.dx, offset.dy) }
+  claim if result is none { is_source(@region, offset.dx, offset.dy) }
   claim if result is some(it) {
     it.depth > 0
-      and every dx in offset.dx..offset.dx + it.depth { not is_source(@mask, dx, offset.dy) }
+      and every dx in offset.dx..offset.dx + it.depth { not is_source(@region, dx, offset.dy) }
   }
 
+  scene = @region.scene
   var start = suspect, end = suspect
-  while end - start < @runs.size {
-    invariant every i in start..end { is_run_clear(@mask, @runs[i], offset.dx, offset.dy) }
+  while end - start < @areas.size {
+    invariant every i in start..end { is_clear(scene, @areas[i], offset.dx, offset.dy) }
 
-    is_onward = start == 0 or (end < @runs.size and end - suspect <= suspect - start)
-    run = if is_onward { end } else { start - 1 }
-    depth = overlap_depth(@mask, @runs[run], offset)
-    prove every dx in offset.dx..offset.dx + depth { not is_source(@mask, dx, offset.dy) } by {
-      source_clears_run(@mask, @runs[run], dx, offset.dy)
+    is_onward = start == 0 or (end < @areas.size and end - suspect <= suspect - start)
+    area = if is_onward { end } else { start - 1 }
+    var depth = overlap_depth(scene.mask, @areas[area], offset)
+    if scene.subject is some(subject) {
+      depth = max(depth, overlap_depth(subject, @areas[area], offset))
     }
 
-    if depth > 0 { return Overlap { run, depth } }
+    if depth > 0 { return Overlap { area, depth } }
     if is_onward { end += 1 } else { start -= 1 }
   }
 
   none
 }
 
-// Returns 0 if the source of one run and its border includes no masked pixel.
-fn overlap_depth(mask: Mask, run: Run, offset: Offset) -> Size {
-  claim if result == 0 { is_run_clear(mask, run, offset.dx, offset.dy) }
-  claim every dx in offset.dx..offset.dx + result { not is_run_clear(mask, run, dx, offset.dy) }
+// Returns 0 if the source of one area includes no pixel of `mask`.
+fn overlap_depth(mask: Mask, area: Rect, offset: Offset) -> Size {
+  claim if result == 0 { misses(mask, area, offset.dx, offset.dy) }
+  claim every dx in offset.dx..offset.dx + result { not misses(mask, area, dx, offset.dy) }
 
-  area = mask.surroundings(run)
   for y in area.top..area.bottom {
-    invariant is_clear(mask, run.left - 2, run.y - 2, run.right + 2, y, offset.dx, offset.dy)
+    invariant misses(mask, Rect { ..area, bottom: y }, offset.dx, offset.dy)
 
     stretch = mask.row(y + offset.dy)[area.left + offset.dx..area.right + offset.dx]
     if stretch.find_last_where(byte => byte != 0) is some(last) { return last + 1 }
@@ -202,34 +204,35 @@ fn overlap_depth(mask: Mask, run: Run, offset: Offset) -> Size {
 // How far a source can move to the right and still qualify, up to `most`. This only reads what it
 // would move onto, which for a broad stain is far less than the whole of each source.
 fn Flaw.clearance(self, source: Offset, most: Size) -> Size {
-  proved require is_source(@mask, source.dx, source.dy)
+  proved require is_source(@region, source.dx, source.dy)
 
   claim result <= most
-  claim every dx in source.dx..source.dx + result + 1 { is_source(@mask, dx, source.dy) }
+  claim every dx in source.dx..source.dx + result + 1 { is_source(@region, dx, source.dy) }
 
+  scene = @region.scene
   var room = most
-  for done, run in @runs {
+  for done, area in @areas {
     invariant every dx in source.dx..source.dx + room + 1 {
-      every i in 0..done { is_run_clear(@mask, @runs[i], dx, source.dy) }
+      every i in 0..done { is_clear(scene, @areas[i], dx, source.dy) }
     }
 
-    room = run_clearance(@mask, run, source, room)
+    room = area_clearance(scene.mask, area, source, room)
+    if scene.subject is some(subject) { room = area_clearance(subject, area, source, room) }
   }
 
   room
 }
 
-fn run_clearance(mask: Mask, run: Run, source: Offset, most: Size) -> Size {
-  proved require is_run_clear(mask, run, source.dx, source.dy)
+fn area_clearance(mask: Mask, area: Rect, source: Offset, most: Size) -> Size {
+  proved require misses(mask, area, source.dx, source.dy)
 
   claim result <= most
-  claim every dx in source.dx..source.dx + result + 1 { is_run_clear(mask, run, dx, source.dy) }
+  claim every dx in source.dx..source.dx + result + 1 { misses(mask, area, dx, source.dy) }
 
-  area = mask.surroundings(run)
   var room = most
   for y in area.top..area.bottom {
     invariant every dx in source.dx..source.dx + room + 1 {
-      is_clear(mask, run.left - 2, run.y - 2, run.right + 2, y, dx, source.dy)
+      misses(mask, Rect { ..area, bottom: y }, dx, source.dy)
     }
 
     ahead = mask.row(y + source.dy)[area.right + source.dx..area.right + source.dx + room]
@@ -239,17 +242,18 @@ fn run_clearance(mask: Mask, run: Run, source: Offset, most: Size) -> Size {
   room
 }
 
-// The sieve gets through about this many pairs of runs while `overlap` looks one run further each
-// way. Giving the two equal time keeps the sieve from costing much where it's of no use.
-const pairs_per_run = 16
+// The sieve gets through about this many pairs of an area and an obstacle while `overlap` looks one
+// area further each way. Giving the two equal time keeps the sieve from costing much where it's of
+// no use.
+const pairs_per_area = 16
 
-// Rules out offsets in one row, from `left` on. Taking a run along the whole row finds everything
+// Rules out offsets in one row, from `left` on. Taking an area along the whole row finds everything
 // that it lands on, for little more than it costs to try at one offset. An offset that's still open
 // may not qualify either.
 type Sieve { left: Int, dy: Int, is_blocked: List<Bool>, turn: u32 = 0, budget: Int = 0 }
 
-spec fn Sieve.is_sound(self, mask: Mask) -> Bool {
-  every i, is_blocked in @is_blocked { not (is_blocked and is_source(mask, @left + i, @dy)) }
+spec fn Sieve.is_sound(self, region: Region) -> Bool {
+  every i, is_blocked in @is_blocked { not (is_blocked and is_source(region, @left + i, @dy)) }
 }
 
 fn Sieve.of(offsets: Rect, dy: Int) -> Sieve {
@@ -265,26 +269,25 @@ fn Sieve.next_open(self, dx: Int) -> Int {
   dx + (rest.find(false) else rest.size)
 }
 
-// Does about as much work as it takes to compare so many pairs of runs.
+// Does about as much work as it takes to compare so many pairs.
 fn Sieve.sift(edit self, flaw: Flaw, pairs: Int) {
-  claim if (old self).is_sound(flaw.mask) { @is_sound(flaw.mask) }
+  claim if (old self).is_sound(flaw.region) { @is_sound(flaw.region) }
 
   @budget += pairs
   while @budget > 0 {
-    // Neighboring runs rule out much the same offsets. Steps of the golden ratio keep them apart.
+    // Neighboring areas rule out much the same offsets. Steps of the golden ratio keep them apart.
     @turn = @turn +% 0x9e3779b9
-    run = flaw.runs[Int((i128(@turn) * i128(flaw.runs.size)) >> 32)]
-    area = flaw.mask.surroundings(run)
-    @budget -= pairs_per_run
+    area = flaw.areas[Int((i128(@turn) * i128(flaw.areas.size)) >> 32)]
+    @budget -= pairs_per_area
 
-    for other in flaw.runs[flaw.runs.partition_point(it => it.y < area.top + @dy)..] {
-      invariant if (old self).is_sound(flaw.mask) { @is_sound(flaw.mask) }
+    for other in flaw.obstacles[flaw.obstacles.partition_point(it => it.y < area.top + @dy)..] {
+      invariant if (old self).is_sound(flaw.region) { @is_sound(flaw.region) }
 
       if other.y >= area.bottom + @dy { break }
       prove every dx in other.left - area.right + 1..other.right - area.left {
-        not is_source(flaw.mask, dx, @dy)
+        not is_source(flaw.region, dx, @dy)
       } by {
-        source_misses_run(flaw.mask, run, other, dx, @dy)
+        obstacle_is_in_the_way(flaw.region.scene, area, other, dx, @dy)
       }
 
       start = max(other.left - area.right + 1 - @left, 0)
@@ -295,39 +298,14 @@ fn Sieve.sift(edit self, flaw: Flaw, pairs: Int) {
   }
 }
 
-// An offset that moves one run's surroundings onto another run gives no source.
-proof fn source_misses_run(mask: Mask, run: Run, other: Run, dx: Int, dy: Int) {
-  require mask.covers(run), mask.covers(other)
-  require mask.surroundings(run).top <= other.y - dy < mask.surroundings(run).bottom
-  require other.left - mask.surroundings(run).right < dx < other.right - mask.surroundings(run).left
+// An offset that moves an area onto an obstacle gives no source.
+proof fn obstacle_is_in_the_way(scene: Scene, area: Rect, other: Run, dx: Int, dy: Int) {
+  require area.left < area.right, scene.is_obstacle(other)
+  require area.top <= other.y - dy < area.bottom
+  require other.left - area.right < dx < other.right - area.left
 
-  claim not is_source(mask, dx, dy)
+  claim not is_clear(scene, area, dx, dy)
 
-  x = max(mask.surroundings(run).left, other.left - dx)
-  prove mask.is_inside(x, other.y - dy) and mask.is_masked(x + dx, other.y)
-  source_clears_run(mask, run, dx, dy)
-}
-
-// A run's surroundings are those of its pixels put together.
-proof fn source_clears_run(mask: Mask, run: Run, dx: Int, dy: Int) {
-  require mask.covers(run)
-
-  claim if is_source(mask, dx, dy) { is_run_clear(mask, run, dx, dy) }
-}
-
-// A rectangle is inside the picture if two opposite corners are.
-proof fn run_is_kept_inside(mask: Mask, run: Run) {
-  require mask.covers(run)
-
-  claim is_kept_inside(mask, mask.surroundings(run))
-
-  area = mask.surroundings(run)
-  prove every dx: Int, dy: Int {
-    if is_source(mask, dx, dy) {
-      mask.is_inside(area.left + dx, area.top + dy)
-        and mask.is_inside(area.right - 1 + dx, area.bottom - 1 + dy)
-    }
-  } by {
-    source_clears_run(mask, run, dx, dy)
-  }
+  x = max(area.left, other.left - dx)
+  prove area.contains(x, other.y - dy) and not scene.is_clean(x + dx, other.y)
 }

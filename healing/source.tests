@@ -1,13 +1,17 @@
 import ./geometry { Point }
 import ./sketches { Scribble, Sketch }
+import ./stages { Shoot, Stage }
 
-fn flaw_of(sketch: Sketch) -> Flaw { Flaw.of(sketch.mask()) else panic("the mask is empty") }
+fn flaw_of(region: Region) -> Flaw { Flaw.of(region, region.runs) else panic("the mask is empty") }
 
-test "an empty mask has no flaw" { expect Flaw.of(Sketch.drawn(["...", "..."]).mask()) is none }
+test "an empty mask has no flaw" {
+  expect Flaw.of(Sketch.drawn(["...", "..."]).region(), []) is none
+}
 
 test "a source's border must be clear of the mask and inside the picture" {
   sketch = Sketch.drawn(["..#......"])
-  flaw = flaw_of(sketch)
+  region = sketch.region()
+  flaw = flaw_of(region)
   expect not flaw.qualifies(Offset { dx: 2, dy: 0 })
   expect flaw.qualifies(Offset { dx: 3, dy: 0 })
   expect flaw.qualifies(Offset { dx: 4, dy: 0 })
@@ -16,17 +20,18 @@ test "a source's border must be clear of the mask and inside the picture" {
 
 test "a source has the flaw's shape, so a slanting cable's lies close beside it" {
   sketch = Sketch.of(60, 60, (x, y) => x == y and 10 <= x < 50)
-  expect flaw_of(sketch).qualifies(Offset { dx: 3, dy: -2 })
+  expect flaw_of(sketch.region()).qualifies(Offset { dx: 3, dy: -2 })
 }
 
 test "an overlap in any one row of a tall flaw is found" (row: u8) {
   sketch = Sketch.of(20, 256, (x, y) => x == 2 or (x == 8 and y == row))
-  expect not flaw_of(sketch).qualifies(Offset { dx: 6, dy: 0 })
+  expect not flaw_of(sketch.region()).qualifies(Offset { dx: 6, dy: 0 })
 }
 
 test "the sources that qualify are those that a search of each pixel finds" (scribble: Scribble) {
   sketch = scribble.sketch()
-  flaw = flaw_of(sketch)
+  region = sketch.region()
+  flaw = flaw_of(region)
   var found = List<Offset>()
   for dy in -20..=20 {
     for dx in -20..=20 {
@@ -42,5 +47,29 @@ test "skipping past an overlap never misses a source" (scribble: Scribble, size:
   radius = Int(size % 21)
   window = Rect.around(Point { x: 0, y: 0 }, radius)
   limit = each(1, 7, 1000)
-  expect flaw_of(sketch).sources(window, limit) == sketch.sources(radius).first_items(limit)
+  expect flaw_of(sketch.region()).sources(window, limit)
+    == sketch.sources(radius).first_items(limit)
+}
+
+test "the subject beside a flaw needs no source, so that may lie on the subject or off the picture" {
+  stage = Stage.drawn([".SS#SS.S#"])
+  region = Region.of(stage.scene(), [Run { y: 0, left: 3, right: 4 }])
+  window = Rect.around(Point { x: 0, y: 0 }, 9)
+  expect flaw_of(region).sources(window, 9) == [Offset { dx: -3, dy: 0 }, Offset { dx: 3, dy: 0 }]
+}
+
+test "a source keeps clear of the subject, and of the rest of the mask" (shoot: Shoot) {
+  stage = shoot.stage()
+  runs = stage.scene().whole().runs
+  obstacles = stage.scene().obstacles(runs)
+  for points in stage.flaws() {
+    own = runs.filter(run => points.has(Point { x: run.left, y: run.y }))
+    region = Region.of(stage.scene(), own)
+    flaw = Flaw.of(region, obstacles) else panic("the flaw is empty")
+    expected = stage.sources_of(points, 32)
+    expect flaw.sources(Rect.around(Point { x: 0, y: 0 }, 32), 5000) == expected
+
+    offsets = List.filled_by(65 * 65, i => Offset { dx: i % 65 - 32, dy: i / 65 - 32 })
+    expect offsets.filter(offset => flaw.qualifies(offset)) == expected
+  }
 }

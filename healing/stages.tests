@@ -1,6 +1,6 @@
 // A mask and a subject for tests, and their rules worked out the slow and obvious way.
 
-import ./geometry { Point }
+import ./geometry { Offset, Point }
 import ./mask { Run }
 import ./photos { noise }
 import ./scene { Scene }
@@ -30,8 +30,48 @@ pub fn Stage.flawed_points(self) -> List<Point> {
   @sketch.masked_points().filter(point => @is_backdrop(point.x, point.y))
 }
 
+// Each flaw's pixels, in reading order.
+pub fn Stage.flaws(self) -> List<List<Point>> {
+  var flaws = List<List<Point>>(), rest = @flawed_points()
+  while not rest.is_empty() {
+    flaw = reached([rest[0]], rest, are_near)
+    rest.retain(point => not flaw.has(point))
+    flaws.push(flaw)
+  }
+
+  flaws
+}
+
+// Those of `points` that a chain of steps leads to from one of `starts`.
+fn reached(starts: [Point], points: [Point], is_step: fn(Point, Point) -> Bool) -> List<Point> {
+  var seen = Set.of(starts), waiting = copy starts
+  while waiting.pop() is some(here) {
+    for point in points {
+      if is_step(here, point) and not seen.has(point) {
+        seen.add(point)
+        waiting.push(point)
+      }
+    }
+  }
+
+  points.filter(point => seen.has(point))
+}
+
 pub fn Stage.border_of(self, flaw: [Point]) -> List<Point> {
   @sketch.points().filter(p => @is_clean(p.x, p.y) and flaw.any(q => are_near(p, q)))
+}
+
+// Every source within `radius` that qualifies, found by trying each pixel at each offset.
+pub fn Stage.sources_of(self, flaw: [Point], radius: Int) -> List<Offset> {
+  patch = flaw + @border_of(flaw)
+  var sources = List<Offset>()
+  for dy in -radius..=radius {
+    for dx in -radius..=radius {
+      if patch.all(p => @is_clean(p.x + dx, p.y + dy)) { sources.push(Offset { dx, dy }) }
+    }
+  }
+
+  sources
 }
 
 fn are_near(p: Point, q: Point) -> Bool { (p.x - q.x).abs() <= 2 and (p.y - q.y).abs() <= 2 }
