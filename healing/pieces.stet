@@ -1,0 +1,50 @@
+// Divides the flawed pixels into flaws.
+
+import graph { UnionFind }
+import ./mask { Run, border_width }
+import ./scene { Region }
+
+// Pixels that are at most two apart, both across and down, belong to the same flaw. So no flaw has
+// a pixel where another's border would be. They're returned in reading order of their first pixels.
+pub fn flaws_in(whole: Region) -> List<Region> {
+  firsts = first_runs(whole.runs, are_near)
+  var flaws = List<List<Run>>(), flaw_of = List<Int>()
+  for i, run in whole.runs {
+    if firsts[i] == i {
+      flaw_of.push(flaws.size)
+      flaws.push([run])
+    } else {
+      flaw = flaw_of[firsts[i]]
+      flaw_of.push(flaw)
+      flaws[flaw].push(run)
+    }
+  }
+
+  flaws.map(runs => Region.of(whole.scene, runs))
+}
+
+fn are_near(a: Run, b: Run) -> Bool { max(apart_across(a, b), (a.y - b.y).abs()) <= border_width }
+
+// How far it is across from one run to the nearest pixel of another.
+fn apart_across(a: Run, b: Run) -> Int { max(max(a.left, b.left) - min(a.right, b.right) + 1, 0) }
+
+// Returns the first run of the piece that each is in. Runs are in one piece if they're joined, or a
+// chain of others joins them. Only those that are near each other can be joined.
+fn first_runs(runs: [Run], are_joined: fn(Run, Run) -> Bool) -> List<Size> {
+  // The runs that are near in any one row above come in reading order, so one cursor finds them
+  // all.
+  var sets = UnionFind.new()
+  for rows_up in 0..=border_width {
+    var start = 0
+    for i, run in runs {
+      y = run.y - rows_up
+      while (runs[start].y, runs[start].right) <= (y, run.left - border_width) { start += 1 }
+      for j in start..i {
+        if runs[j].y > y or not are_near(run, runs[j]) { break }
+        if are_joined(run, runs[j]) { _ = sets.union(i, j) }
+      }
+    }
+  }
+
+  sets.labels(runs.size)
+}
