@@ -86,7 +86,7 @@ export fn heal(
       mask_of(layout, mask).has_just(points)
         and is_blend(
           Picture { samples: old samples, layout },
-          mask_of(layout, mask),
+          Scene { mask: mask_of(layout, mask) },
           points,
           result.source,
           blended,

@@ -4,11 +4,11 @@
 // correction.
 
 import parallel
-import ./geometry { Offset, Point, Rect }
+import ./geometry { Offset, Point }
 import ./grid { Contact, Grid }
-import ./mask { Mask, points_follow_runs, points_of }
+import ./mask { points_follow_runs, points_of }
 import ./picture { Picture }
-import ./scene { Region }
+import ./scene { Region, Scene }
 import ./solver { Solver, is_settled }
 
 // `samples` has the masked pixels' new values, in reading order. `clipped` counts those that had to
@@ -18,14 +18,14 @@ pub data Blend { samples: List<u16>, clipped: Size }
 // Whether each of `points` has its source's sample plus a correction, in every channel.
 pub spec fn is_blend(
   picture: Picture,
-  mask: Mask,
+  scene: Scene,
   points: [Point],
   offset: Offset,
   blended: [u16],
 ) -> Bool {
   every channel in 0..picture.layout.channels {
     any correction: List<F64> {
-      is_correction(picture, mask, points, offset, channel, correction)
+      is_correction(picture, scene, points, offset, channel, correction)
         and is_corrected(picture, points, offset, channel, correction, blended)
     }
   }
@@ -51,14 +51,14 @@ spec fn is_corrected(
 // the source as its value at each unmasked neighbor.
 spec fn is_correction(
   picture: Picture,
-  mask: Mask,
+  scene: Scene,
   points: [Point],
   offset: Offset,
   channel: Int,
   correction: [F64],
 ) -> Bool {
   any grid: Grid, loads: List<Int> {
-    grid.is_of(points, Rect { left: 0, top: 0, right: mask.width, bottom: mask.height })
+    grid.is_of(points, scene)
       and every i, load in loads { load == load_on(i, grid.contacts, picture, offset, channel) }
       and is_settled(grid.cells, loads.map(load => F64(load)), correction)
   }
@@ -82,13 +82,13 @@ spec fn load_on(
 // Returns none if the solver doesn't settle.
 pub fn blend(picture: Picture, region: Region, offset: Offset, max_iterations: Size) -> Blend? {
   claim if result is some(it) {
-    is_blend(picture, region.scene.mask, points_of(region.runs), offset, it.samples)
+    is_blend(picture, region.scene, points_of(region.runs), offset, it.samples)
   }
 
   // It only gives up if the solver does, on the rough solution or on a channel.
   claim if result is none {
     points = masked_points(region)
-    grid = Grid.of(points, region.scene.mask.frame())
+    grid = Grid.of(points, region.scene)
     if Solver.new(grid.cells, points, max_iterations) is some(solver) {
       any channel in 0..picture.layout.channels {
         solver.solve(loads_of(picture, grid, offset, channel).map(load => F64(load))) is none
@@ -99,7 +99,7 @@ pub fn blend(picture: Picture, region: Region, offset: Offset, max_iterations: S
   Picture { samples, layout } = picture
   shift = layout.shift(offset)
   points = masked_points(region)
-  grid = Grid.of(points, region.scene.mask.frame())
+  grid = Grid.of(points, region.scene)
   solver = try Solver.new(grid.cells, points, max_iterations)
 
   corrections = parallel.filled_by(layout.channels, channel => {
@@ -108,7 +108,7 @@ pub fn blend(picture: Picture, region: Region, offset: Offset, max_iterations: S
 
   prove every channel, solution in corrections {
     if solution is some(correction) {
-      is_correction(picture, region.scene.mask, points, offset, channel, correction)
+      is_correction(picture, region.scene, points, offset, channel, correction)
     }
   }
 

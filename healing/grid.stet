@@ -1,6 +1,7 @@
 // Laplace's equation on the masked pixels: a cell for each, linked to its four neighbors.
 
-import ./geometry { Point, Rect, is_in_order }
+import ./geometry { Point, is_in_order }
+import ./scene { Scene }
 
 // A side with no cell beyond it has a weight of 0, and links to its own cell so that it can be read
 // like the others.
@@ -28,19 +29,19 @@ pub data Contact { cell: Size, outside: Point }
 pub data Grid { cells: List<Cell>, contacts: List<Contact> }
 
 // Whether this is Laplace's equation on `points`.
-pub spec fn Grid.is_of(self, points: [Point], frame: Rect) -> Bool {
+pub spec fn Grid.is_of(self, points: [Point], scene: Scene) -> Bool {
   @cells.size == points.size
-    and every i, cell in @cells { is_cell_of(cell, i, points, frame, 4) }
-    and are_contacts_of(@contacts, points, frame, points.size, 0)
+    and every i, cell in @cells { is_cell_of(cell, i, points, scene, 4) }
+    and are_contacts_of(@contacts, points, scene, points.size, 0)
 }
 
-// Whether a cell counts each neighbor that's in the frame, and is linked to those that have cells
+// Whether a cell counts each neighbor that's backdrop, and is linked to those that have cells
 // too. This is about its first `sides` sides, and the rest are unlinked.
-spec fn is_cell_of(cell: Cell, i: Int, points: [Point], frame: Rect, sides: Int) -> Bool {
+spec fn is_cell_of(cell: Cell, i: Int, points: [Point], scene: Scene, sides: Int) -> Bool {
   point = points.get(i) else return false
-  identical(cell.diagonal, neighbor_count(point, frame, sides)) and every side, link in cell.links {
+  identical(cell.diagonal, neighbor_count(point, scene, sides)) and every side, link in cell.links {
     if side < sides
-        and has_neighbor(point, frame, side)
+        and has_neighbor(point, scene, side)
         and points.any(it => side_of(point, it) == side) {
       link.weight == 1.0 and link.cell < points.size and side_of(point, points[link.cell]) == side
     } else {
@@ -49,12 +50,12 @@ spec fn is_cell_of(cell: Cell, i: Int, points: [Point], frame: Rect, sides: Int)
   }
 }
 
-// Whether there's just one contact for each neighbor that's in the frame and has no cell. This is
+// Whether there's just one contact for each neighbor that's backdrop and has no cell. This is
 // about the first `cells` cells, and the first `sides` sides of the next.
 spec fn are_contacts_of(
   contacts: [Contact],
   points: [Point],
-  frame: Rect,
+  scene: Scene,
   cells: Int,
   sides: Int,
 ) -> Bool {
@@ -62,8 +63,7 @@ spec fn are_contacts_of(
     is_due = points.get(contact.cell) is some(point)
       and side_of(point, contact.outside)
         < (if contact.cell < cells { 4 } else if contact.cell == cells { sides } else { 0 })
-      and frame.left <= contact.outside.x < frame.right
-      and frame.top <= contact.outside.y < frame.bottom
+      and scene.is_backdrop(contact.outside.x, contact.outside.y)
       and not points.has(contact.outside)
 
     contacts.count_of(contact) == if is_due { 1 } else { 0 }
@@ -81,24 +81,22 @@ spec fn side_of(point: Point, other: Point) -> Int {
   }
 }
 
-spec fn has_neighbor(point: Point, frame: Rect, side: Int) -> Bool {
-  0 <= side < 4
-    and frame.left <= point.x + steps[side].x < frame.right
-    and frame.top <= point.y + steps[side].y < frame.bottom
+spec fn has_neighbor(point: Point, scene: Scene, side: Int) -> Bool {
+  0 <= side < 4 and scene.is_backdrop(point.x + steps[side].x, point.y + steps[side].y)
 }
 
-spec fn neighbor_count(point: Point, frame: Rect, sides: Int) -> F64 {
+spec fn neighbor_count(point: Point, scene: Scene, sides: Int) -> F64 {
   if sides <= 0 { return 0.0 }
-  earlier = neighbor_count(point, frame, sides - 1)
-  if has_neighbor(point, frame, sides - 1) { earlier + 1.0 } else { earlier }
+  earlier = neighbor_count(point, scene, sides - 1)
+  if has_neighbor(point, scene, sides - 1) { earlier + 1.0 } else { earlier }
 }
 
-// `points` are the masked pixels, in reading order. Nothing is fixed beyond `frame`, so where the
-// mask reaches the picture's edge, a cell just has fewer neighbors.
-pub fn Grid.of(points: [Point], frame: Rect) -> Grid {
+// `points` are the masked pixels, in reading order. Nothing is fixed beyond the backdrop, so where
+// the mask reaches the subject or the picture's edge, a cell just has fewer neighbors.
+pub fn Grid.of(points: [Point], scene: Scene) -> Grid {
   proved require is_in_order(points)
 
-  claim result.is_of(points, frame)
+  claim result.is_of(points, scene)
 
   var cells = List<Cell>(), contacts = List<Contact>()
 
@@ -109,12 +107,12 @@ pub fn Grid.of(points: [Point], frame: Rect) -> Grid {
 
     var cell = Cell.unlinked(i)
     for side, step in steps {
-      invariant is_cell_of(cell, i, points, frame, side)
-      invariant are_contacts_of(contacts, points, frame, i, side)
+      invariant is_cell_of(cell, i, points, scene, side)
+      invariant are_contacts_of(contacts, points, scene, i, side)
       invariant are_behind(cursors, points, point)
 
       neighbor = Point { x: point.x + step.x, y: point.y + step.y }
-      if not frame.contains(neighbor.x, neighbor.y) { continue }
+      if not scene.has_backdrop_at(neighbor.x, neighbor.y) { continue }
       cell.diagonal += 1.0
 
       edit at = cursors[side]

@@ -1,9 +1,10 @@
 import ./sketches { Scribble }
+import ./stages { Stage }
 
 test "a cell is linked to its masked neighbors, and touches the rest" (scribble: Scribble) {
   sketch = scribble.sketch()
   points = sketch.masked_points()
-  grid = Grid.of(points, sketch.mask().frame())
+  grid = Grid.of(points, sketch.scene())
   var contacts = List<Contact>()
   for i, point in points {
     var expected = Cell.unlinked(i)
@@ -21,4 +22,14 @@ test "a cell is linked to its masked neighbors, and touches the rest" (scribble:
   }
 
   expect grid.contacts == contacts
+}
+
+test "the subject is no cell's neighbor" {
+  stage = Stage.drawn([".S.S", "$##.", ".SS."])
+  grid = Grid.of(stage.flawed_points(), stage.scene())
+  expect grid.cells.map(cell => cell.diagonal) == [1.0, 3.0]
+  expect grid.contacts == [
+    Contact { cell: 1, outside: Point { x: 2, y: 0 } },
+    Contact { cell: 1, outside: Point { x: 3, y: 1 } },
+  ]
 }

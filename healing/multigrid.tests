@@ -1,7 +1,7 @@
 import math
 import ./grid { Grid }
 import ./photos { noise }
-import ./sketches { Scribble }
+import ./sketches { Scribble, Sketch }
 
 test "each point is merged into its own square, and the squares are in order" (scribble: Scribble) {
   points = scribble.sketch().masked_points()
@@ -16,7 +16,8 @@ test "the estimate is symmetric and positive, as conjugate gradients needs" (scr
   points = sketch.masked_points()
 
   // The wider frame gives even a full mask a pixel to hold on to.
-  cells = Grid.of(points, sketch.mask().frame().grown(1)).cells
+  wider = Sketch.of(sketch.width + 2, sketch.height + 2, (x, y) => sketch.is_masked(x - 1, y - 1))
+  cells = Grid.of(wider.masked_points(), wider.scene()).cells
   multigrid = Multigrid.of(cells, points)
   a = points.map(point => F64(noise(point.x, point.y, 1)) / 65536.0 - 0.5)
   b = points.map(point => F64(noise(point.x, point.y, 2)) / 65536.0 - 0.5)

@@ -2,9 +2,7 @@ import ./grid { Grid }
 import ./photos { noise }
 import ./sketches { Scribble, Sketch }
 
-fn cells_of(sketch: Sketch) -> List<Cell> {
-  Grid.of(sketch.masked_points(), sketch.mask().frame()).cells
-}
+fn cells_of(sketch: Sketch) -> List<Cell> { Grid.of(sketch.masked_points(), sketch.scene()).cells }
 
 fn solver_for(cells: [Cell], sketch: Sketch, max_iterations: Size) -> Solver? {
   Solver.new(cells, sketch.masked_points(), max_iterations)
