@@ -96,34 +96,65 @@ pub fn blend(picture: Picture, region: Region, offset: Offset, max_iterations: S
     }
   }
 
-  Picture { samples, layout } = picture
-  shift = layout.shift(offset)
   points = masked_points(region)
   grid = Grid.of(points, region.scene)
   solver = try Solver.new(grid.cells, points, max_iterations)
 
-  corrections = parallel.filled_by(layout.channels, channel => {
+  solutions = parallel.filled_by(picture.layout.channels, channel => {
     solver.solve(loads_of(picture, grid, offset, channel).map(load => F64(load)))
   })
 
-  prove every channel, solution in corrections {
-    if solution is some(correction) {
-      is_correction(picture, region.scene, points, offset, channel, correction)
-    }
+  var corrections = List<List<F64>>()
+  for solution in take solutions { corrections.push(try solution) }
+
+  corrected(picture, points, offset, corrections)
+}
+
+// Repairs a region that's walled in. No light reaches it, so its equations would have no one
+// solution. Its correction is the mean by which `border` is lighter than its source.
+pub fn relight(picture: Picture, region: Region, offset: Offset, border: [Point]) -> Blend {
+  points = masked_points(region)
+  corrections = List.filled_by(picture.layout.channels, channel => {
+    List.filled(points.size, mean_excess(picture, border, offset, channel))
+  })
+
+  corrected(picture, points, offset, corrections)
+}
+
+fn mean_excess(picture: Picture, border: [Point], offset: Offset, channel: Int) -> F64 {
+  if border.is_empty() { return 0.0 }
+
+  Picture { samples, layout } = picture
+  total = border.sum(point => {
+    at = layout.index(point) + channel
+    Int(samples[at]) - Int(samples[at + layout.shift(offset)])
+  })
+
+  F64(total) / F64(border.size)
+}
+
+// Adds each channel's correction to the source.
+fn corrected(picture: Picture, points: [Point], offset: Offset, corrections: [List<F64>]) -> Blend {
+  require corrections.size == picture.layout.channels, corrections.all(it => it.size == points.size)
+
+  claim result.samples.size == points.size * picture.layout.channels
+  claim every channel, correction in corrections {
+    is_corrected(picture, points, offset, channel, correction, result.samples)
   }
 
+  Picture { samples, layout } = picture
+  shift = layout.shift(offset)
   var blended = List.filled(points.size * layout.channels, u16(0)), clipped = 0
-  for channel, solution in corrections {
+  for channel, correction in corrections {
     invariant blended.size == points.size * layout.channels
     invariant every done in 0..channel {
-      corrections[done] is some(it) and is_corrected(picture, points, offset, done, it, blended)
+      is_corrected(picture, points, offset, done, corrections[done], blended)
     }
 
-    correction = try solution
     for i, point in points {
       invariant blended.size == points.size * layout.channels
       invariant every done in 0..channel {
-        corrections[done] is some(it) and is_corrected(picture, points, offset, done, it, blended)
+        is_corrected(picture, points, offset, done, corrections[done], blended)
       }
 
       invariant is_corrected(picture, points[..i], offset, channel, correction[..i], blended)

@@ -1,8 +1,8 @@
-// Divides the flawed pixels into flaws.
+// Divides the flawed pixels into flaws, and finds the parts of a flaw that are walled in.
 
 import graph { UnionFind }
 import ./mask { Run, border_width }
-import ./scene { Region }
+import ./scene { Region, Scene }
 
 // Pixels that are at most two apart, both across and down, belong to the same flaw. So no flaw has
 // a pixel where another's border would be. They're returned in reading order of their first pixels.
@@ -22,6 +22,33 @@ pub fn flaws_in(whole: Region) -> List<Region> {
 
   flaws.map(runs => Region.of(whole.scene, runs))
 }
+
+// Returns the part of a flaw that's open and the part that's walled in. A pixel is open if steps
+// up, down, left or right through the flaw lead from it to a border pixel.
+pub fn open_and_walled_in(flaw: Region) -> (Region, Region) {
+  firsts = first_runs(flaw.runs, are_touching)
+  var is_open = List.filled(flaw.runs.size, false)
+  for i, run in flaw.runs {
+    if not is_open[firsts[i]] { is_open[firsts[i]] = touches_border(flaw.scene, run) }
+  }
+
+  var open = List<Run>(), walled_in = List<Run>()
+  for i, run in flaw.runs {
+    if is_open[firsts[i]] { open.push(run) } else { walled_in.push(run) }
+  }
+
+  (Region.of(flaw.scene, open), Region.of(flaw.scene, walled_in))
+}
+
+fn touches_border(scene: Scene, run: Run) -> Bool {
+  for x in run.left..run.right {
+    if scene.is_clean_at(x, run.y - 1) or scene.is_clean_at(x, run.y + 1) { return true }
+  }
+
+  scene.is_clean_at(run.left - 1, run.y) or scene.is_clean_at(run.right, run.y)
+}
+
+fn are_touching(a: Run, b: Run) -> Bool { apart_across(a, b) + (a.y - b.y).abs() <= 1 }
 
 fn are_near(a: Run, b: Run) -> Bool { max(apart_across(a, b), (a.y - b.y).abs()) <= border_width }
 

@@ -26,3 +26,21 @@ test "so are those of dust" (seed: u8, sparseness: u8) {
   stage = Stage { sketch, subject: Sketch.of(30, 20, (_, _) => false) }
   expect flaws_in(sketch.region()).map(flaw => points_in(flaw.runs)) == stage.flaws()
 }
+
+test "a diagonal step is no way out, to the border or to the rest of the flaw" {
+  stage = Stage.drawn([".SSSS", "S#SSS", "SS##."])
+  (open, walled_in) = open_and_walled_in(stage.scene().whole())
+  expect open.runs == [Run { y: 2, left: 2, right: 4 }]
+  expect walled_in.runs == [Run { y: 1, left: 1, right: 2 }]
+}
+
+test "the open pixels are those that a flood fill from the border finds" (shoot: Shoot) {
+  stage = shoot.stage()
+  for flaw in flaws_in(stage.scene().whole()) {
+    (open, walled_in) = open_and_walled_in(flaw)
+    expected = stage.open_part_of(points_in(flaw.runs))
+    expect points_in(open.runs) == expected
+    expect points_in(walled_in.runs)
+      == points_in(flaw.runs).filter(point => not expected.has(point))
+  }
+}

@@ -35,6 +35,12 @@ pub inline fn Scene.has_backdrop_at(self, x: Int, y: Int) -> Bool {
   @mask.frame().contains(x, y) and not (@subject is some(subject) and subject.row(y)[x] != 0)
 }
 
+pub fn Scene.is_clean_at(self, x: Int, y: Int) -> Bool {
+  claim result == @is_clean(x, y)
+
+  @has_backdrop_at(x, y) and @mask.row(y)[x] == 0
+}
+
 // Returns all the flawed pixels, in reading order.
 fn Scene.runs(self) -> List<Run> {
   claim are_in_order(result) and every run in result { @covers(run) }

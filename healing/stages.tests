@@ -42,6 +42,11 @@ pub fn Stage.flaws(self) -> List<List<Point>> {
   flaws
 }
 
+// The pixels of a flaw that aren't walled in.
+pub fn Stage.open_part_of(self, flaw: [Point]) -> List<Point> {
+  reached(@border_of(flaw), flaw, (p, q) => (p.x - q.x).abs() + (p.y - q.y).abs() == 1)
+}
+
 // Those of `points` that a chain of steps leads to from one of `starts`.
 fn reached(starts: [Point], points: [Point], is_step: fn(Point, Point) -> Bool) -> List<Point> {
   var seen = Set.of(starts), waiting = copy starts
