@@ -3,16 +3,21 @@
 
 pub module
 
+import parallel
 import ./healing/blend { blend, is_blend }
-import ./healing/geometry { Point }
+import ./healing/geometry
 import ./healing/mask { Mask, Run, points_of }
+import ./healing/mend { Mend, mend }
 import ./healing/picture { Picture }
+import ./healing/pieces { flaws_in }
 import ./healing/scene { Region, Scene }
 import ./healing/search { best_source, has_no_source_within, is_within, is_within_default_reach }
 import ./healing/source { Flaw, is_source }
 
 pub type Layout = picture.Layout
 pub type Offset = geometry.Offset
+pub type Point = geometry.Point
+pub type Rect = geometry.Rect
 
 export const default_max_iterations = 200
 
@@ -46,6 +51,19 @@ export fn Problem.message(self) -> Str {
 Problem is Shown {
   fn text(self) -> Text { @message() }
 }
+
+// Where one flaw is.
+pub data Place {
+  // The first of its pixels in reading order.
+  first_pixel: Point,
+  // The smallest rectangle that holds its pixels. `right` and `bottom` are just outside it.
+  bounds: Rect,
+}
+
+pub data HealedFlaw { place: Place, source: Offset, clipped_samples: Size }
+
+// `flaws` lists those that have the problem, if it's `no_source` or `unsettled`.
+pub data Refusal { problem: Problem, flaws: List<Place> = [] }
 
 // Heals the masked pixels in place, and says where their detail came from. `mask` has a byte for
 // each pixel, row by row with no padding, and any but zero is masked. A call that fails changes
@@ -129,6 +147,76 @@ export fn heal(
   Repair { source, clipped_samples: blended.clipped }
 }
 
+// Heals each flaw in the mask from its own source, and keeps clear of the subject. `subject` has
+// the same form as `mask`, and a pixel that's in both is subject. Flaws are listed in reading order
+// of their first pixels. A call that fails changes nothing.
+export fn heal_each(
+  edit samples: [u16],
+  layout: Layout,
+  mask: [u8],
+  subject: [u8]? = none,
+  options: Options = Options {},
+) -> List<HealedFlaw> fails Refusal {
+  if not layout.fits(samples.size) { fail Refusal { problem: :bad_layout } }
+  if mask.size != layout.width * layout.height or (subject is some(it) and it.size != mask.size) {
+    fail Refusal { problem: :wrong_mask_size }
+  }
+
+  whole = scene_of(layout, mask, subject).whole()
+  if whole.runs.is_empty() { fail Refusal { problem: :empty_mask } }
+
+  original = Picture { samples, layout }
+  flaws = flaws_in(whole)
+  sources =
+    all_or_refuse(best_sources(original, whole, flaws, options.search_radius), flaws, :no_source)
+  attempts = parallel.filled_by(
+    flaws.size,
+    i => mend(original, flaws[i], sources[i], options.max_iterations),
+  )
+  mends = all_or_refuse(attempts, flaws, :unsettled)
+  report = List.filled_by(flaws.size, i => {
+    HealedFlaw {
+      place: place_of(flaws[i]),
+      source: sources[i],
+      clipped_samples: mends[i].clipped(),
+    }
+  })
+
+  // This is the only write, and nothing can fail after it.
+  paste_all(edit samples, layout, mends)
+  report
+}
+
+fn best_sources(picture: Picture, whole: Region, flaws: [Region], radius: Size?) -> List<Offset?> {
+  obstacles = whole.scene.obstacles(whole.runs)
+  parallel.map(flaws, flaw => best_source(picture, try Flaw.of(flaw, obstacles), radius))
+}
+
+// Returns every flaw's answer, or else fails with those that have none.
+fn all_or_refuse<T>(take answers: List<T?>, flaws: [Region], problem: Problem) -> List<T> {
+  require answers.size == flaws.size
+
+  var found = List<T>(), lacking = List<Place>()
+  for i, answer in take answers {
+    if take answer is some(it) { found.push(it) } else { lacking.push(place_of(flaws[i])) }
+  }
+
+  if not lacking.is_empty() { fail Refusal { problem, flaws: lacking } }
+  found
+}
+
+fn place_of(flaw: Region) -> Place {
+  first = flaw.runs[0]
+  var bounds = first.area()
+  for run in flaw.runs { bounds = bounds.joined(run.area()) }
+
+  Place { first_pixel: Point { x: first.left, y: first.y }, bounds }
+}
+
+fn scene_of(layout: Layout, mask: [u8], subject: [u8]?) -> Scene {
+  Scene { mask: mask_of(layout, mask), subject: subject.map(bytes => mask_of(layout, bytes)) }
+}
+
 fn mask_of(layout: Layout, bytes: [u8]) -> Mask {
   Mask { bytes, width: layout.width, height: layout.height }
 }
@@ -163,6 +251,13 @@ spec fn is_pasted(picture: Picture, points: [Point], blended: [u16]) -> Bool {
     every channel in 0..channels {
       blended.get(i * channels + channel) == picture.at(point.x, point.y, channel)
     }
+  }
+}
+
+fn paste_all(edit samples: [u16], layout: Layout, mends: [Mend]) {
+  for it in mends {
+    paste(edit samples, layout, it.open, it.blended.samples)
+    paste(edit samples, layout, it.walled_in, it.relit.samples)
   }
 }
 

@@ -1,6 +1,6 @@
-import ./healing/geometry { Rect }
 import ./healing/photos { Channels, Photo, noise }
 import ./healing/sketches { Scatter, Scribble, Sketch }
+import ./healing/stages { Stage }
 
 fn Photo.heal(edit self, sketch: Sketch, options: Options = Options {}) -> Repair {
   heal(edit @samples, @layout, sketch.bytes, options)
@@ -280,4 +280,196 @@ test "the solver gets 200 iterations, unless the caller sets another limit" {
   sketch = Sketch.of(60_010, 1, (x, _) => 1 <= x < 30_000)
   var photo = Photo.of(sketch, 1, noise)
   expect photo.heal(sketch) succeeds
+}
+
+fn Photo.heal_each(
+  edit self,
+  sketch: Sketch,
+  subject: [u8]? = none,
+  options: Options = Options {},
+) -> List<HealedFlaw> {
+  heal_each(edit @samples, @layout, sketch.bytes, subject, options)
+}
+
+// A canvas of 120 by 80, which gets lighter to the right and downward.
+fn canvas(x: Int, y: Int) -> Int {
+  (a, b) = (x % 12, y % 8)
+  26_000 + 80 * ((37 * a + 59 * b + 11 * a * b) % 101) + 20 * x + 30 * y
+}
+
+fn brushed(areas: [Rect]) -> Sketch {
+  Sketch.of(120, 80, (x, y) => areas.any(it => it.contains(x, y)))
+}
+
+fn pixel(x: Int, y: Int) -> Rect { area(x, x, y, y) }
+
+fn cover(mask: [Rect], subject: [Rect] = []) -> Stage {
+  Stage { sketch: brushed(mask), subject: brushed(subject) }
+}
+
+fn Stage.spoiled(self) -> Photo {
+  Photo.of(@sketch, 1, (x, y, _) => {
+    if @subject.is_masked(x, y) {
+      3000
+    } else if @sketch.is_masked(x, y) {
+      5000
+    } else {
+      canvas(x, y)
+    }
+  })
+}
+
+// Heals the spoiled canvas, expects that to restore it, and returns the report.
+fn Stage.restore(self, options: Options = Options {}) -> List<HealedFlaw> {
+  var photo = @spoiled()
+  subject: [u8]? = if @subject.bytes.all(byte => byte == 0) { none } else { @subject.bytes[..] }
+  report = photo.heal_each(@sketch, subject, options)
+  expect photo
+    == Photo.of(@sketch, 1, (x, y, _) => if @subject.is_masked(x, y) { 3000 } else { canvas(x, y) })
+  report
+}
+
+// A flaw whose first pixel is `indent` from the top left corner of its bounds.
+fn place(bounds: Rect, indent: Int = 0) -> Place {
+  Place { first_pixel: Point { x: bounds.left + indent, y: bounds.top }, bounds }
+}
+
+fn healed(bounds: Rect, dx: Int, dy: Int, indent: Int = 0) -> HealedFlaw {
+  HealedFlaw { place: place(bounds, indent), source: Offset { dx, dy }, clipped_samples: 0 }
+}
+
+fn corners() -> List<Rect> {
+  [area(0, 3, 0, 3), area(116, 119, 0, 3), area(0, 3, 76, 79), area(116, 119, 76, 79)]
+}
+
+test "a speck in each corner is restored from its own source, where one source won't do" {
+  (specks, stage) = (corners(), cover(corners()))
+  report = stage.restore()
+  expect report == [
+    healed(specks[0], 0, 8),
+    healed(specks[1], 0, 8),
+    healed(specks[2], 0, -8),
+    healed(specks[3], 0, -8),
+  ]
+
+  var photo = stage.spoiled()
+  unsettled = Refusal { problem: :unsettled, flaws: specks.map(it => place(it)) }
+  expect photo.refusal(stage.sketch, none, Options { max_iterations: 0 }) == unsettled
+  expect photo.heal(stage.sketch) fails :no_source
+
+  // A subject mask of zeros is the same as none.
+  expect photo.heal_each(stage.sketch, List.filled(9600, u8(0))) == report
+  expect photo == cover([]).spoiled()
+}
+
+// Expects a call to be refused and change nothing, and returns why.
+fn Photo.refusal(self, sketch: Sketch, subject: [u8]?, options: Options = Options {}) -> Refusal {
+  var photo = copy self
+  _ = photo.heal_each(sketch, subject, options) catch refusal {
+    expect photo == self
+    return refusal
+  }
+
+  panic("the call wasn't refused")
+}
+
+test "two pixels are one flaw or two, and one flaw is never another's source" {
+  expect cover([pixel(42, 40), pixel(40, 42)]).restore()
+    == [healed(area(40, 42, 40, 42), 0, -8, indent: 2)]
+  expect cover([pixel(43, 40), pixel(40, 42)]).restore()
+    == [healed(pixel(43, 40), 0, -8), healed(pixel(40, 42), 0, -8)]
+  expect cover([pixel(40, 32), pixel(40, 40)]).restore()
+    == [healed(pixel(40, 32), 0, -8), healed(pixel(40, 40), 0, 8)]
+
+  stage = cover([pixel(42, 40), pixel(40, 42)])
+  var photo = stage.spoiled()
+  expect photo.heal(stage.sketch).source == Offset { dx: 0, dy: -8 }
+}
+
+fn coat() -> Rect { area(0, 49, 0, 79) }
+
+test "a scuff that touches a coat is restored, whatever the coat is like" {
+  stage = cover([area(45, 57, 30, 39)], [coat()])
+  report = stage.restore()
+  expect report == [healed(area(50, 57, 30, 39), 12, 0)]
+
+  shade: Int? = each(65_535, none)
+  clean = Photo.of(stage.sketch, 1, (x, y, _) => if x < 50 {
+    shade else noise(x, y, 0)
+  } else {
+    canvas(x, y)
+  })
+
+  var photo = copy clean
+  for point in stage.flawed_points() {
+    photo.samples[point.y * photo.layout.stride + point.x] = 5000
+  }
+
+  expect photo.heal_each(stage.sketch, stage.subject.bytes) == report
+  expect photo == clean
+}
+
+test "a cable that's brushed straight across the legs is three flaws" {
+  model = [area(40, 49, 0, 79), area(60, 69, 0, 79), area(40, 69, 0, 35)]
+  expect cover([area(0, 119, 40, 42)], model).restore() == [
+    healed(area(0, 39, 40, 42), 0, -8),
+    healed(area(50, 59, 40, 42), 0, 8),
+    healed(area(70, 119, 40, 42), 0, -8),
+  ]
+}
+
+test "a pixel that's walled in takes the light of its flaw's border" {
+  ring = [area(59, 61, 39, 39), pixel(59, 40), pixel(61, 40), area(59, 61, 41, 41)]
+  expect canvas(60, 40) == 28_400
+  expect cover([area(60, 65, 39, 41)], ring).restore()
+    == [healed(area(60, 65, 39, 41), 0, -8, indent: 2)]
+}
+
+test "a flaw with no border is a copy of the nearest source" {
+  gap = area(58, 61, 38, 41)
+  stage = cover(
+    [gap],
+    [area(55, 64, 35, 37), area(55, 57, 38, 41), area(62, 64, 38, 41), area(55, 64, 42, 44)],
+  )
+  before = stage.spoiled()
+  var photo = copy before
+  expect photo.heal_each(stage.sketch, stage.subject.bytes) == [healed(gap, 0, -7)]
+  expect photo.at(58, 38, 0) == 31_130
+  expect photo == Photo.of(
+    stage.sketch,
+    1,
+    (x, y, _) => before.at(x, if gap.contains(x, y) { y - 7 } else { y }, 0),
+  )
+}
+
+test "flaws that have no source are listed, and hold back those that have one" {
+  (speck, lower, upper) = (pixel(10, 10), area(30, 39, 30, 39), area(80, 89, 20, 29))
+  stage = cover([speck, lower, upper])
+  expect stage.spoiled().refusal(stage.sketch, none, Options { search_radius: 8 })
+    == Refusal { problem: :no_source, flaws: [place(upper), place(lower)] }
+  expect stage.spoiled()
+      .refusal(stage.sketch, none, Options { search_radius: 8, max_iterations: 0 }).problem
+    == :no_source
+  expect stage.restore(Options { search_radius: 12 })
+    == [healed(speck, 0, -8), healed(upper, -12, 0), healed(lower, -12, 0)]
+}
+
+test "flaws that don't settle are listed, and hold back those that did" {
+  stage = cover([pixel(10, 10), area(30, 39, 30, 39), pixel(90, 70)])
+  expect stage.spoiled().refusal(stage.sketch, none, Options { max_iterations: 1 })
+    == Refusal { problem: :unsettled, flaws: [place(area(30, 39, 30, 39))] }
+}
+
+test "a bad layout, a mask of the wrong size and one that's all subject are refused in that order" {
+  stage = cover([area(45, 57, 30, 39)], [coat()])
+  (photo, subject, on_coat) =
+    (stage.spoiled(), stage.subject.bytes, brushed([area(45, 49, 30, 39)]))
+  misfit = List.filled(each(0, 9599, 9601), u8(0))
+  wrong_size = Refusal { problem: :wrong_mask_size }
+  expect photo.refusal(stage.sketch, misfit) == wrong_size
+  expect photo.refusal(brushed([]), misfit) == wrong_size
+  expect photo.refusal(square(), square().bytes) == wrong_size
+  expect photo.refusal(on_coat, subject) == Refusal { problem: :empty_mask }
+  expect photo.refusal(brushed([]), none) == Refusal { problem: :empty_mask }
+  expect Photo { ..photo, samples: [] }.refusal(on_coat, misfit) == Refusal { problem: :bad_layout }
 }
