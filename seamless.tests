@@ -1,6 +1,6 @@
-import ./healing/photos { Channels, Photo, noise }
+import ./healing/photos { Channels, Photo, noise, plain_mismatch }
 import ./healing/sketches { Scatter, Scribble, Sketch }
-import ./healing/stages { Stage }
+import ./healing/stages { Shoot, Stage }
 
 fn Photo.heal(edit self, sketch: Sketch, options: Options = Options {}) -> Repair {
   heal(edit @samples, @layout, sketch.bytes, options)
@@ -10,13 +10,18 @@ fn square() -> Sketch { Sketch.of(30, 24, (x, y) => 10 <= x < 16 and 9 <= y < 14
 
 // Solves Poisson's equation as it's written in a textbook, by Gaussian elimination: each masked
 // pixel differs from its neighbors, in total, by as much as its source does from theirs.
-fn plain_repair(photo: Photo, sketch: Sketch, source: Offset, channel: Int) -> List<F64> {
-  points = sketch.masked_points()
+fn plain_repair(
+  photo: Photo,
+  points: [Point],
+  source: Offset,
+  channel: Int,
+  is_backdrop: fn(Int, Int) -> Bool,
+) -> List<F64> {
   n = points.size
   var rows = List.filled(n, List.filled(n + 1, 0.0))
   for i, p in points {
     for (x, y) in [(p.x - 1, p.y), (p.x + 1, p.y), (p.x, p.y - 1), (p.x, p.y + 1)] {
-      if not sketch.contains(x, y) { continue }
+      if not is_backdrop(x, y) { continue }
       rows[i][i] += 1.0
       rows[i][n] += F64(photo.at(p.x + source.dx, p.y + source.dy, channel))
       rows[i][n] -= F64(photo.at(x + source.dx, y + source.dy, channel))
@@ -59,7 +64,13 @@ test "a repair solves Poisson's equation, and changes nothing else" (
   // A sample that's within the solver's error of being cut off may be counted or not.
   var expected = copy before.samples, surely_clipped = 0, maybe_clipped = 0
   for channel in 0..channels {
-    exact = plain_repair(before, sketch, repair.source, channel)
+    exact = plain_repair(
+      before,
+      sketch.masked_points(),
+      repair.source,
+      channel,
+      (x, y) => sketch.contains(x, y),
+    )
     for i, point in sketch.masked_points() {
       at = point.y * before.layout.stride + point.x * channels + channel
       expect (F64(photo.samples[at]) - exact[i].clamp(0.0, 65535.0)).abs() <= 0.625
@@ -472,4 +483,117 @@ test "a bad layout, a mask of the wrong size and one that's all subject are refu
   expect photo.refusal(on_coat, subject) == Refusal { problem: :empty_mask }
   expect photo.refusal(brushed([]), none) == Refusal { problem: :empty_mask }
   expect Photo { ..photo, samples: [] }.refusal(on_coat, misfit) == Refusal { problem: :bad_layout }
+}
+
+fn plain_place(flaw: [Point]) -> Place {
+  (xs, ys) = (flaw.map(point => point.x).sorted(), flaw.map(point => point.y).sorted())
+  Place { first_pixel: flaw[0], bounds: area(xs[0], xs[xs.size - 1], ys[0], ys[ys.size - 1]) }
+}
+
+fn Stage.plain_source(self, photo: Photo, flaw: [Point], radius: Int) -> Offset? {
+  border = @border_of(flaw)
+  @sources_of(flaw, radius).min_by(offset => {
+    (plain_mismatch(photo, border, offset), offset.dx * offset.dx + offset.dy * offset.dy)
+  })
+}
+
+// Each of a flaw's samples in one channel, before it's rounded or cut off.
+fn Stage.plain_levels(
+  self,
+  photo: Photo,
+  flaw: [Point],
+  source: Offset,
+  channel: Int,
+) -> List<F64> {
+  Offset { dx, dy } = source
+  (open, border) = (@open_part_of(flaw), @border_of(flaw))
+  solved = plain_repair(photo, open, source, channel, (x, y) => @is_backdrop(x, y))
+  excess = border.sum(p => photo.at(p.x, p.y, channel) - photo.at(p.x + dx, p.y + dy, channel))
+  mean = if border.is_empty() { 0.0 } else { F64(excess) / F64(border.size) }
+  flaw.map(p => if open.find(p) is some(i) {
+    solved[i]
+  } else {
+    F64(photo.at(p.x + dx, p.y + dy, channel)) + mean
+  })
+}
+
+test "each flaw is healed as a plain search and solver would, and nothing else changes" (
+  shoot: Shoot,
+  channels: Channels,
+  radius: u8?,
+) {
+  set_time_limit(120s)
+  stage = shoot.stage()
+  before = Photo.of(stage.sketch, channels, noise)
+  options = Options { search_radius: radius.map(it => Int(it % 40)) }
+  flaws = stage.flaws()
+  sources = flaws.map(flaw => stage.plain_source(before, flaw, options.search_radius else 32))
+  if flaws.is_empty() or sources.has(none) {
+    var expected = Refusal { problem: if flaws.is_empty() { :empty_mask } else { :no_source } }
+    for i, flaw in flaws {
+      if sources[i] is none { expected.flaws.push(plain_place(flaw)) }
+    }
+
+    expect before.refusal(stage.sketch, stage.subject.bytes, options) == expected
+    return
+  }
+
+  var photo = copy before, expected = copy before.samples
+  report = photo.heal_each(stage.sketch, stage.subject.bytes, options)
+  expect report.map(it => it.place) == flaws.map(flaw => plain_place(flaw))
+  for f, flaw in flaws {
+    expect sources[f] == report[f].source
+
+    var surely_clipped = 0, maybe_clipped = 0
+    for channel in 0..channels {
+      for i, level in stage.plain_levels(before, flaw, report[f].source, channel) {
+        at = flaw[i].y * before.layout.stride + flaw[i].x * channels + channel
+        expect (F64(photo.samples[at]) - level.clamp(0.0, 65535.0)).abs() <= 0.625
+        expected[at] = photo.samples[at]
+        if not -0.625 <= level <= 65535.625 { surely_clipped += 1 }
+        if not -0.375 < level < 65535.375 { maybe_clipped += 1 }
+      }
+    }
+
+    expect surely_clipped <= report[f].clipped_samples <= maybe_clipped
+  }
+
+  expect photo.samples == expected
+}
+
+test "nothing of the subject or of any flaw gets into a repair" (shoot: Shoot, shade: u16) {
+  stage = shoot.stage()
+  var mottled = Photo.of(stage.sketch, 2, noise)
+  var plain = Photo.of(stage.sketch, 2, (x, y, c) => if stage.is_clean(x, y) {
+    noise(x, y, c)
+  } else {
+    shade
+  })
+
+  report = plain.heal_each(stage.sketch, stage.subject.bytes) catch refusal {
+    expect mottled.refusal(stage.sketch, stage.subject.bytes) == refusal
+    return
+  }
+
+  expect mottled.heal_each(stage.sketch, stage.subject.bytes) == report
+  expect plain == Photo.of(stage.sketch, 2, (x, y, c) => if stage.is_backdrop(x, y) {
+    mottled.at(x, y, c)
+  } else {
+    shade
+  })
+}
+
+test "one flaw with no subject gets just what heal gives" (scribble: Scribble, channels: Channels) {
+  drawn = scribble.sketch()
+  flaw = Stage {
+    sketch: drawn,
+    subject: Sketch.of(drawn.width, drawn.height, (_, _) => false),
+  }.flaws()[0]
+
+  sketch = Sketch.of(45, drawn.height, (x, y) => flaw.has(Point { x, y }))
+  var photo = Photo.of(sketch, channels, noise), expected = Photo.of(sketch, channels, noise)
+  Repair { source, clipped_samples } = expected.heal(sketch)
+  expect photo.heal_each(sketch)
+    == [HealedFlaw { place: plain_place(flaw), source, clipped_samples }]
+  expect photo == expected
 }

@@ -1,5 +1,6 @@
 // Pictures for tests.
 
+import ./geometry { Offset, Point }
 import ./picture { Layout, Picture }
 import ./sketches { Sketch }
 
@@ -34,3 +35,17 @@ pub fn noise(x: Int, y: Int, seed: Int) -> Int {
 }
 
 pub type Channels = Int where 1 <= it <= 5
+
+// The variance of the borders' difference, worked out from every pair of pixels.
+pub fn plain_mismatch(photo: Photo, border: [Point], offset: Offset) -> Int {
+  var total = 0
+  for channel in 0..photo.layout.channels {
+    differences = border.map(p => {
+      photo.at(p.x, p.y, channel) - photo.at(p.x + offset.dx, p.y + offset.dy, channel)
+    })
+
+    for a in differences { total += differences.sum(b => (a - b) * (a - b)) }
+  }
+
+  total
+}

@@ -1,24 +1,10 @@
-import ./photos { Channels, Photo, noise }
+import ./photos { Channels, Photo, noise, plain_mismatch }
 import ./picture { Layout }
 import ./sketches { Scatter, Scribble, Sketch }
 
 fn search(photo: Photo, sketch: Sketch, radius: Size? = none) -> Offset? {
   region = sketch.region()
   best_source(photo.picture(), Flaw.of(region, region.runs) else panic("the mask is empty"), radius)
-}
-
-// The variance of the borders' difference, worked out from every pair of pixels.
-fn plain_mismatch(photo: Photo, border: [Point], offset: Offset) -> Int {
-  var total = 0
-  for channel in 0..photo.layout.channels {
-    differences = border.map(p => {
-      photo.at(p.x, p.y, channel) - photo.at(p.x + offset.dx, p.y + offset.dy, channel)
-    })
-
-    for a in differences { total += differences.sum(b => (a - b) * (a - b)) }
-  }
-
-  total
 }
 
 // Tries every offset within `radius`. Of those that tie, the first in reading order is kept.
