@@ -198,6 +198,112 @@ static void threads_can_heal_their_own_layers_at_once() {
   for (auto &result : results) EXPECT(result.get() == alone);
 }
 
+static void a_thousand_specks_on_a_cover_shot_are_restored_in_one_call() {
+  Image clean{6000, 8000};
+  for (int y = 0; y < clean.height; y++) {
+    for (int x = 0; x < clean.width; x++) {
+      const int a = x % 12, b = y % 8;
+      std::fill_n(&clean.at(x, y, 0), 3, 26000 + 80 * ((37 * a + 59 * b + 11 * a * b) % 101));
+    }
+  }
+  const Mask mask = studio::mask_of(clean, [](int x, int y) {
+    return 100 <= x && x < 100 + 230 * 25 && (x - 100) % 230 < 10 &&
+           100 <= y && y < 100 + 190 * 40 && (y - 100) % 190 < 10;
+  });
+
+  auto restored = [&](const char *name, const std::optional<Mask> &subject) {
+    Image image = clean;
+    studio::spoil(image, mask, 5000);
+    if (subject) studio::spoil(image, *subject, 3000);
+    const std::clock_t start = std::clock();
+    seamless::Report report = seamless::heal_each(image.rgb, image.layout(), mask, subject);
+    const double cpu_seconds = double(std::clock() - start) / CLOCKS_PER_SEC;
+    std::printf("%-24s %9zu flaws in %.3f s of CPU time\n", name, report.size(), cpu_seconds);
+    EXPECT(cpu_seconds < 10);  // It takes under two, on all cores together.
+    EXPECT(image.rgb == clean.rgb);
+    return report;
+  };
+
+  const seamless::Report report = restored("a cover's specks", std::nullopt);
+  EXPECT(report.size() == 1000);
+  for (int i = 0; i < 1000; i++) {
+    const int x = 100 + 230 * (i % 25), y = 100 + 190 * (i / 25);
+    const auto [first_pixel, bounds] = report[i].place;
+    EXPECT(first_pixel.x == x && first_pixel.y == y);
+    EXPECT(bounds.left == x && bounds.top == y && bounds.right == x + 10 && bounds.bottom == y + 10);
+    EXPECT(report[i].source.dx == -12 && report[i].source.dy == 0 && report[i].clipped_samples == 0);
+  }
+
+  // This covers eight columns of specks, and half of the column on each side.
+  const Mask subject = studio::mask_of(clean, [](int x, int) { return 1945 <= x && x < 4015; });
+  studio::spoil(clean, subject, 3000);
+  EXPECT(restored("specks around a subject", subject).size() == 680);
+}
+
+static void a_refusal_of_many_flaws_lists_them_and_changes_nothing() {
+  const Image before = studio::backdrop(120, 80);
+  const Mask mask = studio::mask_of(before, [](int x, int y) {
+    return (x == 10 && y == 10) || (x / 10 == 3 && y / 10 == 3) || (x / 10 == 8 && y / 10 == 2);
+  });
+  Image image = before;
+  auto is_refused = [&](Problem problem, std::vector<int64_t> lefts, std::optional<std::span<const uint8_t>> subject,
+                        seamless::Options options = {}) {
+    try {
+      seamless::heal_each(image.rgb, image.layout(), mask, subject, options);
+    } catch (const seamless::NotHealed &refusal) {
+      auto left = [](const seamless::Place &flaw) { return flaw.bounds.left; };
+      return refusal.problem == problem && std::ranges::equal(refusal.flaws, lefts, {}, left);
+    }
+    return false;
+  };
+
+  EXPECT(is_refused(Problem::wrong_mask_size, {}, Mask(9599)));
+  EXPECT(is_refused(Problem::wrong_mask_size, {}, Mask()));
+  EXPECT(is_refused(Problem::empty_mask, {}, mask));
+  EXPECT(is_refused(Problem::no_source, {80, 30}, std::nullopt, {.search_radius = 8}));
+  EXPECT(is_refused(Problem::unsettled, {10, 80, 30}, std::nullopt, {.max_iterations = 0}));
+  try {
+    seamless::heal_each(image.rgb, image.layout(), mask, std::span(reinterpret_cast<uint8_t *>(image.rgb.data()), 9600));
+    EXPECT(false);
+  } catch (const std::logic_error &) {
+    EXPECT(image.rgb == before.rgb);
+  }
+}
+
+static void running_out_of_memory_heals_none_of_many_flaws() {
+  const Image before = studio::backdrop(200, 150);
+  const Mask mask = studio::either(studio::cable(before, 3), studio::dust(before, 8, 140));
+  const Mask subject = studio::model(before);
+  Image image = before;
+  for (size_t limit = 1;; limit += 4096) {
+    try {
+      seamless::heal_each(image.rgb, image.layout(), mask, subject, {.memory_limit = limit});
+      EXPECT(limit > 1 && image.rgb != before.rgb);
+      return;
+    } catch (const std::bad_alloc &) {
+      EXPECT(image.rgb == before.rgb);
+    }
+  }
+}
+
+static void threads_can_share_a_mask_and_a_subject() {
+  const Image before = studio::backdrop(300, 200);
+  const Mask mask = studio::either(studio::cable(before, 3), studio::dust(before, 20, 190));
+  const Mask subject = studio::model(before);
+  auto healed = [&] {
+    Image image = before;
+    seamless::heal_each(image.rgb, image.layout(), mask, subject);
+    return image.rgb;
+  };
+
+  std::vector<std::future<std::vector<uint16_t>>> results;
+  for (int i = 0; i < 8; i++) results.push_back(std::async(std::launch::async, healed));
+  seamless_limit_threads(1);
+  const auto alone = healed();
+  seamless_limit_threads(0);
+  for (auto &result : results) EXPECT(result.get() == alone);
+}
+
 int main() {
   each_kind_of_flaw_is_healed();
   a_cover_shot_of_48_megapixels_is_healed();
@@ -208,5 +314,9 @@ int main() {
   a_mask_that_overlaps_the_samples_is_refused();
   running_out_of_memory_at_any_point_changes_nothing();
   threads_can_heal_their_own_layers_at_once();
+  a_thousand_specks_on_a_cover_shot_are_restored_in_one_call();
+  a_refusal_of_many_flaws_lists_them_and_changes_nothing();
+  running_out_of_memory_heals_none_of_many_flaws();
+  threads_can_share_a_mask_and_a_subject();
   std::puts("The C++ tests passed.");
 }

@@ -100,6 +100,20 @@ inline Mask dust(const Image &image, int count, int spread) {
   return mask;
 }
 
+// A model who stands in the middle, with a head, a flared coat and two legs.
+inline Mask model(const Image &image) {
+  return mask_of(image, [&](double x, double y) {
+    double across = std::abs(x - image.width / 2) / image.height, down = y / image.height;
+    return std::hypot(across, down - 0.17) < 0.07 || (0.23 < down && down < 0.65 && across < 0.04 + down / 5) ||
+           (0.6 < down && 0.04 < across && across < 0.09);
+  });
+}
+
+inline Mask either(Mask mask, const Mask &other) {
+  for (size_t i = 0; i < mask.size(); i++) mask[i] |= other[i];
+  return mask;
+}
+
 // Paints the masked pixels a blotchy gray.
 inline void spoil(Image &image, const Mask &mask, int gray) {
   for (size_t i = 0; i < mask.size(); i++) {
