@@ -597,3 +597,18 @@ test "one flaw with no subject gets just what heal gives" (scribble: Scribble, c
     == [HealedFlaw { place: plain_place(flaw), source, clipped_samples }]
   expect photo == expected
 }
+
+test "a broad stroke across strands of hair settles well within the limit" {
+  set_time_limit(120s)
+
+  // The strands slant down from a ragged hairline, and the gaps between them are dead ends.
+  (spacing, slant) = (each(3, 6), each(0, 2))
+  hair = Sketch.of(420, 180, (x, y) => {
+    along = x + y * slant / 5
+    x < 200 and y < 150 and (along % spacing == 0 or y < 20 + noise(along / spacing, 0, 0) % 70)
+  })
+
+  stroke = Sketch.of(420, 180, (x, y) => 20 <= x < 180 and 10 <= y < 170)
+  var photo = Photo.of(stroke, 1, noise)
+  expect photo.heal_each(stroke, hair.bytes, Options { max_iterations: 50 }) succeeds
+}

@@ -89,7 +89,7 @@ pub fn blend(picture: Picture, region: Region, offset: Offset, max_iterations: S
   claim if result is none {
     points = masked_points(region)
     grid = Grid.of(points, region.scene)
-    if Solver.new(grid.cells, points, max_iterations) is some(solver) {
+    if Solver.new(grid.cells, points, max_iterations, region.is_near_subject()) is some(solver) {
       any channel in 0..picture.layout.channels {
         solver.solve(loads_of(picture, grid, offset, channel).map(load => F64(load))) is none
       }
@@ -98,7 +98,7 @@ pub fn blend(picture: Picture, region: Region, offset: Offset, max_iterations: S
 
   points = masked_points(region)
   grid = Grid.of(points, region.scene)
-  solver = try Solver.new(grid.cells, points, max_iterations)
+  solver = try Solver.new(grid.cells, points, max_iterations, region.is_near_subject())
 
   solutions = parallel.filled_by(picture.layout.channels, channel => {
     solver.solve(loads_of(picture, grid, offset, channel).map(load => F64(load)))

@@ -4,6 +4,7 @@
 
 import ./geometry { Point }
 import ./grid { Cell, above, after, before, below }
+import ./maze { Maze }
 
 // A merged square is flat, which makes a coarse grid about twice as stiff as the smooth surface
 // that it stands for. This makes up for most of that. It only affects speed.
@@ -12,16 +13,23 @@ const boost = 1.85
 // One coarser grid. `parents` says which of its cells each cell of the finer grid is merged into.
 type Level { parents: List<u32>, cells: List<Cell> }
 
-pub type Multigrid { levels: List<Level> }
+type Grids = squares(List<Level>) | maze(Maze)
 
-// `points` are where the cells are, in reading order.
-pub fn Multigrid.of(cells: [Cell], points: [Point]) -> Multigrid {
+pub type Multigrid { grids: Grids }
+
+// `points` are where the cells are, in reading order. `has_walls` says that the subject may come
+// between them.
+pub fn Multigrid.of(cells: [Cell], points: [Point], has_walls: Bool = false) -> Multigrid {
+  if has_walls { return Multigrid { grids: :maze(Maze.of(cells, points)) } }
+
   var levels = List<Level>(), places = copy points
   loop {
     finer = if levels.last() is some(level) { level.cells[..] } else { cells }
 
     // One sweep solves a grid that has no links.
-    if finer.all(cell => cell.links.all(link => link.weight == 0.0)) { return Multigrid { levels } }
+    if finer.all(cell => cell.links.all(link => link.weight == 0.0)) {
+      return Multigrid { grids: :squares(levels) }
+    }
 
     (parents, squares) = merge_squares(places)
     coarser = merge_cells(finer, parents, squares.size)
@@ -76,7 +84,10 @@ fn merge_cells(cells: [Cell], parents: [u32], count: Size) -> List<Cell> {
 // Sets `values` to an estimate of the solution for `loads`. `cells` is the grid that this was made
 // of.
 pub fn Multigrid.estimate(self, cells: [Cell], loads: [F64], edit values: [F64]) {
-  cycle(cells, @levels, loads, edit values)
+  match @grids {
+    :squares(levels) => cycle(cells, levels, loads, edit values)
+    :maze(it) => it.estimate(loads, edit values)
+  }
 }
 
 // The second sweep has to mirror the first, since conjugate gradients needs a symmetric estimate.

@@ -153,3 +153,7 @@ pub fn Region.border(self) -> List<Point> {
   border.retain(point => @scene.has_backdrop_at(point.x, point.y))
   border
 }
+
+pub fn Region.is_near_subject(self) -> Bool {
+  @runs.any(run => @scene.has_subject_in(@scene.mask.surroundings(run)))
+}

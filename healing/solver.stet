@@ -43,8 +43,14 @@ pub spec fn Solver.is_for(self, cells: [Cell]) -> Bool {
   identical(@cells, cells) and is_safe_limit(cells, @max_residual)
 }
 
-// `points` are where the cells are. Returns none if the solver doesn't settle.
-pub fn Solver.new(cells: [Cell], points: [Point], max_iterations: Size) -> Solver? {
+// `points` are where the cells are, and `has_walls` says that the subject may come between them.
+// Returns none if the solver doesn't settle.
+pub fn Solver.new(
+  cells: [Cell],
+  points: [Point],
+  max_iterations: Size,
+  has_walls: Bool = false,
+) -> Solver? {
   from cells
 
   claim if result is some(solver) {
@@ -55,7 +61,7 @@ pub fn Solver.new(cells: [Cell], points: [Point], max_iterations: Size) -> Solve
 
   var solver = Solver {
     cells,
-    guide: Multigrid.of(cells, points),
+    guide: Multigrid.of(cells, points, has_walls),
     max_iterations,
     max_residual: 0.5,
   }
