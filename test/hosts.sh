@@ -14,3 +14,4 @@ c++ -std=c++20 -O2 -Wall -Wextra -Idist hosts/cpp/demo.cpp dist/libseamless.a -p
 cd dist
 ./demo > demo.txt
 test "$(grep -c 'was healed' demo.txt)" = 4
+grep -q 'One call healed' demo.txt

@@ -1,4 +1,4 @@
-// Heals the flaws on a made-up backdrop, and saves it as before.ppm and after.ppm.
+// Heals the flaws on two made-up pictures, and saves each as it was before and after.
 #include <cstdio>
 #include <fstream>
 
@@ -13,7 +13,7 @@ static void save(const studio::Image &image, const char *name) {
   file.close();
 }
 
-int main() try {
+static void heal_one_flaw_at_a_time() {
   studio::Image image = studio::backdrop(900, 600);
   const struct {
     const char *name;
@@ -37,6 +37,38 @@ int main() try {
     }
   }
   save(image, "after.ppm");
+}
+
+static void clean_a_cover_in_one_call() {
+  studio::Image image = studio::backdrop(900, 600);
+  const studio::Mask model = studio::model(image);
+
+  // The cable is brushed straight across the model's legs, and the tape mark runs under the coat.
+  studio::Mask mask = studio::either(studio::cable(image, 9), studio::tape(image, 560, 290, 120));
+  mask = studio::either(mask, studio::dust(image, 60, 590));
+  studio::spoil(image, mask, 12000);
+  studio::spoil(image, model, 3000);
+  save(image, "cover_before.ppm");
+
+  try {
+    const seamless::Report report = seamless::heal_each(image.rgb, image.layout(), mask, model);
+    std::printf("One call healed %zu flaws around the model.\n", report.size());
+    for (const seamless::HealedFlaw &flaw : report) {
+      const auto [x, y] = flaw.place.first_pixel;
+      std::printf("  (%d, %d) from (%+d, %+d)\n", int(x), int(y), int(flaw.source.dx), int(flaw.source.dy));
+    }
+  } catch (const seamless::NotHealed &refusal) {
+    std::printf("The cover was left as it was: %s.\n", refusal.what());
+    for (const seamless::Place &flaw : refusal.flaws) {
+      std::printf("  Redraw the flaw at (%d, %d).\n", int(flaw.first_pixel.x), int(flaw.first_pixel.y));
+    }
+  }
+  save(image, "cover_after.ppm");
+}
+
+int main() try {
+  heal_one_flaw_at_a_time();
+  clean_a_cover_in_one_call();
 } catch (const std::exception &error) {
   std::fprintf(stderr, "demo: %s\n", error.what());
   return 1;
