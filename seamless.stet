@@ -6,7 +6,7 @@ pub module
 import parallel
 import ./healing/blend { blend, is_blend }
 import ./healing/geometry
-import ./healing/mask { Mask, Run, points_of }
+import ./healing/mask { Mask, Run, blank_mask_has_no_pixel, points_follow_runs, points_of }
 import ./healing/mend { Mend, mend }
 import ./healing/picture { Picture }
 import ./healing/pieces { flaws_in }
@@ -104,7 +104,7 @@ export fn heal(
       mask_of(layout, mask).has_just(points)
         and is_blend(
           Picture { samples: old samples, layout },
-          Scene { mask: mask_of(layout, mask) },
+          whole_mask(layout, mask).scene,
           points,
           result.source,
           blended,
@@ -188,6 +188,8 @@ export fn heal_each(
 }
 
 fn best_sources(picture: Picture, whole: Region, flaws: [Region], radius: Size?) -> List<Offset?> {
+  proved require every flaw in flaws { flaw.scene == whole.scene }
+
   obstacles = whole.scene.obstacles(whole.runs)
   parallel.map(flaws, flaw => best_source(picture, try Flaw.of(flaw, obstacles), radius))
 }
@@ -195,6 +197,11 @@ fn best_sources(picture: Picture, whole: Region, flaws: [Region], radius: Size?)
 // Returns every flaw's answer, or else fails with those that have none.
 fn all_or_refuse<T>(take answers: List<T?>, flaws: [Region], problem: Problem) -> List<T> {
   require answers.size == flaws.size
+
+  claim if succeeds {
+    result.size == answers.size
+      and every i, it in result { answers[i] is some(answer) and identical(answer, it) }
+  }
 
   var found = List<T>(), lacking = List<Place>()
   for i, answer in take answers {
@@ -223,7 +230,13 @@ fn mask_of(layout: Layout, bytes: [u8]) -> Mask {
 
 fn whole_mask(layout: Layout, bytes: [u8]) -> Region {
   claim result.scene == Scene { mask: mask_of(layout, bytes), subject: none }
-  claim every x: Int, y: Int { result.has(x, y) == mask_of(layout, bytes).is_masked(x, y) }
+  claim mask_of(layout, bytes).has_just(points_of(result.runs)) by {
+    points_follow_runs(result.runs)
+  }
+
+  claim result.runs.is_empty() == every byte in bytes { byte == 0 } by {
+    blank_mask_has_no_pixel(mask_of(layout, bytes))
+  }
 
   Scene { mask: mask_of(layout, bytes) }.whole()
 }
@@ -254,7 +267,16 @@ spec fn is_pasted(picture: Picture, points: [Point], blended: [u16]) -> Bool {
   }
 }
 
+spec fn is_sized_for(layout: Layout, scene: Scene) -> Bool {
+  scene.mask.width == layout.width and scene.mask.height == layout.height
+}
+
 fn paste_all(edit samples: [u16], layout: Layout, mends: [Mend]) {
+  proved require layout.fits(samples.size)
+  proved require every it in mends {
+    is_sized_for(layout, it.open.scene) and is_sized_for(layout, it.walled_in.scene)
+  }
+
   for it in mends {
     paste(edit samples, layout, it.open, it.blended.samples)
     paste(edit samples, layout, it.walled_in, it.relit.samples)
@@ -265,7 +287,7 @@ fn paste_all(edit samples: [u16], layout: Layout, mends: [Mend]) {
 fn paste(edit samples: [u16], layout: Layout, region: Region, blended: [u16]) {
   require blended.size == region.runs.sum(run => run.right - run.left) * layout.channels
   proved require layout.fits(samples.size)
-  proved require region.scene.mask.width == layout.width, region.scene.mask.height == layout.height
+  proved require is_sized_for(layout, region.scene)
 
   claim every i in 0..samples.size {
     is_masked_sample(layout, region.scene.mask.bytes, i) or samples[i] == (old samples)[i]

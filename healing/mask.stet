@@ -26,6 +26,10 @@ pub spec fn Mask.covers(self, run: Run) -> Bool {
 
 pub spec fn Run.has(self, x: Int, y: Int) -> Bool { y == @y and @left <= x < @right }
 
+pub spec fn Run.is_near(self, x: Int, y: Int) -> Bool {
+  @y - 2 <= y <= @y + 2 and @left - 2 <= x < @right + 2
+}
+
 // Whether the runs have every masked pixel in the first `rows` rows.
 pub spec fn Mask.is_listed(self, runs: [Run], rows: Int) -> Bool {
   every y in 0..rows {
@@ -141,5 +145,15 @@ pub proof fn points_follow_runs(runs: [Run]) {
     prove every point: Point {
       if last.has(point.x, point.y) { last.points()[point.x - last.left] == point }
     }
+  }
+}
+
+pub proof fn blank_mask_has_no_pixel(mask: Mask) {
+  claim (every byte in mask.bytes { byte == 0 }) == every y in 0..mask.height {
+    every x in 0..mask.width { not mask.is_masked(x, y) }
+  }
+
+  if mask.bytes.find_where(byte => byte != 0) is some(i) {
+    prove mask.is_masked(i % mask.width, i / mask.width)
   }
 }

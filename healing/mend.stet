@@ -13,6 +13,10 @@ pub data Mend { open: Region, blended: Blend, walled_in: Region, relit: Blend }
 pub fn mend(picture: Picture, flaw: Region, source: Offset, max_iterations: Size) -> Mend? {
   from flaw
 
+  claim if result is some(it) {
+    it.open.scene == flaw.scene and it.walled_in.scene == flaw.scene
+  }
+
   (open, walled_in) = open_and_walled_in(flaw)
   blended = try blend(picture, open, source, max_iterations)
 

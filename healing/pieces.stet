@@ -1,15 +1,22 @@
 // Divides the flawed pixels into flaws, and finds the parts of a flaw that are walled in.
 
 import graph { UnionFind }
-import ./mask { Run, border_width }
+import ./mask { Run, are_in_order, border_width }
 import ./scene { Region, Scene }
 
 // Pixels that are at most two apart, both across and down, belong to the same flaw. So no flaw has
 // a pixel where another's border would be. They're returned in reading order of their first pixels.
 pub fn flaws_in(whole: Region) -> List<Region> {
+  claim every flaw in result { flaw.scene == whole.scene }
+
   firsts = first_runs(whole.runs, are_near)
   var flaws = List<List<Run>>(), flaw_of = List<Int>()
   for i, run in whole.runs {
+    invariant every runs in flaws { are_in_order(runs) }
+    invariant every runs in flaws {
+      every it in runs { whole.runs[..i].has(it) }
+    }
+
     if firsts[i] == i {
       flaw_of.push(flaws.size)
       flaws.push([run])

@@ -19,14 +19,24 @@ pub spec fn Scene.is_clean(self, x: Int, y: Int) -> Bool {
   @is_backdrop(x, y) and not @mask.is_masked(x, y)
 }
 
+pub spec fn Scene.is_flawless(self) -> Bool {
+  every y in 0..@mask.height {
+    every x in 0..@mask.width { not @is_flawed(x, y) }
+  }
+}
+
 // Whether a run has a pixel, and only flawed ones.
 pub spec fn Scene.covers(self, run: Run) -> Bool {
   @mask.covers(run) and every x in run.left..run.right { @is_backdrop(x, run.y) }
 }
 
-// Whether a run has a pixel, and no clean one.
-pub spec fn Scene.is_obstacle(self, run: Run) -> Bool {
-  run.left < run.right and every x in run.left..run.right { not @is_clean(x, run.y) }
+// Whether the runs go row by row, and each has a pixel and no clean one.
+pub spec fn Scene.are_obstacles(self, runs: [Run]) -> Bool {
+  every j, run in runs {
+    run.left < run.right
+      and every x in run.left..run.right { not @is_clean(x, run.y) }
+      and every i in 0..j { runs[i].y <= run.y }
+  }
 }
 
 pub inline fn Scene.has_backdrop_at(self, x: Int, y: Int) -> Bool {
@@ -50,8 +60,24 @@ fn Scene.runs(self) -> List<Run> {
     }
   }
 
+  strokes = @mask.runs()
   var runs = List<Run>()
-  for brushed in @mask.runs() { runs.append(@backdrop_in(brushed)) }
+  for at, stroke in strokes {
+    invariant are_in_order(runs) and every run in runs { @covers(run) }
+    invariant every run in runs {
+      at == strokes.size or (run.y, run.right) <= (strokes[at].y, strokes[at].left)
+    }
+
+    invariant every done in 0..at {
+      every x in strokes[done].left..strokes[done].right {
+        if @is_backdrop(x, strokes[done].y) {
+          any run in runs { run.has(x, strokes[done].y) }
+        }
+      }
+    }
+
+    runs.append(@backdrop_in(stroke))
+  }
 
   runs
 }
@@ -86,19 +112,46 @@ fn Scene.backdrop_in(self, run: Run) -> List<Run> {
 
 // Returns rectangles that together hold a flawed run and its border, and nothing else.
 pub fn Scene.surroundings(self, run: Run) -> List<Rect> {
+  proved require @covers(run)
+
+  claim every area in result { area.left < area.right and area.top < area.bottom }
+  claim every x: Int, y: Int {
+    (any area in result { area.contains(x, y) }) == (run.is_near(x, y) and @is_backdrop(x, y))
+  }
+
   area = @mask.surroundings(run)
   if not @has_subject_in(area) { return [area] }
 
   var areas = List<Rect>()
   for y in area.top..area.bottom {
+    invariant every it in areas { it.left < it.right and it.top < it.bottom }
+    invariant every across: Int, down: Int {
+      (any it in areas { it.contains(across, down) })
+        == (down < y and run.is_near(across, down) and @is_backdrop(across, down))
+    }
+
     parts = @backdrop_in(Run { y, left: area.left, right: area.right })
-    areas.append(parts.map(part => part.area()))
+    row = parts.map(part => part.area())
+    prove every across: Int, down: Int {
+      (any it in row { it.contains(across, down) })
+        == (down == y and run.is_near(across, down) and @is_backdrop(across, down))
+    }
+
+    areas.append(row)
   }
 
   areas
 }
 
 fn Scene.has_subject_in(self, area: Rect) -> Bool {
+  proved require area.intersection(@mask.frame()) == area
+
+  claim if not result {
+    every x: Int, y: Int {
+      if area.contains(x, y) { @is_backdrop(x, y) }
+    }
+  }
+
   subject = @subject else return false
   for y in area.top..area.bottom {
     if subject.row(y)[area.left..area.right].any(byte => byte != 0) { return true }
@@ -109,9 +162,9 @@ fn Scene.has_subject_in(self, area: Rect) -> Bool {
 
 // Returns all that a source has to keep clear of, row by row. `flawed` is the scene's runs.
 pub fn Scene.obstacles(self, flawed: [Run]) -> List<Run> {
-  proved require every run in flawed { @covers(run) }
+  proved require @are_obstacles(flawed)
 
-  claim every run in result { @is_obstacle(run) }
+  claim @are_obstacles(result)
 
   subject = @subject else return flawed
   var obstacles = subject.runs()
@@ -132,7 +185,7 @@ pub fn Region.of(scene: Scene, take runs: List<Run>) -> Region {
 
 // All of the flawed pixels, as one region.
 pub fn Scene.whole(self) -> Region {
-  claim result.scene == self
+  claim result.scene == self and result.runs.is_empty() == @is_flawless()
   claim every x: Int, y: Int { result.has(x, y) == @is_flawed(x, y) }
 
   Region.of(self, @runs())

@@ -8,13 +8,16 @@ import ./scene { Region, Scene }
 
 // The rule, pixel by pixel: whatever backdrop is within two pixels of the flaw has a clean source.
 pub spec fn is_source(region: Region, dx: Int, dy: Int) -> Bool {
-  every run in region.runs {
-    every y in run.y - 2..run.y + 3 {
-      every x in run.left - 2..run.right + 2 {
-        if region.scene.is_backdrop(x, y) { region.scene.is_clean(x + dx, y + dy) }
-      }
+  every y in 0..region.scene.mask.height {
+    every x in 0..region.scene.mask.width {
+      if is_in_patch(region, x, y) { region.scene.is_clean(x + dx, y + dy) }
     }
   }
+}
+
+// Whether a pixel is in the region or its border.
+spec fn is_in_patch(region: Region, x: Int, y: Int) -> Bool {
+  region.scene.is_backdrop(x, y) and any run in region.runs { run.is_near(x, y) }
 }
 
 // Whether each pixel of `area` has a clean source.
@@ -71,20 +74,59 @@ pub type Flaw {
   }
 
   claim is_kept_inside(@region, @bounds)
-  claim every run in @obstacles { @region.scene.is_obstacle(run) }
+  claim @region.scene.are_obstacles(@obstacles)
 
 // Returns none if the region is empty. The scene's `obstacles` only serve to speed up the search.
 pub fn Flaw.of(region: Region, obstacles: [Run]) -> Flaw? {
-  proved require every run in obstacles { region.scene.is_obstacle(run) }
+  proved require region.scene.are_obstacles(obstacles)
 
   claim if result is some(flaw) { flaw.region == region }
   claim (result is none) == region.runs.is_empty()
 
-  areas = region.runs.flat_map(run => region.scene.surroundings(run))
+  areas = areas_of(region)
+  prove if region.runs.first() is some(run) { is_in_patch(region, run.left, run.y) }
+  prove every dx: Int, dy: Int {
+    is_source(region, dx, dy) == every area in areas { is_clear(region.scene, area, dx, dy) }
+  } by {
+    areas_decide(region, areas, dx, dy)
+  }
+
+  prove every area in areas { is_kept_inside(region, area) } by {
+    area_is_kept_inside(region, area)
+  }
+
   var bounds = try areas.first()
-  for area in areas { bounds = bounds.joined(area) }
+  for area in areas {
+    invariant is_kept_inside(region, bounds)
+
+    bounds = bounds.joined(area)
+  }
 
   Flaw { region, areas, bounds, obstacles }
+}
+
+spec fn are_areas_of(region: Region, areas: [Rect]) -> Bool {
+  every x: Int, y: Int {
+    is_in_patch(region, x, y) == any area in areas { area.contains(x, y) }
+  }
+}
+
+fn areas_of(region: Region) -> List<Rect> {
+  claim every area in result { area.left < area.right and area.top < area.bottom }
+  claim are_areas_of(region, result)
+
+  var areas = List<Rect>()
+  for at, run in region.runs {
+    invariant every area in areas { area.left < area.right and area.top < area.bottom }
+    invariant every x: Int, y: Int {
+      (any area in areas { area.contains(x, y) })
+        == (region.scene.is_backdrop(x, y) and any i in 0..at { region.runs[i].is_near(x, y) })
+    }
+
+    areas.append(region.scene.surroundings(run))
+  }
+
+  areas
 }
 
 // The offsets that keep the source inside the picture, with dx across and dy down.
@@ -287,7 +329,7 @@ fn Sieve.sift(edit self, flaw: Flaw, pairs: Int) {
       prove every dx in other.left - area.right + 1..other.right - area.left {
         not is_source(flaw.region, dx, @dy)
       } by {
-        obstacle_is_in_the_way(flaw.region.scene, area, other, dx, @dy)
+        obstacle_is_in_the_way(flaw, area, other, dx, @dy)
       }
 
       start = max(other.left - area.right + 1 - @left, 0)
@@ -299,13 +341,48 @@ fn Sieve.sift(edit self, flaw: Flaw, pairs: Int) {
 }
 
 // An offset that moves an area onto an obstacle gives no source.
-proof fn obstacle_is_in_the_way(scene: Scene, area: Rect, other: Run, dx: Int, dy: Int) {
-  require area.left < area.right, scene.is_obstacle(other)
+proof fn obstacle_is_in_the_way(flaw: Flaw, area: Rect, other: Run, dx: Int, dy: Int) {
+  require flaw.areas.has(area), flaw.obstacles.has(other)
   require area.top <= other.y - dy < area.bottom
   require other.left - area.right < dx < other.right - area.left
 
-  claim not is_clear(scene, area, dx, dy)
+  claim not is_source(flaw.region, dx, dy)
 
   x = max(area.left, other.left - dx)
-  prove area.contains(x, other.y - dy) and not scene.is_clean(x + dx, other.y)
+  prove area.contains(x, other.y - dy) and not flaw.region.scene.is_clean(x + dx, other.y)
+  prove not is_clear(flaw.region.scene, area, dx, dy)
+}
+
+// A source qualifies just if each of its areas is clear.
+proof fn areas_decide(region: Region, areas: [Rect], dx: Int, dy: Int) {
+  require are_areas_of(region, areas)
+
+  claim is_source(region, dx, dy) == every area in areas { is_clear(region.scene, area, dx, dy) }
+
+  if is_source(region, dx, dy) {
+    prove every area in areas {
+      every y in area.top..area.bottom {
+        every x in area.left..area.right {
+          is_in_patch(region, x, y) and region.scene.is_clean(x + dx, y + dy)
+        }
+      }
+    }
+  }
+}
+
+// A rectangle is inside the picture if two opposite corners are.
+proof fn area_is_kept_inside(region: Region, area: Rect) {
+  require area.left < area.right, area.top < area.bottom
+  require every dx: Int, dy: Int {
+    if is_source(region, dx, dy) { is_clear(region.scene, area, dx, dy) }
+  }
+
+  claim is_kept_inside(region, area)
+
+  prove every dx: Int, dy: Int {
+    if is_source(region, dx, dy) {
+      region.scene.mask.is_inside(area.left + dx, area.top + dy)
+        and region.scene.mask.is_inside(area.right - 1 + dx, area.bottom - 1 + dy)
+    }
+  }
 }
