@@ -158,6 +158,42 @@ export fn heal_each(
   subject: [u8]? = none,
   options: Options = Options {},
 ) -> List<HealedFlaw> fails Refusal {
+  // The subject stays the same, and so does every sample outside the mask, and the padding.
+  claim every i in 0..samples.size {
+    is_subject = subject is some(bytes) and is_masked_sample(layout, bytes, i)
+    if is_subject or not is_masked_sample(layout, mask, i) { samples[i] == (old samples)[i] }
+  }
+
+  // Each flaw's source is nearby, lies wholly inside the picture, and is clear of the subject and
+  // of every flaw.
+  claim if succeeds {
+    regions = flaws_in(scene_of(layout, mask, subject).whole())
+    result.size == regions.size and every i, region in regions {
+      result[i].place == place_of(region)
+        and is_nearby_source(region, options.search_radius, result[i].source)
+    }
+  }
+
+  // A call is refused for the first of these problems that it has, and never for one that it
+  // hasn't.
+  claim if not describes_picture(layout, samples.size) {
+    fails Refusal { problem: :bad_layout, .. }
+  } else if mask.size != layout.width * layout.height
+      or (subject is some(bytes) and bytes.size != layout.width * layout.height) {
+    fails Refusal { problem: :wrong_mask_size, .. }
+  } else if scene_of(layout, mask, subject).is_flawless() {
+    fails Refusal { problem: :empty_mask, .. }
+  } else if any region in flaws_in(scene_of(layout, mask, subject).whole()) {
+    has_no_source_within(region, options.search_radius)
+  } {
+    fails Refusal { problem: :no_source, .. }
+  } else {
+    succeeds or fails Refusal { problem: :unsettled, .. }
+  }
+
+  // A call that fails leaves the picture unchanged.
+  claim if fails { samples == old samples }
+
   if not layout.fits(samples.size) { fail Refusal { problem: :bad_layout } }
   if mask.size != layout.width * layout.height or (subject is some(it) and it.size != mask.size) {
     fail Refusal { problem: :wrong_mask_size }
@@ -188,8 +224,23 @@ export fn heal_each(
   report
 }
 
+spec fn is_nearby_source(flaw: Region, radius: Size?, source: Offset) -> Bool {
+  Offset { dx, dy } = source
+  is_source(flaw, dx, dy)
+    and is_within(radius, dx, dy)
+    and if radius is none { is_within_default_reach(flaw, dx, dy) }
+}
+
 fn best_sources(picture: Picture, whole: Region, flaws: [Region], radius: Size?) -> List<Offset?> {
-  proved require every flaw in flaws { flaw.scene == whole.scene }
+  proved require every flaw in flaws { flaw.scene == whole.scene and not flaw.runs.is_empty() }
+
+  claim result.size == flaws.size and every i, flaw in flaws {
+    if result[i] is some(source) {
+      is_nearby_source(flaw, radius, source)
+    } else {
+      has_no_source_within(flaw, radius)
+    }
+  }
 
   obstacles = whole.scene.obstacles(whole.runs)
   parallel.map(flaws, flaw => best_source(picture, try Flaw.of(flaw, obstacles), radius))
@@ -202,6 +253,12 @@ fn all_or_refuse<T>(take answers: List<T?>, flaws: [Region], problem: Problem) -
   claim if succeeds {
     result.size == answers.size
       and every i, it in result { answers[i] is some(answer) and identical(answer, it) }
+  }
+
+  claim if any answer in answers { answer is none } {
+    fails refusal and refusal.problem == problem
+  } else {
+    succeeds
   }
 
   var found = List<T>(), lacking = List<Place>()
@@ -222,6 +279,13 @@ fn place_of(flaw: Region) -> Place {
 }
 
 fn scene_of(layout: Layout, mask: [u8], subject: [u8]?) -> Scene {
+  claim result.mask.bytes == mask
+  claim if subject is some(bytes) {
+    result.subject is some(it) and it.bytes == bytes
+  } else {
+    result.subject is none
+  }
+
   Scene { mask: mask_of(layout, mask), subject: subject.map(bytes => mask_of(layout, bytes)) }
 }
 

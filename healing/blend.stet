@@ -83,6 +83,7 @@ spec fn load_on(
 pub fn blend(picture: Picture, region: Region, offset: Offset, max_iterations: Size) -> Blend? {
   claim if result is some(it) {
     is_blend(picture, region.scene, points_of(region.runs), offset, it.samples)
+      and it.samples.size == region.size() * picture.layout.channels
   }
 
   // It only gives up if the solver does, on the rough solution or on a channel.
@@ -113,6 +114,8 @@ pub fn blend(picture: Picture, region: Region, offset: Offset, max_iterations: S
 // Repairs a region that's walled in. No light reaches it, so its equations would have no one
 // solution. Its correction is the mean by which `border` is lighter than its source.
 pub fn relight(picture: Picture, region: Region, offset: Offset, border: [Point]) -> Blend {
+  claim result.samples.size == region.size() * picture.layout.channels
+
   points = masked_points(region)
   corrections = List.filled_by(picture.layout.channels, channel => {
     List.filled(points.size, mean_excess(picture, border, offset, channel))
@@ -189,12 +192,13 @@ fn loads_of(picture: Picture, grid: Grid, offset: Offset, channel: Int) -> List<
 }
 
 fn masked_points(region: Region) -> List<Point> {
-  claim result == points_of(region.runs)
+  claim result == points_of(region.runs) and result.size == region.size()
   claim region.has_just(result) by { points_follow_runs(region.runs) }
 
   var points = List<Point>()
   for at, run in region.runs {
     invariant points == points_of(region.runs[..at])
+    invariant points.size == region.runs[..at].sum(it => it.right - it.left)
 
     for x in run.left..run.right { points.push(Point { x, y: run.y }) }
   }

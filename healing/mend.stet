@@ -14,7 +14,10 @@ pub fn mend(picture: Picture, flaw: Region, source: Offset, max_iterations: Size
   from flaw
 
   claim if result is some(it) {
-    it.open.scene == flaw.scene and it.walled_in.scene == flaw.scene
+    it.open.scene == flaw.scene
+      and it.walled_in.scene == flaw.scene
+      and it.blended.samples.size == it.open.size() * picture.layout.channels
+      and it.relit.samples.size == it.walled_in.size() * picture.layout.channels
   }
 
   (open, walled_in) = open_and_walled_in(flaw)

@@ -7,12 +7,31 @@ import ./scene { Region, Scene }
 // Pixels that are at most two apart, both across and down, belong to the same flaw. So no flaw has
 // a pixel where another's border would be. They're returned in reading order of their first pixels.
 pub fn flaws_in(whole: Region) -> List<Region> {
-  claim every flaw in result { flaw.scene == whole.scene }
+  claim every flaw in result { flaw.scene == whole.scene and not flaw.runs.is_empty() }
+
+  // Each flawed pixel is in just one flaw.
+  claim every run in whole.runs {
+    any flaw in result { flaw.runs.has(run) }
+  }
+
+  claim every j in 0..result.size {
+    every i in 0..j { result[i].is_apart_from(result[j]) }
+  }
 
   firsts = first_runs(whole.runs, are_near)
   var flaws = List<List<Run>>(), flaw_of = List<Int>()
   for i, run in whole.runs {
-    invariant every runs in flaws { are_in_order(runs) }
+    invariant every runs in flaws { are_in_order(runs) and runs.size > 0 }
+    invariant flaw_of.size == i and every k in 0..i {
+      0 <= flaw_of[k] < flaws.size and flaws[flaw_of[k]].has(whole.runs[k])
+    }
+
+    invariant every f, runs in flaws {
+      every it in runs {
+        any k in 0..i { flaw_of[k] == f and whole.runs[k] == it }
+      }
+    }
+
     invariant every runs in flaws {
       every it in runs { whole.runs[..i].has(it) }
     }

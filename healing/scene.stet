@@ -195,6 +195,14 @@ pub spec fn Region.has(self, x: Int, y: Int) -> Bool {
   any run in @runs { run.has(x, y) }
 }
 
+pub spec fn Region.size(self) -> Int { @runs.sum(run => run.right - run.left) }
+
+pub spec fn Region.is_apart_from(self, other: Region) -> Bool {
+  every a in @runs {
+    every b in other.runs { a.y != b.y or a.right <= b.left or b.right <= a.left }
+  }
+}
+
 // Whether these are its pixels, each once and in reading order.
 pub spec fn Region.has_just(self, points: [Point]) -> Bool {
   is_in_order(points) and every point: Point { points.has(point) == @has(point.x, point.y) }
