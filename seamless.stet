@@ -7,13 +7,15 @@ import parallel
 import ./healing/blend { blend, is_blend }
 import ./healing/geometry
 import ./healing/mask { Mask, blank_mask_has_no_pixel, points_follow_runs, points_of }
-import ./healing/mend { mend }
-import ./healing/paste { is_masked_sample, is_pasted, paste, paste_all }
+import ./healing/mend { Mend, mend }
+import ./healing/paste {
+  is_masked_sample, is_mended, is_pasted, mends_follow_flaws, paste, paste_all,
+}
 import ./healing/picture { Picture }
 import ./healing/pieces { flaws_in }
 import ./healing/scene { Region, Scene }
 import ./healing/search { best_source, has_no_source_within, is_within, is_within_default_reach }
-import ./healing/source { Flaw, is_source }
+import ./healing/source { Flaw, is_source, source_is_clean }
 
 pub type Layout = picture.Layout
 pub type Offset = geometry.Offset
@@ -174,6 +176,19 @@ export fn heal_each(
     }
   }
 
+  // Every flaw is repaired from the source that's reported, as that was before any repair.
+  claim if succeeds {
+    every i, region in flaws_in(scene_of(layout, mask, subject).whole()) {
+      any it: Mend {
+        it.is_of(Picture { samples: old samples, layout }, region, result[i].source)
+          and is_mended(Picture { samples, layout }, it)
+      }
+    }
+  }
+
+  // However the mask is divided, no flawed pixel goes unreported, or lacks a clean source.
+  claim if succeeds { reports_each_pixel(scene_of(layout, mask, subject), result) }
+
   // A call is refused for the first of these problems that it has, and never for one that it
   // hasn't.
   claim if not describes_picture(layout, samples.size) {
@@ -219,9 +234,24 @@ export fn heal_each(
     }
   })
 
+  proof mends_follow_flaws(whole.scene, flaws, mends)
+  proof report_follows_flaws(whole, flaws, report)
+
   // This is the only write, and nothing can fail after it.
   paste_all(edit samples, layout, mends)
   report
+}
+
+spec fn reports_each_pixel(pixels: Scene, report: [HealedFlaw]) -> Bool {
+  every y in 0..pixels.mask.height {
+    every x in 0..pixels.mask.width {
+      if pixels.is_flawed(x, y) {
+        any it in report {
+          it.place.bounds.contains(x, y) and pixels.is_clean(x + it.source.dx, y + it.source.dy)
+        }
+      }
+    }
+  }
 }
 
 spec fn is_nearby_source(flaw: Region, radius: Size?, source: Offset) -> Bool {
@@ -240,6 +270,12 @@ fn best_sources(picture: Picture, whole: Region, flaws: [Region], radius: Size?)
     } else {
       has_no_source_within(flaw, radius)
     }
+  }
+
+  // Each is the search's choice, so `wider_is_no_worse` holds for each flaw.
+  claim every i, flaw in flaws {
+    Flaw.of(flaw, whole.scene.obstacles(whole.runs)) is some(it)
+      and result[i] == best_source(picture, it, radius)
   }
 
   obstacles = whole.scene.obstacles(whole.runs)
@@ -271,9 +307,19 @@ fn all_or_refuse<T>(take answers: List<T?>, flaws: [Region], problem: Problem) -
 }
 
 fn place_of(flaw: Region) -> Place {
+  claim every x: Int, y: Int {
+    if flaw.has(x, y) { result.bounds.contains(x, y) }
+  }
+
   first = flaw.runs[0]
   var bounds = first.area()
-  for run in flaw.runs { bounds = bounds.joined(run.area()) }
+  for at, run in flaw.runs {
+    invariant every it in flaw.runs[..at] {
+      bounds.left <= it.left and it.right <= bounds.right and bounds.top <= it.y < bounds.bottom
+    }
+
+    bounds = bounds.joined(run.area())
+  }
 
   Place { first_pixel: Point { x: first.left, y: first.y }, bounds }
 }
@@ -313,4 +359,37 @@ spec fn describes_picture(layout: Layout, sample_count: Int) -> Bool {
   min(width, min(height, channels)) >= 1
     and width * channels <= stride
     and last_sample < sample_count
+}
+
+proof fn report_follows_flaws(whole: Region, flaws: [Region], report: [HealedFlaw]) {
+  require every x: Int, y: Int { whole.has(x, y) == whole.scene.is_flawed(x, y) }
+  require every run in whole.runs {
+    any flaw in flaws { flaw.runs.has(run) }
+  }
+
+  require report.size == flaws.size and every i, flaw in flaws {
+    flaw.scene == whole.scene
+      and is_source(flaw, report[i].source.dx, report[i].source.dy)
+      and every x: Int, y: Int {
+        if flaw.has(x, y) { report[i].place.bounds.contains(x, y) }
+      }
+  }
+
+  claim reports_each_pixel(whole.scene, report)
+
+  prove every x: Int, y: Int {
+    if whole.has(x, y) {
+      any flaw in flaws { flaw.has(x, y) }
+    }
+  }
+
+  prove every i, flaw in flaws {
+    every x: Int, y: Int {
+      if flaw.has(x, y) {
+        whole.scene.is_clean(x + report[i].source.dx, y + report[i].source.dy)
+      }
+    }
+  } by {
+    source_is_clean(flaw, report[i].source.dx, report[i].source.dy)
+  }
 }

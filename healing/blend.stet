@@ -31,6 +31,16 @@ pub spec fn is_blend(
   }
 }
 
+// Whether each of `points` has its source's sample plus an amount that only depends on the channel.
+pub spec fn is_relit(picture: Picture, points: [Point], offset: Offset, relit: [u16]) -> Bool {
+  every channel in 0..picture.layout.channels {
+    any correction: List<F64> {
+      is_corrected(picture, points, offset, channel, correction, relit)
+        and every amount in correction { identical(amount, correction[0]) }
+    }
+  }
+}
+
 // Whether one channel of `blended` is the source plus `correction`, rounded and cut off.
 spec fn is_corrected(
   picture: Picture,
@@ -114,6 +124,7 @@ pub fn blend(picture: Picture, region: Region, offset: Offset, max_iterations: S
 // Repairs a region that's walled in. No light reaches it, so its equations would have no one
 // solution. Its correction is the mean by which `border` is lighter than its source.
 pub fn relight(picture: Picture, region: Region, offset: Offset, border: [Point]) -> Blend {
+  claim is_relit(picture, points_of(region.runs), offset, result.samples)
   claim result.samples.size == region.size() * picture.layout.channels
 
   points = masked_points(region)

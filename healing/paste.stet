@@ -1,10 +1,10 @@
 // Writes repairs to the picture. Nothing else does.
 
 import ./geometry { Point }
-import ./mask { Run, points_of }
+import ./mask { Run, points_follow_runs, points_of }
 import ./mend { Mend }
 import ./picture { Layout, Picture }
-import ./scene { Region }
+import ./scene { Region, Scene }
 
 // Whether the sample at `index` is a channel of a masked pixel.
 pub spec fn is_masked_sample(layout: Layout, mask: [u8], index: Int) -> Bool {
@@ -38,8 +38,22 @@ spec fn can_paste(layout: Layout, region: Region, blended: [u16]) -> Bool {
     and blended.size == region.size() * layout.channels
 }
 
+pub spec fn is_mended(picture: Picture, mend: Mend) -> Bool {
+  is_pasted(picture, points_of(mend.open.runs), mend.blended.samples)
+    and is_pasted(picture, points_of(mend.walled_in.runs), mend.relit.samples)
+}
+
+// Whether no pixel is in two mends, or in both parts of one.
+spec fn are_apart(mends: [Mend]) -> Bool {
+  every j, later in mends {
+    later.open.is_apart_from(later.walled_in) and every i in 0..j {
+      every x: Int, y: Int { not (mends[i].has(x, y) and later.has(x, y)) }
+    }
+  }
+}
+
 pub fn paste_all(edit samples: [u16], layout: Layout, mends: [Mend]) {
-  proved require layout.fits(samples.size)
+  proved require layout.fits(samples.size), are_apart(mends)
   proved require every it in mends {
     can_paste(layout, it.open, it.blended.samples)
       and can_paste(layout, it.walled_in, it.relit.samples)
@@ -51,11 +65,15 @@ pub fn paste_all(edit samples: [u16], layout: Layout, mends: [Mend]) {
     }
   }
 
+  claim every it in mends { is_mended(Picture { samples, layout }, it) }
+
   // Once it starts to write, it finishes, so no flaw is healed without the rest.
   claim never panics
   claim never allocates
 
-  for it in mends {
+  for at, it in mends {
+    invariant every i in 0..at { is_mended(Picture { samples, layout }, mends[i]) }
+
     paste(edit samples, layout, it.open, it.blended.samples)
     paste(edit samples, layout, it.walled_in, it.relit.samples)
   }
@@ -70,6 +88,17 @@ pub fn paste(edit samples: [u16], layout: Layout, region: Region, blended: [u16]
   }
 
   claim is_pasted(Picture { samples, layout }, points_of(region.runs), blended)
+
+  // What was pasted elsewhere stays.
+  claim every other: Region, kept: List<u16> {
+    if can_paste(layout, other, kept)
+        and other.is_apart_from(region)
+        and is_pasted(Picture { samples: old samples, layout }, points_of(other.runs), kept) {
+      is_pasted(Picture { samples, layout }, points_of(other.runs), kept)
+    }
+  } by {
+    stays_pasted(old samples, samples, layout, region, other, kept)
+  }
 
   // Once it starts to write, it finishes, so a repair is never left half done.
   claim never panics
@@ -106,4 +135,65 @@ proof fn sample_is_in_run(layout: Layout, run: Run, index: Int) {
 
   // Dividing the index by the stride gives back the run's row, and the place in that row.
   index_splits(run.y, index - run.y * layout.stride, layout.stride)
+}
+
+proof fn stays_pasted(
+  before: [u16],
+  after: [u16],
+  layout: Layout,
+  region: Region,
+  other: Region,
+  kept: [u16],
+) {
+  require after.size == before.size,
+    layout.channels >= 1,
+    layout.width * layout.channels <= layout.stride
+  require every i in 0..after.size { is_sample_of(layout, region, i) or after[i] == before[i] }
+  require can_paste(layout, other, kept), other.is_apart_from(region)
+
+  claim every point in points_of(other.runs) {
+    every channel in 0..layout.channels {
+      index = point.y * layout.stride + point.x * layout.channels + channel
+      after.get(index) == before.get(index)
+    }
+  } by {
+    points_follow_runs(other.runs)
+    prove other.has(point.x, point.y) and not region.has(point.x, point.y)
+    sample_is_of_its_pixel(layout, point, channel)
+  }
+}
+
+proof fn sample_is_of_its_pixel(layout: Layout, point: Point, channel: Int) {
+  require 0 <= channel < layout.channels, layout.width * layout.channels <= layout.stride
+  require 0 <= point.x < layout.width, point.y >= 0
+
+  spec index = point.y * layout.stride + point.x * layout.channels + channel
+  claim layout.stride >= 1
+    and index % layout.stride / layout.channels == point.x
+    and index / layout.stride == point.y
+
+  index_splits(point.y, point.x * layout.channels + channel, layout.stride)
+  index_splits(point.x, channel, layout.channels)
+}
+
+pub proof fn mends_follow_flaws(scene: Scene, flaws: [Region], mends: [Mend]) {
+  require mends.size == flaws.size
+  require every i, flaw in flaws {
+    flaw.scene == scene and flaw.is_split_into(mends[i].open, mends[i].walled_in)
+  }
+
+  require every j in 0..flaws.size {
+    every i in 0..j { flaws[i].is_apart_from(flaws[j]) }
+  }
+
+  claim are_apart(mends)
+  claim every it in mends {
+    every x: Int, y: Int {
+      if it.has(x, y) { scene.is_flawed(x, y) }
+    }
+  }
+
+  prove every i, it in mends {
+    every x: Int, y: Int { it.has(x, y) == flaws[i].has(x, y) }
+  }
 }

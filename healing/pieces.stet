@@ -52,6 +52,8 @@ pub fn flaws_in(whole: Region) -> List<Region> {
 // Returns the part of a flaw that's open and the part that's walled in. A pixel is open if steps
 // up, down, left or right through the flaw lead from it to a border pixel.
 pub fn open_and_walled_in(flaw: Region) -> (Region, Region) {
+  claim flaw.is_split_into(result.0, result.1)
+
   firsts = first_runs(flaw.runs, are_touching)
   var is_open = List.filled(flaw.runs.size, false)
   for i, run in flaw.runs {
@@ -60,6 +62,12 @@ pub fn open_and_walled_in(flaw: Region) -> (Region, Region) {
 
   var open = List<Run>(), walled_in = List<Run>()
   for i, run in flaw.runs {
+    invariant every it: Run {
+      flaw.runs[..i].has(it) == (open.has(it) or walled_in.has(it))
+    }
+
+    invariant every it in open { not walled_in.has(it) }
+
     if is_open[firsts[i]] { open.push(run) } else { walled_in.push(run) }
   }
 

@@ -198,9 +198,14 @@ pub spec fn Region.has(self, x: Int, y: Int) -> Bool {
 pub spec fn Region.size(self) -> Int { @runs.sum(run => run.right - run.left) }
 
 pub spec fn Region.is_apart_from(self, other: Region) -> Bool {
-  every a in @runs {
-    every b in other.runs { a.y != b.y or a.right <= b.left or b.right <= a.left }
-  }
+  every x: Int, y: Int { not (@has(x, y) and other.has(x, y)) }
+}
+
+pub spec fn Region.is_split_into(self, a: Region, b: Region) -> Bool {
+  a.scene == @scene
+    and b.scene == @scene
+    and a.is_apart_from(b)
+    and every x: Int, y: Int { @has(x, y) == (a.has(x, y) or b.has(x, y)) }
 }
 
 // Whether these are its pixels, each once and in reading order.

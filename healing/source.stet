@@ -386,3 +386,13 @@ proof fn area_is_kept_inside(region: Region, area: Rect) {
     }
   }
 }
+
+pub proof fn source_is_clean(region: Region, dx: Int, dy: Int) {
+  require is_source(region, dx, dy)
+
+  claim every x: Int, y: Int {
+    if region.has(x, y) {
+      is_in_patch(region, x, y) and region.scene.is_clean(x + dx, y + dy)
+    }
+  }
+}
