@@ -15,7 +15,7 @@ import ./healing/picture { Picture }
 import ./healing/pieces { flaws_in }
 import ./healing/scene { Region, Scene }
 import ./healing/search { best_source, has_no_source_within, is_within, is_within_default_reach }
-import ./healing/source { Flaw, is_source, source_is_clean }
+import ./healing/source { Flaw, is_source }
 
 pub type Layout = picture.Layout
 pub type Offset = geometry.Offset
@@ -377,19 +377,11 @@ proof fn report_follows_flaws(whole: Region, flaws: [Region], report: [HealedFla
 
   claim reports_each_pixel(whole.scene, report)
 
-  prove every x: Int, y: Int {
-    if whole.has(x, y) {
-      any flaw in flaws { flaw.has(x, y) }
-    }
-  }
-
   prove every i, flaw in flaws {
     every x: Int, y: Int {
       if flaw.has(x, y) {
         whole.scene.is_clean(x + report[i].source.dx, y + report[i].source.dy)
       }
     }
-  } by {
-    source_is_clean(flaw, report[i].source.dx, report[i].source.dy)
   }
 }

@@ -160,13 +160,7 @@ fn corrected(picture: Picture, points: [Point], offset: Offset, corrections: [Li
   shift = layout.shift(offset)
   var blended = List.filled(points.size * layout.channels, u16(0)), clipped = 0
   for channel, correction in corrections {
-    invariant blended.size == points.size * layout.channels
-    invariant every done in 0..channel {
-      is_corrected(picture, points, offset, done, corrections[done], blended)
-    }
-
     for i, point in points {
-      invariant blended.size == points.size * layout.channels
       invariant every done in 0..channel {
         is_corrected(picture, points, offset, done, corrections[done], blended)
       }

@@ -172,6 +172,7 @@ proof fn sample_is_of_its_pixel(layout: Layout, point: Point, channel: Int) {
     and index % layout.stride / layout.channels == point.x
     and index / layout.stride == point.y
 
+  // Dividing by the stride gives back the row, and then dividing by the channels gives the column.
   index_splits(point.y, point.x * layout.channels + channel, layout.stride)
   index_splits(point.x, channel, layout.channels)
 }
@@ -191,9 +192,5 @@ pub proof fn mends_follow_flaws(scene: Scene, flaws: [Region], mends: [Mend]) {
     every x: Int, y: Int {
       if it.has(x, y) { scene.is_flawed(x, y) }
     }
-  }
-
-  prove every i, it in mends {
-    every x: Int, y: Int { it.has(x, y) == flaws[i].has(x, y) }
   }
 }

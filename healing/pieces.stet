@@ -32,10 +32,6 @@ pub fn flaws_in(whole: Region) -> List<Region> {
       }
     }
 
-    invariant every runs in flaws {
-      every it in runs { whole.runs[..i].has(it) }
-    }
-
     if firsts[i] == i {
       flaw_of.push(flaws.size)
       flaws.push([run])
@@ -65,8 +61,6 @@ pub fn open_and_walled_in(flaw: Region) -> (Region, Region) {
     invariant every it: Run {
       flaw.runs[..i].has(it) == (open.has(it) or walled_in.has(it))
     }
-
-    invariant every it in open { not walled_in.has(it) }
 
     if is_open[firsts[i]] { open.push(run) } else { walled_in.push(run) }
   }

@@ -63,7 +63,6 @@ fn Scene.runs(self) -> List<Run> {
   strokes = @mask.runs()
   var runs = List<Run>()
   for at, stroke in strokes {
-    invariant are_in_order(runs) and every run in runs { @covers(run) }
     invariant every run in runs {
       at == strokes.size or (run.y, run.right) <= (strokes[at].y, strokes[at].left)
     }
@@ -124,20 +123,13 @@ pub fn Scene.surroundings(self, run: Run) -> List<Rect> {
 
   var areas = List<Rect>()
   for y in area.top..area.bottom {
-    invariant every it in areas { it.left < it.right and it.top < it.bottom }
     invariant every across: Int, down: Int {
       (any it in areas { it.contains(across, down) })
         == (down < y and run.is_near(across, down) and @is_backdrop(across, down))
     }
 
     parts = @backdrop_in(Run { y, left: area.left, right: area.right })
-    row = parts.map(part => part.area())
-    prove every across: Int, down: Int {
-      (any it in row { it.contains(across, down) })
-        == (down == y and run.is_near(across, down) and @is_backdrop(across, down))
-    }
-
-    areas.append(row)
+    areas.append(parts.map(part => part.area()))
   }
 
   areas

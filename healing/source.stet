@@ -116,15 +116,7 @@ fn areas_of(region: Region) -> List<Rect> {
   claim are_areas_of(region, result)
 
   var areas = List<Rect>()
-  for at, run in region.runs {
-    invariant every area in areas { area.left < area.right and area.top < area.bottom }
-    invariant every x: Int, y: Int {
-      (any area in areas { area.contains(x, y) })
-        == (region.scene.is_backdrop(x, y) and any i in 0..at { region.runs[i].is_near(x, y) })
-    }
-
-    areas.append(region.scene.surroundings(run))
-  }
+  for run in region.runs { areas.append(region.scene.surroundings(run)) }
 
   areas
 }
@@ -234,8 +226,6 @@ fn overlap_depth(mask: Mask, area: Rect, offset: Offset) -> Size {
   claim every dx in offset.dx..offset.dx + result { not misses(mask, area, dx, offset.dy) }
 
   for y in area.top..area.bottom {
-    invariant misses(mask, Rect { ..area, bottom: y }, offset.dx, offset.dy)
-
     stretch = mask.row(y + offset.dy)[area.left + offset.dx..area.right + offset.dx]
     if stretch.find_last_where(byte => byte != 0) is some(last) { return last + 1 }
   }
@@ -273,10 +263,6 @@ fn area_clearance(mask: Mask, area: Rect, source: Offset, most: Size) -> Size {
 
   var room = most
   for y in area.top..area.bottom {
-    invariant every dx in source.dx..source.dx + room + 1 {
-      misses(mask, Rect { ..area, bottom: y }, dx, source.dy)
-    }
-
     ahead = mask.row(y + source.dy)[area.right + source.dx..area.right + source.dx + room]
     room = ahead.find_where(byte => byte != 0) else room
   }
@@ -358,16 +344,6 @@ proof fn areas_decide(region: Region, areas: [Rect], dx: Int, dy: Int) {
   require are_areas_of(region, areas)
 
   claim is_source(region, dx, dy) == every area in areas { is_clear(region.scene, area, dx, dy) }
-
-  if is_source(region, dx, dy) {
-    prove every area in areas {
-      every y in area.top..area.bottom {
-        every x in area.left..area.right {
-          is_in_patch(region, x, y) and region.scene.is_clean(x + dx, y + dy)
-        }
-      }
-    }
-  }
 }
 
 // A rectangle is inside the picture if two opposite corners are.
@@ -383,16 +359,6 @@ proof fn area_is_kept_inside(region: Region, area: Rect) {
     if is_source(region, dx, dy) {
       region.scene.mask.is_inside(area.left + dx, area.top + dy)
         and region.scene.mask.is_inside(area.right - 1 + dx, area.bottom - 1 + dy)
-    }
-  }
-}
-
-pub proof fn source_is_clean(region: Region, dx: Int, dy: Int) {
-  require is_source(region, dx, dy)
-
-  claim every x: Int, y: Int {
-    if region.has(x, y) {
-      is_in_patch(region, x, y) and region.scene.is_clean(x + dx, y + dy)
     }
   }
 }
