@@ -612,3 +612,23 @@ test "a broad stroke across strands of hair settles well within the limit" {
   var photo = Photo.of(stroke, 1, noise)
   expect photo.heal_each(stroke, hair.bytes, Options { max_iterations: 50 }) succeeds
 }
+
+test "a subject that matches a flaw perfectly doesn't lead a wide search astray" {
+  sketch = Sketch.of(1000, 1, (x, _) => 10 <= x < 14)
+  subject = Sketch.of(1000, 1, (x, _) => 100 <= x < 500)
+  dx = each(700..704)
+
+  // Of the backdrop, only the slope at `dx` is nearly like the flaw's. The subject may be just like
+  // it.
+  subject_slope = each(0, 100)
+  var photo = Photo.of(sketch, 1, (x, _, _) => {
+    match x {
+      8..=15 => 100 * x
+      100..=499 => subject_slope * x
+      else => min(max(x - dx + 39, 0).pow(2) * 99 / 100, 65_535)
+    }
+  })
+
+  expect photo.heal_each(sketch, subject.bytes, Options { search_radius: 1000 })[0].source
+    == Offset { dx, dy: 0 }
+}

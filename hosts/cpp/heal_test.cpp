@@ -240,6 +240,26 @@ static void a_thousand_specks_on_a_cover_shot_are_restored_in_one_call() {
   EXPECT(restored("specks around a subject", subject).size() == 680);
 }
 
+static void a_large_flaw_is_as_quick_as_in_heal_and_dust_does_not_stall_it() {
+  const Image before = studio::backdrop(6000, 8000);
+  const Mask coil = studio::coil(before, 1000, 10), dust = studio::dust(before, 1000, 5900);
+  auto cpu_seconds = [](auto call) {
+    const std::clock_t start = std::clock();
+    call();
+    return double(std::clock() - start) / CLOCKS_PER_SEC;
+  };
+
+  Image expected = before, image = before;
+  const double usual = cpu_seconds([&] { seamless::heal(expected.rgb, before.layout(), coil); });
+  EXPECT(cpu_seconds([&] { seamless::heal_each(image.rgb, before.layout(), coil); }) < 2 * usual + 1);
+  EXPECT(image.rgb == expected.rgb);
+
+  // Few of the coil's sources miss every speck, whether those are flaws or bits of the subject.
+  const Mask both = studio::either(coil, dust);
+  EXPECT(cpu_seconds([&] { seamless::heal_each(image.rgb, before.layout(), both); }) < 20);
+  EXPECT(cpu_seconds([&] { seamless::heal_each(image.rgb, before.layout(), coil, dust); }) < 20);
+}
+
 static void a_refusal_of_many_flaws_lists_them_and_changes_nothing() {
   const Image before = studio::backdrop(120, 80);
   const Mask mask = studio::mask_of(before, [](int x, int y) {
@@ -315,6 +335,7 @@ int main() {
   running_out_of_memory_at_any_point_changes_nothing();
   threads_can_heal_their_own_layers_at_once();
   a_thousand_specks_on_a_cover_shot_are_restored_in_one_call();
+  a_large_flaw_is_as_quick_as_in_heal_and_dust_does_not_stall_it();
   a_refusal_of_many_flaws_lists_them_and_changes_nothing();
   running_out_of_memory_heals_none_of_many_flaws();
   threads_can_share_a_mask_and_a_subject();
