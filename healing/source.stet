@@ -174,7 +174,10 @@ pub fn Flaw.sources(self, window: Rect, limit: Size) -> List<Offset> {
       } else {
         wanted = min(limit - sources.size, offsets.right - dx)
         count = 1 + @clearance(Offset { dx, dy }, wanted - 1)
-        sources.append(List.filled_by(count, i => Offset { dx: dx + i, dy }))
+        stretch = List.filled_by(count, i => Offset { dx: dx + i, dy })
+        prove are_sources(stretch, @region, window)  // Without this, the proof takes a long search.
+
+        sources.append(stretch)
         prove every added in dx..dx + count { sources.has(Offset { dx: added, dy }) } by {
           prove sources[sources.size - count + added - dx] == Offset { dx: added, dy }
         }
