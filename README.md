@@ -2,6 +2,8 @@
 A library that heals a masked flaw in a sixteen-bit picture, for a retouching program in C++20. It
 searches nearby for a patch whose border matches, and solves Poisson's equation so that the patch
 keeps its detail and meets the light around it. It writes the repair in place, and reports the source.
+`heal` uses one source for the whole mask. `heal_each` gives every flaw its own, and keeps clear of the
+subject.
 
 ## Build it, and run the demo
 ```sh
@@ -13,7 +15,8 @@ c++ -std=c++20 -O2 -I. ../hosts/cpp/demo.cpp libseamless.a -pthread -o demo
 ./demo
 ```
 The demo paints a canvas backdrop with a cable, a tape mark and two scuffs, heals them, and writes
-before.ppm and after.ppm. test/hosts.sh builds and runs the C++ tests.
+before.ppm and after.ppm. Then it cleans a cover around a model in one call, and writes
+cover_before.ppm and cover_after.ppm. test/hosts.sh builds and runs the C++ tests.
 
 ## Call it
 Put dist/ and hosts/cpp/ on your include path, and link with dist/libseamless.a and `-pthread`.
@@ -46,7 +49,7 @@ int main() {
 - **The mask** should cover all of the flaw and its shadow, since the repair meets whatever is just
   outside. Sources are judged by their borders, so one may enclose a smaller flaw that isn't masked.
   Heal the small ones first, or mask close neighbors together. Flaws that are far apart heal better
-  with a call each.
+  with `heal_each`.
 - **A fourth argument** sets `search_radius`, `max_iterations` and `memory_limit`. See
   [seamless.hpp](hosts/cpp/seamless.hpp).
 - **`search_radius`** is a hard limit. One that's at least the default reach, which
@@ -62,8 +65,34 @@ On a 48-megapixel RGB picture with four cores, a scuff takes about 0.05 s, a tap
 and a stain of a million pixels 2 s. A mask of many pieces that has few sources or none takes 1 to 7 s.
 With the default reach, a large RGB repair needs about 300 bytes for each masked pixel, and a scuff 3 MB.
 
+## Clean a whole backdrop
+```cpp
+try {
+  for (const seamless::HealedFlaw &flaw : seamless::heal_each(rgb, layout, mask, subject)) {
+    std::cout << flaw.place.first_pixel.x << " from " << flaw.source.dx << "\n";
+  }
+} catch (const seamless::NotHealed &refusal) {
+  for (const seamless::Place &flaw : refusal.flaws) std::cout << "Redraw " << flaw.bounds.left << "\n";
+}
+```
+- **The subject** is a second mask of the same form. Leave it out, or pass `std::nullopt`, if there's
+  none. A pixel in both masks is subject, so you can brush straight across it.
+- **A flaw** is any chain of masked pixels that are at most two apart. [NOTES.md](NOTES.md) has the
+  rules, also for a part that the subject walls in.
+- **The report** lists the flaws in reading order of their first pixels. Each has a `place`, a `source`
+  and `clipped_samples`. A place has `first_pixel` and `bounds`, whose `right` and `bottom` are just
+  outside the flaw.
+- **It heals all of them or none.** For `no_source` and `unsettled`, `refusal.flaws` has the place of
+  every flaw with that problem.
+- **A fifth argument** sets the same options as for `heal`. `memory_limit` is for the whole call, and
+  the others apply to each flaw.
+
+On the same picture, a thousand specks take about 0.4 s, with or without a subject, and one large flaw
+as long as in `heal`. A speck whose nearest source is hundreds of pixels away takes some 15 times as
+long as another. A subject needs about 50 bytes for each unbroken stretch of it in a row.
+
 ## What's proved
-For every picture, mask and option, if the call returns or is refused:
+For every picture, mask and option, if `heal` returns or is refused:
 - Every sample outside the mask stays bit for bit the same, and so does the padding between rows.
 - The source that's reported, with its border, is wholly inside the picture and includes no masked
   pixel. It's within `search_radius` if you gave one, and otherwise within the default reach that
@@ -81,6 +110,20 @@ For every picture, mask and option, if the call returns or is refused:
 - A call that's refused, with any of the five problems, leaves the picture unchanged.
 - The step that writes the repair can't panic, and doesn't allocate.
 
+For `heal_each`, with any subject or none:
+- The subject stays bit for bit the same, and so do every sample outside the mask and the padding.
+- Every masked pixel that isn't subject is in just one reported flaw, and inside its `bounds`.
+- Each flaw's source, with its border, is wholly inside the picture, and has no pixel of the subject or
+  of any flaw. It's within `search_radius`, or else within that flaw's default reach.
+- Every sample of every flaw is written. It's the reported source's sample, plus a correction, rounded
+  and cut off. In one part of the flaw the corrections meet Poisson's equation, with the subject left
+  out, and in the rest they're one amount for each channel. That this rest is the walled-in part, and
+  the amount is the border's mean, is only tested.
+- `bad_layout`, `wrong_mask_size`, `empty_mask` and `no_source` are each given exactly when they apply,
+  the first in that order. Any other call is healed, or is `unsettled`.
+- A call that's refused leaves the picture unchanged. The step that writes all the repairs can't
+  panic, and doesn't allocate.
+
 ## What's checked on every call
 The solver's steps aren't proved. The corrections meet their equations because it works out a fresh
 residual before anything is written, and refuses unless that's within its limit. It's proved that no
@@ -92,12 +135,19 @@ Indexes and sums outside the write are checked as they run, and a bug there woul
 - The limit on the residual puts every value within 1/8 of a level of the exact solution, before
   rounding. That's tested on the error that's hardest to see, and repairs are compared with Gaussian
   elimination on generated masks.
-- Ordinary flaws settle, up to a million pixels. A solver that never settled would meet every claim.
+- Ordinary flaws settle, up to a million pixels, and so does a broad stroke across hair. A solver that
+  never settled would meet every claim.
 - Nothing of the flaw shows in the repair, and `clipped_samples` is the right count.
 - The source is the best match, and ties go as NOTES.md says. That's compared with a plain search out
   to 32 pixels. Beyond that, matches are planted at the edges of the reach, between the coarse grid's
   offsets, and among the few sources that dust leaves. Wide searches are compared with the default one
   on generated cloth.
+- In `heal_each`, which pixels make one flaw, the order of the flaws, their first pixels, that `bounds`
+  is the smallest, and which flaws `no_source` lists. Those are compared with a slow model on generated
+  masks and subjects. Which flaws `unsettled` lists is tested on examples.
+- The subject's samples have no effect on any source or repair.
+- One flaw with no subject gets just what `heal` gives. Each flaw goes through the same search, for
+  which it's proved that a wider radius is no worse.
 - A call ends, and the search stays quick. test/search_work.sh limits its work on a thin loop, a broad
   stain, and masks of many pieces, and with a small radius and a wide one.
 - The C++ header, calls from several threads, and that running out of memory changes nothing.
@@ -105,8 +155,11 @@ Indexes and sums outside the write are checked as they run, and a bug there woul
 ## Where things are
 | File | What it has |
 |-|-|
-| seamless.stet | `heal`, its claims, and the one write to the picture |
-| healing/mask, source, search | The flaw's shape, which sources qualify, and which is best |
-| healing/blend, grid, solver, multigrid | Poisson's equation, and how it's solved |
+| seamless.stet | `heal`, `heal_each` and their claims |
+| healing/mask, scene, pieces | The mask, the subject, and how they divide into flaws |
+| healing/source, search | Which sources qualify, and which is best |
+| healing/mend, blend, grid | One flaw's repair, and Poisson's equation |
+| healing/solver, multigrid, maze | How that's solved |
+| healing/paste | The one write to the picture |
 | hosts/cpp/ | The C++ header, the demo and the tests |
 | test/ | The scripts that run the C++ tests, and limit the search's work |
