@@ -1,9 +1,16 @@
 # Notes
 
+## Open questions
+- **What if the source that I name doesn't qualify?** The ticket doesn't say. Using it would break rule
+  2, `no_source` would break rule 4, and a search would give me a source that I didn't ask for. So the
+  call is refused with a new problem, `bad_source`.
+- **May a named source lie beyond a `search_radius` that I gave?** The ticket only frees it from the
+  default reach. So rule 2 stands, and that's `bad_source` too.
+
 ## Rules that must always hold
 1. Every pixel outside my mask stays bit for bit the same.
-2. The source is within the radius that I gave, lies wholly inside the image, and includes no masked
-   pixel of any flaw, and no pixel of my subject.
+2. The source, even one that I name, is within the radius that I gave, lies wholly inside the image, and
+   includes no masked pixel of any flaw, and no pixel of my subject.
 3. If no source qualifies, the solver doesn't settle or the call is refused, my picture is unchanged.
    Otherwise every flaw is healed. It's never just some of them.
 4. I'm only told that there's no source when there really is none.
@@ -13,6 +20,9 @@
 7. Widening the search beyond the default never gets me a worse source than leaving it alone.
 8. My subject stays bit for bit the same, and nothing of it gets into a repair: whatever its samples
    are, I get the same sources and the same repairs.
+9. If I name a source, no other is ever used.
+10. If I name the source that was reported for a single flaw, on the same picture with the same masks
+    and options, I get the same report and the same samples.
 
 ## Other rules
 - A mask is all or nothing, and so is a subject mask: a byte of 1 counts as much as one of 255.
@@ -57,3 +67,11 @@
   and only if there's no such flaw does `unsettled` list every one that didn't settle.
 - A subject mask that's given with the wrong size, even an empty one, is `wrong_mask_size`. A mask that
   lies wholly on the subject is `empty_mask`.
+
+## Other rules of a named source
+- It has to qualify as any source does, border included. The default reach doesn't limit it, and how
+  well its border matches doesn't count.
+- One that doesn't qualify is `bad_source`, whether or not another would. That takes the place of
+  `no_source`, so it comes after `empty_mask` and before `unsettled`.
+- In `heal_each` it has to qualify for every flaw, and `bad_source` lists each one for which it doesn't.
+  It can't lie on another flaw, even one that the same call would heal.
