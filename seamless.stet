@@ -14,7 +14,9 @@ import ./healing/paste {
 import ./healing/picture { Picture }
 import ./healing/pieces { flaws_in }
 import ./healing/scene { Region, Scene }
-import ./healing/search { best_source, has_no_source_within, is_within, is_within_default_reach }
+import ./healing/search {
+  best_source, has_no_source_within, is_usable, is_within, is_within_default_reach,
+}
 import ./healing/source { Flaw, is_source }
 
 pub type Layout = picture.Layout
@@ -30,6 +32,9 @@ pub data Options {
   search_radius: Size? = none,
   // How long the solver may work on each channel before it gives up.
   max_iterations: Size = default_max_iterations,
+  // Takes the detail from here, with no search. It may be beyond the default reach, but it has to
+  // qualify as any source does, and be within `search_radius` if that's given.
+  source: Offset? = none,
 }
 
 pub data Repair {
@@ -39,7 +44,7 @@ pub data Repair {
   clipped_samples: Size,
 }
 
-pub type Problem = bad_layout | wrong_mask_size | empty_mask | no_source | unsettled
+pub type Problem = bad_layout | wrong_mask_size | empty_mask | no_source | unsettled | bad_source
 
 export fn Problem.message(self) -> Str {
   match self {
@@ -48,6 +53,7 @@ export fn Problem.message(self) -> Str {
     :empty_mask => "no pixel is masked"
     :no_source => "no source within reach is inside the picture and clear of the mask"
     :unsettled => "the solver didn't settle within its limit on iterations"
+    :bad_source => "the named source is off the picture, on the mask or subject, or past the radius"
   }
 }
 
@@ -65,7 +71,7 @@ pub data Place {
 
 pub data HealedFlaw { place: Place, source: Offset, clipped_samples: Size }
 
-// `flaws` lists those that have the problem, if it's `no_source` or `unsettled`.
+// `flaws` lists those that have the problem, if it's `no_source`, `bad_source` or `unsettled`.
 pub data Refusal { problem: Problem, flaws: List<Place> = [] }
 
 // Heals the masked pixels in place, and says where their detail came from. `mask` has a byte for
@@ -82,19 +88,22 @@ export fn heal(
     is_masked_sample(layout, mask, i) or samples[i] == (old samples)[i]
   }
 
-  // The source is nearby, lies wholly inside the picture and includes no masked pixel.
+  // The source is within the radius, lies wholly inside the picture and includes no masked pixel.
   claim if succeeds {
     Offset { dx, dy } = result.source
     is_source(whole_mask(layout, mask), dx, dy) and is_within(options.search_radius, dx, dy)
   }
 
-  // With no radius given, it's no further away than the flaw needs.
-  claim if succeeds and options.search_radius is none {
+  // If a source is named, no other is used.
+  claim if succeeds and options.source is some(named) { result.source == named }
+
+  // With no source named and no radius given, it's no further away than the flaw needs.
+  claim if succeeds and options.source is none and options.search_radius is none {
     is_within_default_reach(whole_mask(layout, mask), result.source.dx, result.source.dy)
   }
 
-  // It's the one that the search chose, so `wider_is_no_worse` holds for the caller too.
-  claim if succeeds {
+  // Unless it's named, it's the search's choice, so `wider_is_no_worse` holds for the caller too.
+  claim if succeeds and options.source is none {
     all = whole_mask(layout, mask)
     Flaw.of(all, all.runs) is some(masked)
       and best_source(Picture { samples: old samples, layout }, masked, options.search_radius)
@@ -124,8 +133,8 @@ export fn heal(
     fails :wrong_mask_size
   } else if every byte in mask { byte == 0 } {
     fails :empty_mask
-  } else if has_no_source_within(whole_mask(layout, mask), options.search_radius) {
-    fails :no_source
+  } else if lacks_source(whole_mask(layout, mask), options) {
+    if options.source is none { fails :no_source } else { fails :bad_source }
   } else {
     succeeds or fails :unsettled
   }
@@ -142,7 +151,7 @@ export fn heal(
   flaw = Flaw.of(region, region.runs) else fail :empty_mask
 
   original = Picture { samples, layout }
-  source = best_source(original, flaw, options.search_radius) else fail :no_source
+  source = choose_source(original, flaw, options) else fail options.source_problem()
   blended = blend(original, region, source, options.max_iterations) else fail :unsettled
 
   // This is the only write, and nothing can fail after it.
@@ -166,13 +175,12 @@ export fn heal_each(
     if is_subject or not is_masked_sample(layout, mask, i) { samples[i] == (old samples)[i] }
   }
 
-  // Each flaw's source is nearby, lies wholly inside the picture, and is clear of the subject and
-  // of every flaw.
+  // Each flaw's source is the one that's named, or else is nearby. It lies wholly inside the
+  // picture, and is clear of the subject and of every flaw.
   claim if succeeds {
     regions = flaws_in(scene_of(layout, mask, subject).whole())
     result.size == regions.size and every i, region in regions {
-      result[i].place == place_of(region)
-        and is_nearby_source(region, options.search_radius, result[i].source)
+      result[i].place == place_of(region) and is_allowed_source(region, options, result[i].source)
     }
   }
 
@@ -199,9 +207,13 @@ export fn heal_each(
   } else if scene_of(layout, mask, subject).is_flawless() {
     fails Refusal { problem: :empty_mask, .. }
   } else if any region in flaws_in(scene_of(layout, mask, subject).whole()) {
-    has_no_source_within(region, options.search_radius)
+    lacks_source(region, options)
   } {
-    fails Refusal { problem: :no_source, .. }
+    if options.source is none {
+      fails Refusal { problem: :no_source, .. }
+    } else {
+      fails Refusal { problem: :bad_source, .. }
+    }
   } else {
     succeeds or fails Refusal { problem: :unsettled, .. }
   }
@@ -220,7 +232,7 @@ export fn heal_each(
   original = Picture { samples, layout }
   flaws = flaws_in(whole)
   sources =
-    all_or_refuse(best_sources(original, whole, flaws, options.search_radius), flaws, :no_source)
+    all_or_refuse(choose_sources(original, whole, flaws, options), flaws, options.source_problem())
   attempts = parallel.filled_by(
     flaws.size,
     i => mend(original, flaws[i], sources[i], options.max_iterations),
@@ -254,32 +266,66 @@ spec fn reports_each_pixel(pixels: Scene, report: [HealedFlaw]) -> Bool {
   }
 }
 
-spec fn is_nearby_source(flaw: Region, radius: Size?, source: Offset) -> Bool {
+spec fn is_allowed_source(flaw: Region, options: Options, source: Offset) -> Bool {
   Offset { dx, dy } = source
   is_source(flaw, dx, dy)
-    and is_within(radius, dx, dy)
-    and if radius is none { is_within_default_reach(flaw, dx, dy) }
+    and is_within(options.search_radius, dx, dy)
+    and if options.source is some(named) {
+      source == named
+    } else {
+      options.search_radius is not none or is_within_default_reach(flaw, dx, dy)
+    }
 }
 
-fn best_sources(picture: Picture, whole: Region, flaws: [Region], radius: Size?) -> List<Offset?> {
+// Whether the source that's named won't do, or if none is named, no source will.
+spec fn lacks_source(flaw: Region, options: Options) -> Bool {
+  named = options.source else return has_no_source_within(flaw, options.search_radius)
+  not (is_source(flaw, named.dx, named.dy) and is_within(options.search_radius, named.dx, named.dy))
+}
+
+// Returns the source that's named, if that's usable. It only searches if none is named.
+fn choose_source(picture: Picture, flaw: Flaw, options: Options) -> Offset? {
+  claim if result is some(source) {
+    is_allowed_source(flaw.region, options, source)
+  } else {
+    lacks_source(flaw.region, options)
+  }
+
+  named = options.source else return best_source(picture, flaw, options.search_radius)
+  if is_usable(flaw, options.search_radius, named) { named } else { none }
+}
+
+// Why a flaw was left without a source. A named one that won't do doesn't mean that there's none.
+fn Options.source_problem(self) -> Problem {
+  if @source is none { :no_source } else { :bad_source }
+}
+
+fn choose_sources(
+  picture: Picture,
+  whole: Region,
+  flaws: [Region],
+  options: Options,
+) -> List<Offset?> {
   proved require every flaw in flaws { flaw.scene == whole.scene and not flaw.runs.is_empty() }
 
   claim result.size == flaws.size and every i, flaw in flaws {
     if result[i] is some(source) {
-      is_nearby_source(flaw, radius, source)
+      is_allowed_source(flaw, options, source)
     } else {
-      has_no_source_within(flaw, radius)
+      lacks_source(flaw, options)
     }
   }
 
-  // Each is the search's choice, so `wider_is_no_worse` holds for each flaw.
-  claim every i, flaw in flaws {
-    Flaw.of(flaw, whole.scene.obstacles(whole.runs)) is some(it)
-      and result[i] == best_source(picture, it, radius)
+  // Unless one is named, each is the search's choice, so `wider_is_no_worse` holds for each flaw.
+  claim if options.source is none {
+    every i, flaw in flaws {
+      Flaw.of(flaw, whole.scene.obstacles(whole.runs)) is some(it)
+        and result[i] == best_source(picture, it, options.search_radius)
+    }
   }
 
   obstacles = whole.scene.obstacles(whole.runs)
-  parallel.map(flaws, flaw => best_source(picture, try Flaw.of(flaw, obstacles), radius))
+  parallel.map(flaws, flaw => choose_source(picture, try Flaw.of(flaw, obstacles), options))
 }
 
 // Returns every flaw's answer, or else fails with those that have none.

@@ -632,3 +632,122 @@ test "a subject that matches a flaw perfectly doesn't lead a wide search astray"
   expect photo.heal_each(sketch, subject.bytes, Options { search_radius: 1000 })[0].source
     == Offset { dx, dy: 0 }
 }
+
+fn naming(dx: Int, dy: Int) -> Options { Options { source: Offset { dx, dy } } }
+
+fn Photo.with_sample(self, x: Int, y: Int, level: u16) -> Photo {
+  var photo = copy self
+  photo.samples[y * @layout.stride + x] = level
+  photo
+}
+
+// Heals a copy by each call, expects the two to agree on the one flaw, and returns what they gave.
+fn Photo.healed_by_both(self, sketch: Sketch, options: Options = Options {}) -> (Repair, Photo) {
+  var photo = copy self, other = copy self
+  repair = photo.heal(sketch, options)
+  expect other.heal_each(sketch, none, options).map(it => (it.source, it.clipped_samples))
+    == [(repair.source, repair.clipped_samples)]
+  expect other == photo
+  (repair, photo)
+}
+
+fn repair_from(dx: Int, dy: Int, clipped_samples: Size = 0) -> Repair {
+  Repair { source: Offset { dx, dy }, clipped_samples }
+}
+
+fn tape_mark() -> Rect { area(50, 57, 30, 39) }
+
+test "a knot that the search would copy is avoided by naming another source" {
+  stage = cover([tape_mark()])
+  knotted = stage.spoiled().with_sample(41, 34, 60_000)
+  restored = cover([]).spoiled().with_sample(41, 34, 60_000)
+  searched = knotted.healed_by_both(stage.sketch)
+  expect searched == (repair_from(-12, 0), restored.with_sample(53, 34, 60_240))
+  expect knotted.healed_by_both(stage.sketch, naming(-12, 0)) == searched
+  expect knotted.healed_by_both(stage.sketch, naming(12, 0)) == (repair_from(12, 0), restored)
+  expect restored.at(53, 34, 0) == 28_800
+}
+
+test "a named source is used even if it's out of step with the weave" {
+  stage = cover([pixel(60, 40)])
+  photo = stage.spoiled()
+  expect photo.healed_by_both(stage.sketch)
+    == (repair_from(0, -8), photo.with_sample(60, 40, 28_400))
+  expect photo.healed_by_both(stage.sketch, naming(5, 3))
+    == (repair_from(5, 3), photo.with_sample(60, 40, 28_540))
+}
+
+test "a named source may lie beyond the default reach" {
+  stage = cover([area(10, 13, 10, 13)])
+  expect stage.spoiled().healed_by_both(stage.sketch, naming(96, 56))
+    == (repair_from(96, 56), cover([]).spoiled())
+}
+
+test "one named source serves every flaw, and each is still listed" {
+  (speck, lower, upper) = (pixel(10, 10), area(30, 39, 30, 39), area(80, 89, 20, 29))
+  stage = cover([speck, lower, upper])
+  expect stage.restore(naming(24, 16)) == [speck, upper, lower].map(it => healed(it, 24, 16))
+
+  var photo = stage.spoiled()
+  expect photo.heal(stage.sketch, naming(24, 16)) == repair_from(24, 16)
+  expect photo == cover([]).spoiled()
+}
+
+test "a repair from a named source is clipped, and limited in iterations, as any other is" {
+  stage = cover([tape_mark()])
+  before = stage.spoiled().with_sample(65, 34, 100)
+  expected = cover([]).spoiled().with_sample(65, 34, 100).with_sample(53, 34, 0)
+  expect before.healed_by_both(stage.sketch, naming(12, 0))
+    == (repair_from(12, 0, clipped_samples: 1), expected)
+
+  options = Options { ..naming(12, 0), max_iterations: 0 }
+  expect before.refused_by_both(stage.sketch, options)
+    == Refusal { problem: :unsettled, flaws: [place(tape_mark())] }
+}
+
+// Expects both calls to be refused for the same problem and change nothing, and returns why.
+fn Photo.refused_by_both(self, sketch: Sketch, options: Options) -> Refusal {
+  refusal = @refusal(sketch, none, options)
+  var photo = copy self
+  expect photo.heal(sketch, options) fails problem and problem == refusal.problem
+  expect photo == self
+  refusal
+}
+
+test "a scuff that touches a coat is restored from a named source" {
+  expect cover([area(45, 57, 30, 39)], [coat()]).restore(naming(36, -16))
+    == [healed(area(50, 57, 30, 39), 36, -16)]
+}
+
+test "a flaw with no border is a copy of the named source" {
+  gap = area(58, 61, 38, 41)
+  stage = cover(
+    [gap],
+    [area(55, 64, 35, 37), area(55, 57, 38, 41), area(62, 64, 38, 41), area(55, 64, 42, 44)],
+  )
+  before = stage.spoiled()
+  var photo = copy before
+  expect photo.heal_each(stage.sketch, stage.subject.bytes, naming(12, 8)) == [healed(gap, 12, 8)]
+  expect photo.at(58, 38, 0) == 34_460
+  expect photo == Photo.of(stage.sketch, 1, (x, y, _) => if gap.contains(x, y) {
+    canvas(x, y) + 480
+  } else {
+    before.at(x, y, 0)
+  })
+}
+
+test "a named source is refused as soon as its border is off the picture or on the mask" {
+  (good, bad) = each(
+    (naming(-48, 0), naming(-49, 0)),
+    (naming(60, 0), naming(61, 0)),
+    (naming(0, -28), naming(0, -29)),
+    (naming(0, 38), naming(0, 39)),
+    (naming(10, 0), naming(9, 0)),
+    (naming(0, -12), naming(0, -11)),
+  )
+
+  stage = cover([tape_mark()])
+  expect good.source == stage.spoiled().healed_by_both(stage.sketch, good).0.source
+  expect stage.spoiled().refused_by_both(stage.sketch, bad)
+    == Refusal { problem: :bad_source, flaws: [place(tape_mark())] }
+}

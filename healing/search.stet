@@ -55,6 +55,12 @@ pub spec fn is_within_default_reach(region: Region, dx: Int, dy: Int) -> Bool {
   }
 }
 
+// Whether a source qualifies, and is within `radius` if that's given. The offset may be any at all.
+pub fn is_usable(flaw: Flaw, radius: Size?, source: Offset) -> Bool {
+  is_too_far = radius is some(limit) and not offsets_within(limit).contains(source.dx, source.dy)
+  not is_too_far and flaw.qualifies(source)
+}
+
 // Returns none only if no source qualifies: within `radius` if that's given, and otherwise
 // anywhere.
 pub fn best_source(picture: Picture, flaw: Flaw, radius: Size?) -> Offset? {
