@@ -526,27 +526,39 @@ test "each flaw is healed as a plain search and solver would, and nothing else c
   stage = shoot.stage()
   before = Photo.of(stage.sketch, channels, noise)
   options = Options { search_radius: radius.map(it => Int(it % 40)) }
-  flaws = stage.flaws()
-  sources = flaws.map(flaw => stage.plain_source(before, flaw, options.search_radius else 32))
+  sources =
+    stage.flaws().map(flaw => stage.plain_source(before, flaw, options.search_radius else 32))
+  stage.expect_plain_answer(before, options, sources, :no_source)
+}
+
+// Expects each flaw to be healed from its entry in `sources`, or those with none to have `problem`.
+fn Stage.expect_plain_answer(
+  self,
+  before: Photo,
+  options: Options,
+  sources: [Offset?],
+  problem: Problem,
+) {
+  (flaws, channels) = (@flaws(), before.layout.channels)
   if flaws.is_empty() or sources.has(none) {
-    var expected = Refusal { problem: if flaws.is_empty() { :empty_mask } else { :no_source } }
+    var expected = Refusal { problem: if flaws.is_empty() { :empty_mask } else { problem } }
     for i, flaw in flaws {
       if sources[i] is none { expected.flaws.push(plain_place(flaw)) }
     }
 
-    expect before.refusal(stage.sketch, stage.subject.bytes, options) == expected
+    expect before.refusal(@sketch, @subject.bytes, options) == expected
     return
   }
 
   var photo = copy before, expected = copy before.samples
-  report = photo.heal_each(stage.sketch, stage.subject.bytes, options)
+  report = photo.heal_each(@sketch, @subject.bytes, options)
   expect report.map(it => it.place) == flaws.map(flaw => plain_place(flaw))
   for f, flaw in flaws {
     expect sources[f] == report[f].source
 
     var surely_clipped = 0, maybe_clipped = 0
     for channel in 0..channels {
-      for i, level in stage.plain_levels(before, flaw, report[f].source, channel) {
+      for i, level in @plain_levels(before, flaw, report[f].source, channel) {
         at = flaw[i].y * before.layout.stride + flaw[i].x * channels + channel
         expect (F64(photo.samples[at]) - level.clamp(0.0, 65535.0)).abs() <= 0.625
         expected[at] = photo.samples[at]
@@ -750,4 +762,57 @@ test "a named source is refused as soon as its border is off the picture or on t
   expect good.source == stage.spoiled().healed_by_both(stage.sketch, good).0.source
   expect stage.spoiled().refused_by_both(stage.sketch, bad)
     == Refusal { problem: :bad_source, flaws: [place(tape_mark())] }
+}
+
+test "the flaw itself is refused as a source, and so is an offset that's absurdly large" {
+  distances = [0, 1 << 32, Int.min_value(), Int.max_value()]
+  options = naming(each(distances), each(distances))
+  stage = cover([tape_mark()])
+  expect stage.spoiled().refused_by_both(stage.sketch, options).problem == :bad_source
+}
+
+test "a radius is a hard limit on a named source too" {
+  options = each(naming(24, 0), naming(-24, 8), naming(0, 24), naming(12, -24))
+  stage = cover([tape_mark()])
+  (within, beyond) =
+    (Options { ..options, search_radius: 24 }, Options { ..options, search_radius: 23 })
+  expect stage.spoiled().healed_by_both(stage.sketch, within).1 == cover([]).spoiled()
+  expect stage.spoiled().refused_by_both(stage.sketch, beyond).problem == :bad_source
+}
+
+test "flaws whose named source is on another flaw or the subject are listed, and hold back the rest" {
+  (onto_flaw, onto_subject) = (pixel(10, 10), pixel(60, 50))
+  stage = cover([onto_flaw, pixel(34, 26), onto_subject], [pixel(84, 66)])
+  options = Options { ..naming(24, 16), max_iterations: each(0, 200) }
+  expect stage.spoiled().refusal(stage.sketch, stage.subject.bytes, options)
+    == Refusal { problem: :bad_source, flaws: [place(onto_flaw), place(onto_subject)] }
+}
+
+test "a named source is used or refused as a plain check and solver would" (
+  shoot: Shoot,
+  channels: Channels,
+  radius: u8?,
+  pick: u16,
+) {
+  set_time_limit(120s)
+  stage = shoot.stage()
+  flaws = stage.flaws()
+
+  // Few offsets qualify, so this tries one that suits some flaw, as well as one taken blindly.
+  blind = Offset { dx: Int(pick % 25) - 12, dy: Int(pick / 25 % 25) - 12 }
+  likely = flaws.flat_map(flaw => stage.sources_of(flaw, 32)) + [blind]
+  for named in [likely[Int(pick) % likely.size], blind] {
+    options = Options { search_radius: radius.map(it => Int(it % 40)), source: named }
+    sources = flaws.map(flaw => {
+      is_listed = stage.sources_of(flaw, options.search_radius else 32).has(named)
+      if is_listed { options.source } else { none }
+    })
+
+    stage.expect_plain_answer(
+      Photo.of(stage.sketch, channels, noise),
+      options,
+      sources,
+      :bad_source,
+    )
+  }
 }
