@@ -816,3 +816,39 @@ test "a named source is used or refused as a plain check and solver would" (
     )
   }
 }
+
+test "naming the source that heal reported repeats its repair" (
+  scribble: Scribble,
+  channels: Channels,
+  radius: u8?,
+) {
+  drawn = scribble.sketch()
+  sketch = Sketch.of(45, drawn.height, (x, y) => drawn.is_masked(x, y))
+  options = Options { search_radius: radius.map(it => Int(it % 80)) }
+  var first = Photo.of(sketch, channels, noise), again = Photo.of(sketch, channels, noise)
+  repair = first.heal(sketch, options) catch :no_source { return }
+  expect again.heal(sketch, Options { ..options, source: repair.source }) == repair
+  expect again == first
+}
+
+test "naming the source that heal_each reported for a single flaw repeats its repair" (
+  shoot: Shoot,
+  channels: Channels,
+  radius: u8?,
+) {
+  stage = shoot.stage()
+  flaw = stage.flaws().first() else return
+  sketch = Sketch.of(45, stage.sketch.height, (x, y) => flaw.has(Point { x, y }))
+  subject = Sketch.of(45, sketch.height, (x, y) => stage.subject.is_masked(x, y))
+  options = Options { search_radius: radius.map(it => Int(it % 80)) }
+  var first = Photo.of(sketch, channels, noise), again = Photo.of(sketch, channels, noise)
+  report = first.heal_each(
+    sketch, subject.bytes, options,
+  ) catch Refusal { problem: :no_source, .. } {
+    return
+  }
+
+  named = Options { ..options, source: report[0].source }
+  expect again.heal_each(sketch, subject.bytes, named) == report
+  expect again == first
+}
