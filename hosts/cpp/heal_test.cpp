@@ -128,7 +128,13 @@ static void a_crop_is_healed_inside_its_layer() {
 
 static void the_defaults_are_the_documented_ones() {
   const seamless::Options options;
-  EXPECT(!options.search_radius && options.max_iterations == 200 && options.memory_limit == 0);
+  EXPECT(!options.search_radius && options.max_iterations == 200 && options.memory_limit == 0 && !options.source);
+}
+
+static void options_that_are_given_by_position_keep_their_meaning() {
+  constexpr seamless::Options options{40, 100, 4096};
+  EXPECT(options.search_radius == 40u && options.max_iterations == 100 && options.memory_limit == 4096);
+  EXPECT(!options.source);
 }
 
 static void a_refusal_says_why_and_changes_nothing() {
@@ -153,6 +159,9 @@ static void a_refusal_says_why_and_changes_nothing() {
   EXPECT(is_refused(Problem::no_source, before.layout(), mask, {.search_radius = 0}));
   EXPECT(is_refused(Problem::unsettled, before.layout(), mask, {.max_iterations = 0}));
   EXPECT(is_refused(Problem::unsettled, before.layout(), mask, {.max_iterations = 1}));
+  for (seamless::Offset source : {seamless::Offset{0, 0}, {3, 0}, {0, 40}, {INT64_MIN, INT64_MAX}}) {
+    EXPECT(is_refused(Problem::bad_source, before.layout(), mask, {.source = source}));
+  }
 }
 
 static void a_mask_that_overlaps_the_samples_is_refused() {
@@ -282,6 +291,7 @@ static void a_refusal_of_many_flaws_lists_them_and_changes_nothing() {
   EXPECT(is_refused(Problem::empty_mask, {}, mask));
   EXPECT(is_refused(Problem::no_source, {80, 30}, std::nullopt, {.search_radius = 8}));
   EXPECT(is_refused(Problem::unsettled, {10, 80, 30}, std::nullopt, {.max_iterations = 0}));
+  EXPECT(is_refused(Problem::bad_source, {80}, std::nullopt, {.source = seamless::Offset{36, 0}}));
   try {
     seamless::heal_each(image.rgb, image.layout(), mask, std::span(reinterpret_cast<uint8_t *>(image.rgb.data()), 9600));
     EXPECT(false);
@@ -324,12 +334,43 @@ static void threads_can_share_a_mask_and_a_subject() {
   for (auto &result : results) EXPECT(result.get() == alone);
 }
 
+static void a_repair_is_repeated_from_its_source_on_the_same_layer_and_on_another() {
+  const Image before = studio::backdrop(400, 300);
+  const Mask mask = studio::scuff(before, 200, 100, 20);
+  Image first = before, again = before;
+  const seamless::Offset source = seamless::heal(first.rgb, first.layout(), mask).source;
+  const seamless::Repair repair = seamless::heal(again.rgb, again.layout(), mask, {.source = source});
+  EXPECT(repair.source.dx == source.dx && repair.source.dy == source.dy && again.rgb == first.rgb);
+
+  Image layer = before;
+  std::ranges::reverse(layer.rgb);
+  Image healed = layer;
+  seamless::heal(healed.rgb, healed.layout(), mask, {.source = source});
+  expect_sound(layer, healed, mask, source);
+}
+
+static void a_distant_source_that_matches_badly_serves_a_whole_cover_shot() {
+  Image before = studio::backdrop(6000, 8000);
+  const Mask mask = studio::either(studio::scuff(before, 3000, 4000, 750), studio::dust(before, 1000, 2500));
+  studio::spoil(before, mask, 5000);
+  const seamless::Offset source{1503, -2700};  // The weave is out of step there, and the light differs.
+
+  Image image = before;
+  seamless::heal(image.rgb, image.layout(), mask, {.source = source});
+  expect_sound(before, image, mask, source);
+
+  image = before;
+  seamless::heal_each(image.rgb, image.layout(), mask, std::nullopt, {.source = source});
+  expect_sound(before, image, mask, source);
+}
+
 int main() {
   each_kind_of_flaw_is_healed();
   a_cover_shot_of_48_megapixels_is_healed();
   a_loop_or_dust_across_a_cover_shot_is_refused_in_seconds();
   a_crop_is_healed_inside_its_layer();
   the_defaults_are_the_documented_ones();
+  options_that_are_given_by_position_keep_their_meaning();
   a_refusal_says_why_and_changes_nothing();
   a_mask_that_overlaps_the_samples_is_refused();
   running_out_of_memory_at_any_point_changes_nothing();
@@ -339,5 +380,7 @@ int main() {
   a_refusal_of_many_flaws_lists_them_and_changes_nothing();
   running_out_of_memory_heals_none_of_many_flaws();
   threads_can_share_a_mask_and_a_subject();
+  a_repair_is_repeated_from_its_source_on_the_same_layer_and_on_another();
+  a_distant_source_that_matches_badly_serves_a_whole_cover_shot();
   std::puts("The C++ tests passed.");
 }

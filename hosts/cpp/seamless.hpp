@@ -35,6 +35,9 @@ struct Options {
   uint32_t max_iterations = seamless_default_max_iterations;
   // The most bytes of working memory that the call may use, or 0 for no limit.
   size_t memory_limit = 0;
+  // Takes the detail from here, with no search. It may be beyond the default reach, but it has to
+  // qualify as any source does, and be within `search_radius` if that's given.
+  std::optional<Offset> source = std::nullopt;
 };
 
 enum class Problem : seamless_Problem {
@@ -43,6 +46,7 @@ enum class Problem : seamless_Problem {
   empty_mask = seamless_Problem_empty_mask,
   no_source = seamless_Problem_no_source,
   unsettled = seamless_Problem_unsettled,
+  bad_source = seamless_Problem_bad_source,
 };
 
 class NotHealed : public std::runtime_error {
@@ -51,7 +55,7 @@ class NotHealed : public std::runtime_error {
       : runtime_error(message(code)), problem(Problem{code}), flaws(places.begin(), places.end()) {}
 
   Problem problem;
-  // From heal_each, every flaw that has no source, or every one that didn't settle.
+  // From heal_each, every flaw with the problem, if that's no_source, bad_source or unsettled.
   std::vector<Place> flaws;
 
  private:
@@ -91,6 +95,7 @@ inline seamless_Options settings_of(const Options &options) {
   return {
       .search_radius = {.is_some = options.search_radius.has_value(), .value = options.search_radius.value_or(0)},
       .max_iterations = options.max_iterations,
+      .source = {.is_some = options.source.has_value(), .value = options.source.value_or(Offset{})},
   };
 }
 
