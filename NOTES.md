@@ -3,7 +3,8 @@
 ## Open questions
 - **What if the source that I name doesn't qualify?** The ticket doesn't say. Using it would break rule
   2, `no_source` would break rule 4, and a search would give me a source that I didn't ask for. So the
-  call is refused with a new problem, `bad_source`.
+  call is refused with a new problem, `bad_source`. A caller that names no source never gets it, but a
+  C++ `switch` over every problem, with no `default`, now draws a warning.
 - **May a named source lie beyond a `search_radius` that I gave?** The ticket only frees it from the
   default reach. So rule 2 stands, and that's `bad_source` too.
 

@@ -3,7 +3,7 @@ A library that heals a masked flaw in a sixteen-bit picture, for a retouching pr
 searches nearby for a patch whose border matches, and solves Poisson's equation so that the patch
 keeps its detail and meets the light around it. It writes the repair in place, and reports the source.
 `heal` uses one source for the whole mask. `heal_each` gives every flaw its own, and keeps clear of the
-subject.
+subject. In either, you can name the source yourself.
 
 ## Build it, and run the demo
 ```sh
@@ -48,16 +48,16 @@ int main() {
   at (x, y) takes its detail from (x + dx, y + dy).
 - **The mask** should cover all of the flaw and its shadow, since the repair meets whatever is just
   outside. Sources are judged by their borders, so one may enclose a smaller flaw that isn't masked.
-  Heal the small ones first, or mask close neighbors together. Flaws that are far apart heal better
-  with `heal_each`.
-- **A fourth argument** sets `search_radius`, `max_iterations` and `memory_limit`. See
+  Heal the small ones first, mask close neighbors together, or name a better source. Flaws that are far
+  apart heal better with `heal_each`.
+- **A fourth argument** sets `search_radius`, `max_iterations`, `memory_limit` and `source`. See
   [seamless.hpp](hosts/cpp/seamless.hpp).
 - **`search_radius`** is a hard limit. One that's at least the default reach, which
   [NOTES.md](NOTES.md) gives, gets the source that no radius does, or a better one. It searches both
   areas, so it can take as long as two calls. A wide search may still miss the very best source, and
   of two wide radii, the larger may give the worse one.
-- **`refusal.problem`** is `no_source`, `unsettled`, `empty_mask`, `wrong_mask_size` or `bad_layout`.
-  Running out of memory throws `std::bad_alloc`.
+- **`refusal.problem`** is `no_source`, `bad_source`, `unsettled`, `empty_mask`, `wrong_mask_size` or
+  `bad_layout`. Running out of memory throws `std::bad_alloc`.
 - **Threads** may heal different pictures at once. A call uses several cores, unless its thread has
   called `seamless_limit_threads(1)`. Leave it just over 1 MiB of stack.
 
@@ -82,8 +82,8 @@ try {
 - **The report** lists the flaws in reading order of their first pixels. Each has a `place`, a `source`
   and `clipped_samples`. A place has `first_pixel` and `bounds`, whose `right` and `bottom` are just
   outside the flaw.
-- **It heals all of them or none.** For `no_source` and `unsettled`, `refusal.flaws` has the place of
-  every flaw with that problem.
+- **It heals all of them or none.** For `no_source`, `bad_source` and `unsettled`, `refusal.flaws` has
+  the place of every flaw with that problem.
 - **A fifth argument** sets the same options as for `heal`. `memory_limit` is for the whole call, and
   the others apply to each flaw.
 
@@ -91,38 +91,60 @@ On the same picture, a thousand specks take about 0.4 s, with or without a subje
 as long as in `heal`. A speck whose nearest source is hundreds of pixels away takes some 15 times as
 long as another. A subject needs about 50 bytes for each unbroken stretch of it in a row.
 
+## Name the source
+```cpp
+// The pixel at (x, y) takes its detail from (x + 12, y - 8), in every flaw.
+seamless::heal_each(rgb, layout, mask, subject, {.source = seamless::Offset{12, -8}});
+
+// Repeat a repair on another layer, from the same place.
+seamless::Repair repair = seamless::heal(rgb, layout, mask);
+seamless::heal(other_layer, layout, mask, {.source = repair.source});
+```
+- **There's no search.** Your source is used however badly its border matches, and may lie beyond the
+  default reach. It's blended and reported as any other is.
+- **It still has to qualify.** With its border, it must be inside the picture, and clear of all of the
+  mask and the subject. If you give a `search_radius`, the offset must be within that too.
+- **Otherwise the call is refused as `bad_source`,** and the picture is unchanged. No other source is
+  tried.
+
 ## What's proved
 For every picture, mask and option, if `heal` returns or is refused:
 - Every sample outside the mask stays bit for bit the same, and so does the padding between rows.
 - The source that's reported, with its border, is wholly inside the picture and includes no masked
-  pixel. It's within `search_radius` if you gave one, and otherwise within the default reach that
-  [NOTES.md](NOTES.md) gives.
-- A `search_radius` of at least the default reach gives a source that the search rates as well as the
-  one with no radius, or better. That it rates them as NOTES.md says is only tested.
+  pixel. It's the one that you named, if you did, and it's within `search_radius` if you gave one. With
+  neither, it's within the default reach that [NOTES.md](NOTES.md) gives.
+- A search with a `search_radius` of at least the default reach gives a source that it rates as well as
+  the one with no radius, or better. That it rates them as NOTES.md says is only tested.
 - Every masked sample is written. It's the sample of the source that's reported, plus a correction,
   rounded and cut off at black and white. The corrections meet Poisson's equation for that source and
   the pixels around the mask, to within the solver's limit on the residual.
-- `bad_layout`, `wrong_mask_size`, `empty_mask` and `no_source` are each given exactly when they apply,
-  the first in that order. `no_source` means that there really is none: within `search_radius` if you
-  gave one, and otherwise anywhere in the picture.
+- `bad_layout`, `wrong_mask_size`, `empty_mask`, and `no_source` or `bad_source` are each given exactly
+  when they apply, the first in that order. `no_source` means that you named none and there really is
+  none: within `search_radius` if you gave one, and otherwise anywhere in the picture. `bad_source`
+  means that the one you named doesn't qualify, or is beyond `search_radius`.
 - Any other call is healed, or is `unsettled`, and that only after the solver has spent all of
   `max_iterations` on one set of equations. It never spends more than that on one.
-- A call that's refused, with any of the five problems, leaves the picture unchanged.
+- A call that's refused, with any of the six problems, leaves the picture unchanged.
 - The step that writes the repair can't panic, and doesn't allocate.
 
 For `heal_each`, with any subject or none:
 - The subject stays bit for bit the same, and so do every sample outside the mask and the padding.
 - Every masked pixel that isn't subject is in just one reported flaw, and inside its `bounds`.
 - Each flaw's source, with its border, is wholly inside the picture, and has no pixel of the subject or
-  of any flaw. It's within `search_radius`, or else within that flaw's default reach.
+  of any flaw. It's the one that you named, if you did, and it's within `search_radius` if you gave
+  one. With neither, it's within that flaw's default reach.
 - Every sample of every flaw is written. It's the reported source's sample, plus a correction, rounded
   and cut off. In one part of the flaw the corrections meet Poisson's equation, with the subject left
   out, and in the rest they're one amount for each channel. That this rest is the walled-in part, and
   the amount is the border's mean, is only tested.
-- `bad_layout`, `wrong_mask_size`, `empty_mask` and `no_source` are each given exactly when they apply,
-  the first in that order. Any other call is healed, or is `unsettled`.
+- `bad_layout`, `wrong_mask_size`, `empty_mask`, and `no_source` or `bad_source` are each given exactly
+  when they apply, the first in that order. Any other call is healed, or is `unsettled`.
 - A call that's refused leaves the picture unchanged. The step that writes all the repairs can't
   panic, and doesn't allocate.
+
+For both, if you name the source that `heal` reported, or that `heal_each` did for its only flaw, on the
+same picture with the same masks and options, the call isn't refused. If it returns, you get the same
+report and the same samples.
 
 ## What's checked on every call
 The solver's steps aren't proved. The corrections meet their equations because it works out a fresh
@@ -143,8 +165,8 @@ Indexes and sums outside the write are checked as they run, and a bug there woul
   offsets, and among the few sources that dust leaves. Wide searches are compared with the default one
   on generated cloth.
 - In `heal_each`, which pixels make one flaw, the order of the flaws, their first pixels, that `bounds`
-  is the smallest, and which flaws `no_source` lists. Those are compared with a slow model on generated
-  masks and subjects. Which flaws `unsettled` lists is tested on examples.
+  is the smallest, and which flaws `no_source` and `bad_source` list. Those are compared with a slow
+  model on generated masks and subjects. Which flaws `unsettled` lists is tested on examples.
 - The subject's samples have no effect on any source or repair.
 - One flaw with no subject gets just what `heal` gives. Each flaw goes through the same search, for
   which it's proved that a wider radius is no worse.
@@ -156,6 +178,7 @@ Indexes and sums outside the write are checked as they run, and a bug there woul
 | File | What it has |
 |-|-|
 | seamless.stet | `heal`, `heal_each` and their claims |
+| proved.stet | The claims that naming a reported source repeats its repair |
 | healing/mask, scene, pieces | The mask, the subject, and how they divide into flaws |
 | healing/source, search | Which sources qualify, and which is best |
 | healing/mend, blend, grid | One flaw's repair, and Poisson's equation |
