@@ -108,48 +108,47 @@ seamless::heal(other_layer, layout, mask, {.source = repair.source});
   tried.
 
 ## What's proved
-For every picture, mask and option, if `heal` returns or is refused:
-- Every sample outside the mask stays bit for bit the same, and so does the padding between rows.
-- The source that's reported, with its border, is wholly inside the picture and includes no masked
-  pixel. It's the one that you named, if you did, and it's within `search_radius` if you gave one. With
-  neither, it's within the default reach that [NOTES.md](NOTES.md) gives.
-- A search with a `search_radius` of at least the default reach gives a source that it rates as well as
-  the one with no radius, or better. That it rates them as NOTES.md says is only tested.
-- Every masked sample is written. It's the sample of the source that's reported, plus a correction,
-  rounded and cut off at black and white. The corrections meet Poisson's equation for that source and
-  the pixels around the mask, to within the solver's limit on the residual.
-- `bad_layout`, `wrong_mask_size`, `empty_mask`, and `no_source` or `bad_source` are each given exactly
-  when they apply, the first in that order. `no_source` means that you named none and there really is
-  none: within `search_radius` if you gave one, and otherwise anywhere in the picture. `bad_source`
-  means that the one you named doesn't qualify, or is beyond `search_radius`.
-- Any other call is healed, or is `unsettled`, and that only after the solver has spent all of
-  `max_iterations` on one set of equations. It never spends more than that on one.
-- A call that's refused, with any of the six problems, leaves the picture unchanged.
-- The step that writes the repair can't panic, and doesn't allocate.
+These hold for every picture, mask, subject and option, whenever a call returns or is refused with one
+of the six problems. A pixel of the subject never counts as masked.
 
-For `heal_each`, with any subject or none:
-- The subject stays bit for bit the same, and so do every sample outside the mask and the padding.
-- Every masked pixel that isn't subject is in just one reported flaw, and inside its `bounds`.
-- Each flaw's source, with its border, is wholly inside the picture, and has no pixel of the subject or
-  of any flaw. It's the one that you named, if you did, and it's within `search_radius` if you gave
-  one. With neither, it's within that flaw's default reach.
-- Every sample of every flaw is written. It's the reported source's sample, plus a correction, rounded
-  and cut off. In one part of the flaw the corrections meet Poisson's equation, with the subject left
-  out, and in the rest they're one amount for each channel. That this rest is the walled-in part, and
-  the amount is the border's mean, is only tested.
-- `bad_layout`, `wrong_mask_size`, `empty_mask`, and `no_source` or `bad_source` are each given exactly
-  when they apply, the first in that order. Any other call is healed, or is `unsettled`.
-- A call that's refused leaves the picture unchanged. The step that writes all the repairs can't
-  panic, and doesn't allocate.
+For both calls:
+- Every sample outside the mask stays bit for bit the same. So do the subject, and the padding between
+  rows.
+- A call that's refused leaves the picture unchanged.
+- Each source that's reported, with its border, is wholly inside the picture, and has no masked pixel
+  and none of the subject.
+- That source is the one that you named, if you did, and it's within `search_radius` if you gave one.
+  With neither, it's within the default reach that [NOTES.md](NOTES.md) gives.
+- Every masked sample is written. It's the reported source's sample plus a correction for the light,
+  rounded and cut off at black and white.
+- `bad_layout`, `wrong_mask_size`, `empty_mask`, and `no_source` or `bad_source` are given exactly when
+  they apply. If several do, you get the first in that order. Any other call is healed, or is `unsettled`.
+- `no_source` means that you named none and there really is none: within `search_radius` if you gave
+  one, and otherwise anywhere in the picture. `bad_source` means that the one you named doesn't qualify,
+  or is beyond `search_radius`.
+- The step that writes to the picture can't panic and doesn't allocate, so no repair is left half done.
+- Naming the source that was reported for a single flaw gives the same report and the same samples, on
+  the same picture with the same masks and options. In `heal`, the whole mask counts as one flaw.
 
-For both, if you name the source that `heal` reported, or that `heal_each` did for its only flaw, on the
-same picture with the same masks and options, the call isn't refused. If it returns, you get the same
-report and the same samples.
+For `heal` alone:
+- The repair meets the light around it. That is, its corrections solve Poisson's equation for that
+  source and the pixels around the mask, to within the limit that's checked on every call (see below).
+- A call is only `unsettled` after the solver has spent all of `max_iterations` on one set of equations.
+- A `search_radius` of at least the default reach never gives a worse source than no radius does, by
+  the search's own rating. That it rates them as NOTES.md says is only tested.
+
+For `heal_each` alone:
+- Every masked pixel is in just one reported flaw, and inside its `bounds`. Which pixels go together as
+  one flaw is only tested, and all that's proved of a flaw takes that grouping as given.
+- Each pixel of a flaw is either blended by Poisson's equation, with the subject left out, or treated as
+  walled in, and given one flat correction for each channel. That the right pixels are treated as walled
+  in, and get the border's mean, is only tested. So here it's tested, and not proved, that a repair has
+  no seam.
 
 ## What's checked on every call
-The solver's steps aren't proved. The corrections meet their equations because it works out a fresh
-residual before anything is written, and refuses unless that's within its limit. It's proved that no
-repair gets past that check, and that the limit is worked out as healing/solver.stet says.
+The solver's steps aren't proved. Before anything is written, it works out afresh how far the corrections
+are from meeting their equations, and refuses unless that residual is within its limit. It's proved that
+no solution skips that check, and that the limit is worked out as healing/solver.stet says.
 
 Indexes and sums outside the write are checked as they run, and a bug there would throw `std::logic_error`.
 
@@ -159,6 +158,8 @@ Indexes and sums outside the write are checked as they run, and a bug there woul
   elimination on generated masks.
 - Ordinary flaws settle, up to a million pixels, and so does a broad stroke across hair. A solver that
   never settled would meet every claim.
+- A call keeps to your `max_iterations`, and `heal_each` spends them all before it says `unsettled`. The
+  solver is proved to keep to the limit that it's given, but not that it's always given yours.
 - Nothing of the flaw shows in the repair, and `clipped_samples` is the right count.
 - The source is the best match, and ties go as NOTES.md says. That's compared with a plain search out
   to 32 pixels. Beyond that, matches are planted at the edges of the reach, between the coarse grid's
