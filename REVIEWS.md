@@ -70,3 +70,73 @@ In a scratch copy I made four slips together, and all 129 claims were still prov
 
 The program has none of these faults. README.md called it proved that the first can't happen, and didn't
 make plain how much the others leave to the tests. It now does.
+
+## 2027-01-08, a second review, at e237818
+I looked where the first didn't, and found one more bug, which is slowness too. I found no answer that
+breaks a rule, no panic and no damaged picture. The code hasn't changed since the first review, and I
+didn't run its bug again. All calls were from C++, to a release build on four cores, and most times are
+from one run. Ranges include both ends. A "draw" is the next number from a default `std::mt19937`, with
+one for each pixel in reading order. "The weave" is 26,000 + 80 × ((37a + 59b + 11ab) mod 101), with
+a = x mod 12 and b = y mod 8.
+
+### Bug: `heal` takes minutes on one broad mask with a speckled edge
+**The input** is an RGB picture whose samples are all 30,000, with no options. A pixel at distance d
+from the center is masked if its draw / 2³² is less than p.
+
+| Picture | Center | p | Masked pixels | What it did | With that source named |
+|-|-|-|-|-|-|
+| 11,648 by 8,736 | (2,900, 2,900) | exp(-d² / (2 × 550²)) | 1,900,300 | healed from (4,053, 849) in 371 s | 2.2 s |
+| 8,000 by 6,000 | (1,600, 1,600) | 0.1 if d < 1,500, or else 0 | 706,732 | healed from (1,428, 2,639) in 37 s | 0.4 s |
+
+**It should heal them in seconds.** README.md gives 2 s for a stain of a million pixels, and 1 to 7 s for
+a mask of many pieces with few sources or none. A solid disc of seven million pixels at the same center
+takes 26 s in the first picture and 15 s in the second. A plain program of mine, on one core, finds the
+default reach and the first 256 sources in 10 s for the first mask, and in under a second for the second.
+Selecting a soft shadow by its tone, on a grainy medium-format frame, makes a mask like the first.
+
+Another mask of that size and shape, from other random numbers, took 365 s. Ten others of that kind,
+with one to two million pixels, took 13 to 42 s. Unlike the first review's bug, this one is in `heal`,
+with no other flaw to keep clear of.
+
+### For the owner to decide
+README.md or NOTES.md allows each of these, but they could hurt a user.
+1. **Beside a blown-out or black area, a repair loses all its grain, with no warning.** The picture is
+   400 by 300, with one channel. A sample is 29,000 + (its draw mod 2,001), and then x 0 to 99 is set to
+   65,535. The mask is x 140 to 179 and y 100 to 139. Both calls choose (-82, 0), in the white, and the
+   repair's middle 20 by 20 only runs from 30,034 to 30,197. Without the white it runs from 29,097 to
+   31,126. That happened in all 60 tries with flaws 10 to 100 wide, beside white or black. By the rule
+   for the best match, a blank patch beats one with the same kind of grain. Should it?
+2. **A scuff only 80 pixels wide can be healed out of step.** The first review saw this from 650 up. On
+   the weave plus 20x + 30y, at 600 by 400, mask x 23 to 102 and y 20 to 99. The search gives (87, -17),
+   and samples are up to 8,883 levels off. The nearer (84, 0) restores them exactly. Of 48 such squares
+   near that corner, 28 weren't restored, and the same at 100 wide. At 20, 40 and 60 wide, all were.
+3. **A cable that crosses the picture can have no source, however much clean backdrop there is.** At 900
+   by 600, mask the pixels with |y - 2x/3| < 3. That's `no_source`, since it can't move and stay inside.
+   So is a cable from the left edge to the right with an upright stretch of 220 pixels, at 600 by 400. In
+   `heal_each` it would hold back every other flaw. README.md doesn't say what to do about such a cable.
+4. **`heal_each` takes minutes on a speckled mask, since each speck is a flaw.** The table's second mask
+   had no answer when I stopped it at 250 s. With d < 750 it has 37,381 flaws, and takes 75 s. The first
+   mask has 117,397, and takes 112 s. That's within README.md's times for each speck, but a caller can't
+   see progress or cancel.
+5. **A broad flaw behind a dithered subject, such as a veil, can be `unsettled` by default.** On the weave
+   plus xy / 1,000 rounded down, at 4,400 by 2,200, mask x and y 20 to 1,519. Of x and y 10 to 1,529, a
+   pixel is subject if its draw mod 100 is under 40, with draws for that square only. It's `unsettled`
+   after 22 s, and healed with `max_iterations` 400. Flaws 1,000 wide settled at each density I tried.
+
+### What else I tried, and found right
+- 6,000 random calls with unreadable pages around each row and each mask, read-only masks, up to 13
+  channels, and samples of only 0 and 65,535. Each gave just what it does on a packed picture.
+- A picture of 70,000 by 70,000, which has over 2³² pixels. A flaw in its far corner was restored by both
+  calls, and from a source named at the opposite corner.
+- `malloc` failing at each of a call's first 1,500 allocations, and threads that can't be started. Each
+  call gave the same repair, or `std::bad_alloc` and an unchanged picture.
+- 8,000 calls on eight threads with random memory limits, with the reports freed on another thread. The
+  answers were right, and memory in use stayed level. In calls of a million pixels, real memory stayed
+  under `memory_limit`.
+- Calls before and after `main`, and on small stacks. 128 KiB was enough. 64 KiB gave `std::logic_error`
+  and an unchanged picture.
+- The samples were the same on one core, with flush-to-zero on, and under valgrind, which found no errors.
+- Curled and straight hair and torn netting, as subjects, over a flaw 500 wide. None took over 128
+  iterations.
+- At 48 megapixels: a halo and a shadow around the model, cables and coils among dust, 300 scuffs, 1,000
+  hairs, scratches from top to bottom, and dust and a stroke over lace. Each took under 9 s.
