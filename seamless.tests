@@ -852,3 +852,53 @@ test "naming the source that heal_each reported for a single flaw repeats its re
   expect again.heal_each(sketch, subject.bytes, named) == report
   expect again == first
 }
+
+fn grain(x: Int, y: Int) -> Int { (x + 1000 * y + 12_345).pow(3) % 1_000_003 % 2001 }
+
+expect (grain(0, 0), grain(1, 0)) == (1386, 9)
+
+// A picture of one channel, in which each masked sample is 5,000.
+fn spoiled(sketch: Sketch, sample: fn(Int, Int) -> Int) -> Photo {
+  Photo.of(sketch, 1, (x, y, _) => if sketch.is_masked(x, y) { 5000 } else { sample(x, y) })
+}
+
+fn healed_smudge(sample: fn(Int, Int) -> Int, options: Options = Options {}) -> (Repair, Photo) {
+  sketch = brushed([area(50, 61, 30, 41)])
+  spoiled(sketch, sample).healed_by_both(sketch, options)
+}
+
+fn grain_beside(level: Int, x: Int, y: Int) -> Int {
+  if x <= 39 { level } else { 29_000 + grain(x, y) }
+}
+
+test "a repair beside a blown-out or black area keeps its grain" {
+  level = each(65_535, 0, 61_000)
+  (repair, photo) = healed_smudge((x, y) => grain_beside(level, x, y))
+  expect repair == repair_from(-4, 32)
+
+  (_, usual) = healed_smudge((x, y) => 29_000 + grain(x, y))
+  expect photo
+    == Photo.of(brushed([]), 1, (x, y, _) => if x <= 39 { level } else { usual.at(x, y, 0) })
+}
+
+test "a white source isn't blank if the flaw lies in the white" {
+  (repair, _) = healed_smudge((x, y) => {
+    if (x, y) == (49, 35) { 65_000 } else if x <= 69 { 65_535 } else { 29_000 + grain(x, y) }
+  })
+
+  expect repair.source == Offset { dx: 0, dy: -14 }
+}
+
+test "a blank source wins if it's the best even when counted three times" {
+  (repair, _) = healed_smudge((x, y) => {
+    is_smooth = area(48, 63, 28, 43).contains(x, y)
+    if is_smooth { 30_000 + 100 * ((x + y) % 2) } else { grain_beside(65_535, x, y) }
+  })
+
+  expect repair == repair_from(-24, 0)
+}
+
+test "a blank source may be named" {
+  (repair, _) = healed_smudge((x, y) => grain_beside(65_535, x, y), naming(-24, 0))
+  expect repair == repair_from(-24, 0)
+}
