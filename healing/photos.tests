@@ -26,6 +26,10 @@ pub fn Photo.at(self, x: Int, y: Int, channel: Int) -> Int {
   @samples[y * @layout.stride + x * @layout.channels + channel]
 }
 
+fn Photo.color(self, x: Int, y: Int) -> List<Int> {
+  List.filled_by(@layout.channels, channel => @at(x, y, channel))
+}
+
 // A number from 0 to 65,535 that looks random, and depends only on the arguments.
 pub fn noise(x: Int, y: Int, seed: Int) -> Int {
   var bits = u64.wrap(x + (y << 20) + (seed << 40)) +% 0x9e3779b97f4a7c15
@@ -36,7 +40,8 @@ pub fn noise(x: Int, y: Int, seed: Int) -> Int {
 
 pub type Channels = Int where 1 <= it <= 5
 
-// The variance of the borders' difference, worked out from every pair of pixels.
+// The variance of the borders' difference, worked out from every pair of pixels. A blank source's
+// counts three times.
 pub fn plain_mismatch(photo: Photo, border: [Point], offset: Offset) -> Int {
   var total = 0
   for channel in 0..photo.layout.channels {
@@ -47,5 +52,7 @@ pub fn plain_mismatch(photo: Photo, border: [Point], offset: Offset) -> Int {
     for a in differences { total += differences.sum(b => (a - b) * (a - b)) }
   }
 
-  total
+  own = Set.of(border.map(p => photo.color(p.x, p.y)))
+  found = Set.of(border.map(p => photo.color(p.x + offset.dx, p.y + offset.dy)))
+  if found.size == 1 and not own.has_any(found) { 3 * total } else { total }
 }

@@ -1,6 +1,6 @@
 import ./photos { Channels, Photo, noise, plain_mismatch }
 import ./picture { Layout }
-import ./sketches { Scatter, Scribble, Sketch }
+import ./sketches { Scatter, Scribble, Side, Sketch }
 
 fn search(photo: Photo, sketch: Sketch, radius: Size? = none) -> Offset? {
   region = sketch.region()
@@ -29,6 +29,56 @@ test "it chooses what a plain search does, out to the default reach" (x: u8, y: 
   sketch = Sketch.of(90, 90, (across, down) => across == x % 90 and down == y % 90)
   photo = Photo.of(sketch, 1, (across, down, _) => noise(across, down, seed))
   expect search(photo, sketch) == plain_search(photo, sketch, 32)
+}
+
+test "it chooses what a plain search does, beside a flat area or in one" (
+  scribble: Scribble,
+  channels: Channels,
+  edge: Side,
+  seed: u8,
+) {
+  set_time_limit(120s)
+  drawn = scribble.sketch()
+  sketch = Sketch.of(45, drawn.height, (x, y) => drawn.is_masked(x, y))
+
+  // With two levels, a border often has each of a color's samples, though not in one pixel. The
+  // area may have grain in one channel, or a stray pixel here and there.
+  levels = each(65_536, 2)
+  (grainy_channel, has_strays) = (Int(seed % 16), seed % 3 == 0)
+  photo = Photo.of(sketch, channels, (x, y, channel) => {
+    is_stray = has_strays and noise(x, y, seed) % 32 == 0
+    is_flat = x >= edge and channel + 1 != grainy_channel and not is_stray
+    (if is_flat { noise(seed, 99, channel) } else { noise(x, y, channel) }) % levels
+  })
+
+  expect search(photo, sketch, 32) == plain_search(photo, sketch, 32)
+}
+
+test "a blank source's mismatch counts just three times, and a tie goes to the nearer" {
+  // Against the flaw's border of 1, 1, 2 and 2, a blank source has a mismatch of 4.
+  (blank, of_11, of_12) = ([9, 9, 9, 9, 9], [1, 2, 0, 2, 4], [1, 1, 0, 2, 4])
+  (near, far, dx) = each((blank, of_12, 6), (of_12, blank, 6), (blank, of_11, 12))
+  row = [1, 1, 0, 2, 2, 99][..] + near + [99] + far
+  sketch = Sketch.of(row.size, 1, (x, _) => x == 2)
+  photo = Photo.of(sketch, 1, (x, _, _) => if x % 6 == 2 { 500 } else { row[x] })
+  expect search(photo, sketch) == Offset { dx, dy: 0 }
+}
+
+test "in a long border, only the pixels that are matched decide whether a source is blank" {
+  // A cable from edge to edge, with white above it and grain below.
+  sketch = Sketch.of(4100, 15, (_, y) => y == 7)
+  border = sketch.region().border()
+  matched = Set.of(thinned(border))
+  is_matched = each(false, true)
+  odd = border.first_where(point => matched.has(point) == is_matched) else panic("there's none")
+
+  // Either one pixel of the flaw's border is white, or one of the white source's isn't.
+  odd_row = odd.y - each(0, 5)
+  photo = Photo.of(sketch, 1, (x, y, _) => {
+    if (y < 5) != (x == odd.x and y == odd_row) { 65_535 } else { noise(x, y, 0) / 2 }
+  })
+
+  expect (search(photo, sketch) == Offset { dx: 0, dy: -5 }) == is_matched
 }
 
 test "the same texture is found under other light" {
