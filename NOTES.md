@@ -1,12 +1,7 @@
 # Notes
 
 ## Open questions
-- **What if the source that I name doesn't qualify?** The ticket doesn't say. Using it would break rule
-  2, `no_source` would break rule 4, and a search would give me a source that I didn't ask for. So the
-  call is refused with a new problem, `bad_source`. A caller that names no source never gets it, but a
-  C++ `switch` over every problem, with no `default`, now draws a warning.
-- **May a named source lie beyond a `search_radius` that I gave?** The ticket only frees it from the
-  default reach. So rule 2 stands, and that's `bad_source` too.
+None.
 
 ## Rules that must always hold
 1. Every pixel outside my mask stays bit for bit the same.
@@ -35,6 +30,9 @@
 - The best match is the source whose border differs from the flaw's by the most even amount in each
   channel, so one that's only lighter or of another tint matches perfectly. A tie goes to the nearer,
   then the higher, then the one further left.
+- A source's mismatch is the variance of that difference, added up over the channels, and a blank
+  source's counts three times. A source is blank if the pixels of its border are all one color, and no
+  pixel of the flaw's border has that color. A color is all of a pixel's channels.
 - With no radius given, the reach grows with the flaw. It's 32 pixels across and down, doubled until
   it's at least twice as far as the nearest source that qualifies.
 - A radius of at least that default reach gives the better of two sources: the one that a search of
@@ -42,7 +40,7 @@
   and never looks beyond itself.
 - Every source is compared if the reach is up to 32 pixels, or if at most 256 qualify within it.
   Otherwise the search may go from a coarse grid to a fine one, and so can miss the very best.
-- A border of over 8,192 pixels is matched on that many.
+- A border of over 8,192 pixels is matched on that many, and only those decide what's blank.
 - Where the mask or its border reaches the picture's edge, the border stops there, and the light
   follows the other sides.
 - A repaired sample is rounded to the nearest level. One that would pass 0 or 65,535 is cut off there,
@@ -72,7 +70,7 @@
 ## Other rules of a named source
 - It has to qualify as any source does, border included. The default reach doesn't limit it, and how
   well its border matches doesn't count.
-- One that doesn't qualify is `bad_source`, whether or not another would. That takes the place of
-  `no_source`, so it comes after `empty_mask` and before `unsettled`.
+- One that doesn't qualify, or is beyond my radius, is `bad_source`, whether or not another would do.
+  That takes the place of `no_source`, so it comes after `empty_mask` and before `unsettled`.
 - In `heal_each` it has to qualify for every flaw, and `bad_source` lists each one for which it doesn't.
   It can't lie on another flaw, even one that the same call would heal.

@@ -50,6 +50,10 @@ int main() {
   outside. Sources are judged by their borders, so one may enclose a smaller flaw that isn't masked.
   Heal the small ones first, mask close neighbors together, or name a better source. Flaws that are far
   apart heal better with `heal_each`.
+- **A blown-out or black area** would leave a smooth patch in a grainy backdrop, so a blank source's
+  mismatch counts three times. It's blank if its border is all one color that the flaw's border lacks.
+  An area that's only nearly flat, or whose color is in the flaw's border, may still win, and so may a
+  blank one if the flaw's border is very smooth. Then name a source, or give that area as the subject.
 - **A fourth argument** sets `search_radius`, `max_iterations`, `memory_limit` and `source`. See
   [seamless.hpp](hosts/cpp/seamless.hpp).
 - **`search_radius`** is a hard limit. One that's at least the default reach, which

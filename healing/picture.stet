@@ -31,6 +31,15 @@ internal fn Layout.shift(self, offset: Offset) -> Int {
 
 pub data Picture { samples: [u16], layout: Layout }
 
+// Whether the pixels that start at these two samples agree in every channel.
+pub inline fn Picture.is_same_color(self, a: Int, b: Int) -> Bool {
+  for channel in 0..@layout.channels {
+    if @samples[a + channel] != @samples[b + channel] { return false }
+  }
+
+  true
+}
+
 pub spec fn Picture.at(self, x: Int, y: Int, channel: Int) -> u16 {
   @samples.get(y * @layout.stride + x * @layout.channels + channel) else 0
 }

@@ -20,6 +20,10 @@ const comparisons_per_grid = max_border * least_grid_side * least_grid_side
 // rated whether they're on it or not.
 const listed_sources = 256
 
+// Two unrelated grains differ by twice as much as either does from a flat area. So if a blank
+// source's mismatch only counted once, it would beat every source that has the right kind of grain.
+const blank_weight = 3
+
 pub spec fn is_within(radius: Size?, dx: Int, dy: Int) -> Bool {
   if radius is some(limit) { -limit <= dx <= limit and -limit <= dy <= limit } else { true }
 }
@@ -259,7 +263,7 @@ fn rate_grid(
 //
 // A mismatch is how much the difference between the two borders varies: its variance, added up over
 // the channels, times the square of the border's size. A source that's just lighter or of another
-// tint matches perfectly, since blending removes that.
+// tint matches perfectly, since blending removes that. A blank one's mismatch counts for more.
 fn rate_row(
   picture: Picture,
   border: [Int],
@@ -288,8 +292,12 @@ fn rate_row(
 
   List.filled_by(count, i => {
     (dx, dy) = (start.dx + i * step, start.dy)
+    variance = i128(border.size) * i128(squares[i]) - sums.sum(it => i128(it[i]) * i128(it[i]))
+
+    // On a plain backdrop, leaving out the perfect matches saves reading each source again.
+    is_weighted = variance != 0 and is_blank(picture, border, layout.shift(Offset { dx, dy }))
     Candidate {
-      mismatch: i128(border.size) * i128(squares[i]) - sums.sum(it => i128(it[i]) * i128(it[i])),
+      mismatch: if is_weighted { blank_weight * variance } else { variance },
       distance_squared: i128(dx) * i128(dx) + i128(dy) * i128(dy),
       dy,
       dx,
@@ -305,6 +313,16 @@ fn add_differences(target: u16, sources: [u16], step: Size, edit sums: [Int], ed
     sums[i] += difference
     squares[i] += difference * difference
   }
+}
+
+// Whether the border of the source that's `shift` samples further on is all one color, which no
+// pixel of the flaw's own border has.
+fn is_blank(picture: Picture, border: [Int], shift: Int) -> Bool {
+  first = border.first() else return false
+  border.all(
+    pixel => picture.is_same_color(pixel + shift, first + shift)
+      and not picture.is_same_color(pixel, first + shift)
+  )
 }
 
 // The doubling doesn't stop short of `step`, if the step before it found no source.
