@@ -902,3 +902,12 @@ test "a blank source may be named" {
   (repair, _) = healed_smudge((x, y) => grain_beside(65_535, x, y), naming(-24, 0))
   expect repair == repair_from(-24, 0)
 }
+
+test "a scuff that's too wide for every source to be compared is healed in step with the weave" {
+  sketch = Sketch.of(600, 400, (x, y) => area(23, 102, 20, 99).contains(x, y))
+  expect spoiled(sketch, canvas).healed_by_both(sketch).1
+    == Photo.of(sketch, 1, (x, y, _) => canvas(x, y))
+
+  (repair, _) = spoiled(sketch, (x, y) => canvas(x, y) + grain(x, y)).healed_by_both(sketch)
+  expect (repair.source.dx % 12, repair.source.dy % 8) == (0, 0)
+}

@@ -207,13 +207,15 @@ static void threads_can_heal_their_own_layers_at_once() {
   for (auto &result : results) EXPECT(result.get() == alone);
 }
 
+static int weave(int x, int y) {
+  const int a = x % 12, b = y % 8;
+  return 26000 + 80 * ((37 * a + 59 * b + 11 * a * b) % 101);
+}
+
 static void a_thousand_specks_on_a_cover_shot_are_restored_in_one_call() {
   Image clean{6000, 8000};
   for (int y = 0; y < clean.height; y++) {
-    for (int x = 0; x < clean.width; x++) {
-      const int a = x % 12, b = y % 8;
-      std::fill_n(&clean.at(x, y, 0), 3, 26000 + 80 * ((37 * a + 59 * b + 11 * a * b) % 101));
-    }
+    for (int x = 0; x < clean.width; x++) std::fill_n(&clean.at(x, y, 0), 3, weave(x, y));
   }
   const Mask mask = studio::mask_of(clean, [](int x, int y) {
     return 100 <= x && x < 100 + 230 * 25 && (x - 100) % 230 < 10 &&
@@ -364,6 +366,27 @@ static void a_distant_source_that_matches_badly_serves_a_whole_cover_shot() {
   expect_sound(before, image, mask, source);
 }
 
+static void a_broad_stain_on_cloth_is_restored_by_both_calls() {
+  const seamless::Layout layout{.width = 8000, .height = 6000, .channels = 1, .stride = 8000};
+  std::vector<uint16_t> clean, spoiled;
+  Mask mask;
+  for (int y = 0; y < layout.height; y++) {
+    for (int x = 0; x < layout.width; x++) {
+      mask.push_back(3000 <= x && x <= 3699 && 2000 <= y && y <= 2699);
+      clean.push_back(weave(x, y) + x + y);
+      spoiled.push_back(mask.back() ? 5000 : clean.back());
+    }
+  }
+
+  std::vector<uint16_t> samples = spoiled;
+  seamless::heal(samples, layout, mask);
+  EXPECT(samples == clean);
+
+  samples = spoiled;
+  seamless::heal_each(samples, layout, mask);
+  EXPECT(samples == clean);
+}
+
 int main() {
   each_kind_of_flaw_is_healed();
   a_cover_shot_of_48_megapixels_is_healed();
@@ -382,5 +405,6 @@ int main() {
   threads_can_share_a_mask_and_a_subject();
   a_repair_is_repeated_from_its_source_on_the_same_layer_and_on_another();
   a_distant_source_that_matches_badly_serves_a_whole_cover_shot();
+  a_broad_stain_on_cloth_is_restored_by_both_calls();
   std::puts("The C++ tests passed.");
 }
