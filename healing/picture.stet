@@ -43,3 +43,12 @@ pub inline fn Picture.is_same_color(self, a: Int, b: Int) -> Bool {
 pub spec fn Picture.at(self, x: Int, y: Int, channel: Int) -> u16 {
   @samples.get(y * @layout.stride + x * @layout.channels + channel) else 0
 }
+
+// By how much a sample exceeds the one that's `shift` further on.
+pub spec fn Picture.excess(self, at: Int, shift: Int) -> Int {
+  Int(@samples.get(at) else 0) - Int(@samples.get(at + shift) else 0)
+}
+
+pub spec fn Picture.are_alike(self, a: Int, b: Int) -> Bool {
+  every channel in 0..@layout.channels { @samples.get(a + channel) == @samples.get(b + channel) }
+}

@@ -59,6 +59,38 @@ pub spec fn is_within_default_reach(region: Region, dx: Int, dy: Int) -> Bool {
   }
 }
 
+spec fn may_choose(region: Region, radius: Size?, dx: Int, dy: Int) -> Bool {
+  is_source(region, dx, dy)
+    and if radius is none {
+      is_within_default_reach(region, dx, dy)
+    } else {
+      is_within(radius, dx, dy)
+    }
+}
+
+// One source's mismatch, as NOTES.md defines it, times the square of the border's size.
+spec fn mismatch_at(picture: Picture, border: [Int], dx: Int, dy: Int) -> Int {
+  shift = dy * picture.layout.stride + dx * picture.layout.channels
+  variance = variance_at(picture, border, shift)
+  if is_blank_at(picture, border, shift) { 3 * variance } else { variance }
+}
+
+spec fn variance_at(picture: Picture, border: [Int], shift: Int) -> Int {
+  channels = range_list(0, picture.layout.channels)
+  squares = border.sum(pixel => channels.sum(it => squared(picture.excess(pixel + it, shift))))
+  border.size * squares
+    - channels.sum(it => squared(border.sum(pixel => picture.excess(pixel + it, shift))))
+}
+
+spec fn is_blank_at(picture: Picture, border: [Int], shift: Int) -> Bool {
+  first = border.first() else return false
+  every pixel in border {
+    picture.are_alike(pixel + shift, first + shift) and not picture.are_alike(pixel, first + shift)
+  }
+}
+
+spec fn squared(number: Int) -> Int { number * number }
+
 // Whether a source qualifies, and is within `radius` if that's given. The offset may be any at all.
 pub fn is_usable(flaw: Flaw, radius: Size?, source: Offset) -> Bool {
   is_too_far = radius is some(limit) and not offsets_within(limit).contains(source.dx, source.dy)
@@ -77,6 +109,18 @@ pub fn best_source(picture: Picture, flaw: Flaw, radius: Size?) -> Offset? {
   }
 
   claim if result is none { has_no_source_within(flaw.region, radius) }
+
+  // No source within 16 pixels of it, that the search was allowed to use, has a smaller mismatch.
+  claim if result is some(it) {
+    matched = border_to_match(picture, flaw)
+    every dy in it.dy - 16..it.dy + 17 {
+      every dx in it.dx - 16..it.dx + 17 {
+        if may_choose(flaw.region, radius, dx, dy) {
+          mismatch_at(picture, matched, it.dx, it.dy) <= mismatch_at(picture, matched, dx, dy)
+        }
+      }
+    }
+  }
 
   (first, window) = try nearby(flaw, radius)
   border = border_to_match(picture, flaw)

@@ -263,6 +263,48 @@ test "widening the search beyond the default never gives a worse source" (
   expect ranks[1] <= ranks[0]
 }
 
+test "no source within 16 pixels of the chosen one matches better" (
+  cloth: Cloth,
+  radius: Widening?,
+) {
+  set_time_limit(120s)
+  sketch = cloth.sketch()
+  photo = Photo.of(sketch, 1, (x, y, _) => cloth.sample(x, y))
+  chosen = search(photo, sketch, radius) else return
+
+  region = sketch.region()
+  flaw = Flaw.of(region, region.runs) else panic("the mask is empty")
+  border = border_to_match(photo.picture(), flaw)
+  rating = rate(photo.picture(), border, chosen)
+  for dy in chosen.dy - 16..=chosen.dy + 16 {
+    for other in rate_row(photo.picture(), border, Offset { dx: chosen.dx - 16, dy }, 1, 33) {
+      is_allowed = is_usable(flaw, radius else cloth.default_reach(), other.offset())
+      if is_allowed { expect rating <= other }
+    }
+  }
+}
+
+test "better sources are followed 16 pixels at a time, past the default reach but not the radius" {
+  // A speck in a picture that's one pixel thick. Each copy of its border is more faithful than the
+  // last, and the coarse grid steps over most of them.
+  (across, down) = each((1, 0), (-1, 0), (0, 1), (0, -1))
+  sketch = Sketch.of(1 + 6000 * across.abs(), 1 + 6000 * down.abs(), (x, y) => x + y == 3000)
+  radius = each(2015, 2016, 2999)
+  photo = Photo.of(sketch, 1, (x, y, _) => {
+    along = (x + y - 3000) * (across + down) + 2
+    (copies, place) = (along.floor_div(16), along.floor_mod(16))
+    if copies == 0 or (2 <= copies <= 150 and place < 5) {
+      error = if copies == 0 or place > 0 { 0 } else { 151 - copies }
+      noise(place, 0, 1) / 2 + error
+    } else {
+      noise(x, y, 0)
+    }
+  })
+
+  furthest = 16 * min(radius / 16, 150)
+  expect search(photo, sketch, radius) == Offset { dx: furthest * across, dy: furthest * down }
+}
+
 test "a good source nearby doesn't hide a better one between the coarse grid's offsets" {
   sketch = Sketch.of(1000, 1, (x, _) => 10 <= x < 14)
   dx = each(700..704)
