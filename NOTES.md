@@ -19,6 +19,8 @@ None.
 9. If I name a source, no other is ever used.
 10. If I name the source that was reported for a single flaw, on the same picture with the same masks
     and options, I get the same report and the same samples.
+11. No source within 16 pixels of the search's choice, both across and down, matches better, if it
+    qualifies and is within my radius, or with none the default reach.
 
 ## Other rules
 - A mask is all or nothing, and so is a subject mask: a byte of 1 counts as much as one of 255.
@@ -35,11 +37,12 @@ None.
   pixel of the flaw's border has that color. A color is all of a pixel's channels.
 - With no radius given, the reach grows with the flaw. It's 32 pixels across and down, doubled until
   it's at least twice as far as the nearest source that qualifies.
-- A radius of at least that default reach gives the better of two sources: the one that a search of
-  the whole radius finds, and the one with no radius. A smaller radius only makes the first search,
-  and never looks beyond itself.
+- A radius of at least that default reach takes the better of two sources: the one that a search of
+  the whole radius finds, and the one with no radius. Rule 11 may lead on from there. A smaller radius
+  only makes the first search, and never looks beyond itself.
 - Every source is compared if the reach is up to 32 pixels, or if at most 256 qualify within it.
-  Otherwise the search may go from a coarse grid to a fine one, and so can miss the very best.
+  Otherwise the search may go from a coarse grid to a fine one, and so can miss the very best. It then
+  moves to the best source within 16 pixels, again and again, until none is better.
 - A border of over 8,192 pixels is matched on that many, and only those decide what's blank.
 - Where the mask or its border reaches the picture's edge, the border stops there, and the light
   follows the other sides.

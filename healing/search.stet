@@ -20,6 +20,9 @@ const comparisons_per_grid = max_border * least_grid_side * least_grid_side
 // rated whether they're on it or not.
 const listed_sources = 256
 
+// A coarse grid may be out of step with a weave, so every source this near its choice is compared.
+const neighborhood = 16
+
 // Two unrelated grains differ by twice as much as either does from a flat area. So if a blank
 // source's mismatch only counted once, it would beat every source that has the right kind of grain.
 const blank_weight = 3
@@ -130,7 +133,10 @@ pub fn best_source(picture: Picture, flaw: Flaw, radius: Size?) -> Offset? {
   // search starts from the other's answer, since that would change where it looks closely.
   if radius is not none and default_window(flaw, radius) is some((usual_first, usual_window)) {
     usual = best_in(picture, flaw, border, usual_window, usual_first)
-    if rate(picture, border, usual) < rate(picture, border, best) { return usual }
+    if rate(picture, border, usual) < rate(picture, border, best) {
+      // It may have neighbors that are beyond the default reach.
+      return refined(picture, flaw, border, window, usual)
+    }
   }
 
   best
@@ -141,13 +147,19 @@ fn best_in(picture: Picture, flaw: Flaw, border: [Int], window: Rect, first: Off
   proved require is_source(flaw.region, first.dx, first.dy), window.contains(first.dx, first.dy)
 
   claim is_source(flaw.region, result.dx, result.dy) and window.contains(result.dx, result.dy)
+  claim is_unbeaten(picture, flaw.region, border, neighbors(result, window), result)
 
   // A flaw that the subject surrounds may have no border.
   grid_side = min((comparisons_per_grid / max(border.size, 1)).isqrt(), most_grid_side)
 
+  var offsets = window.intersection(flaw.leeway())
+  if max(offsets.right - offsets.left, offsets.bottom - offsets.top) <= grid_side {
+    return best_of_all(picture, flaw, border, window, first)
+  }
+
   // A window with too many offsets is tried on a coarse grid, and then again around the best so
   // far.
-  var best = rate(picture, border, first), offsets = window.intersection(flaw.leeway())
+  var best = rate(picture, border, first)
   loop {
     invariant is_source(flaw.region, best.dx, best.dy) and window.contains(best.dx, best.dy)
     invariant offsets.intersection(window) == offsets
@@ -164,7 +176,57 @@ fn best_in(picture: Picture, flaw: Flaw, border: [Int], window: Rect, first: Off
     if candidate < best { best = candidate }
   }
 
-  best.offset()
+  refined(picture, flaw, border, window, best.offset())
+}
+
+// Moves from `start` to its best neighbor in `window`, again and again, until none is better.
+fn refined(picture: Picture, flaw: Flaw, border: [Int], window: Rect, start: Offset) -> Offset {
+  proved require is_source(flaw.region, start.dx, start.dy), window.contains(start.dx, start.dy)
+
+  claim is_source(flaw.region, result.dx, result.dy) and window.contains(result.dx, result.dy)
+  claim is_unbeaten(picture, flaw.region, border, neighbors(result, window), result)
+  claim rate(picture, border, result) <= rate(picture, border, start)
+
+  var best = start
+  loop {
+    invariant is_source(flaw.region, best.dx, best.dy) and window.contains(best.dx, best.dy)
+    invariant rate(picture, border, best) <= rate(picture, border, start)
+
+    next = best_of_all(picture, flaw, border, neighbors(best, window), best)
+    if next == best { return best }
+    best = next
+  }
+}
+
+fn neighbors(source: Offset, window: Rect) -> Rect {
+  window.intersection(Rect.around(Point { x: source.dx, y: source.dy }, neighborhood))
+}
+
+// Compares every source in `window`, where `first` is one.
+fn best_of_all(picture: Picture, flaw: Flaw, border: [Int], window: Rect, first: Offset) -> Offset {
+  proved require is_source(flaw.region, first.dx, first.dy), window.contains(first.dx, first.dy)
+
+  claim is_source(flaw.region, result.dx, result.dy) and window.contains(result.dx, result.dy)
+  claim is_unbeaten(picture, flaw.region, border, window, result)
+  claim rate(picture, border, result) <= rate(picture, border, first)
+
+  candidates = rate_grid(picture, border, window.intersection(flaw.leeway()), 1, 1)
+  best_that_qualifies(flaw, candidates, rate(picture, border, first)).offset()
+}
+
+// Whether no source in `window` has a smaller mismatch than `chosen`.
+spec fn is_unbeaten(
+  picture: Picture,
+  region: Region,
+  border: [Int],
+  window: Rect,
+  chosen: Offset,
+) -> Bool {
+  every dx: Int, dy: Int {
+    if window.contains(dx, dy) and is_source(region, dx, dy) {
+      mismatch_at(picture, border, chosen.dx, chosen.dy) <= mismatch_at(picture, border, dx, dy)
+    }
+  }
 }
 
 // A radius of at least the default reach gives the source that no radius does, or a better one.

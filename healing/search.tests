@@ -276,11 +276,10 @@ test "no source within 16 pixels of the chosen one matches better" (
   flaw = Flaw.of(region, region.runs) else panic("the mask is empty")
   border = border_to_match(photo.picture(), flaw)
   rating = rate(photo.picture(), border, chosen)
-  for dy in chosen.dy - 16..=chosen.dy + 16 {
-    for other in rate_row(photo.picture(), border, Offset { dx: chosen.dx - 16, dy }, 1, 33) {
-      is_allowed = is_usable(flaw, radius else cloth.default_reach(), other.offset())
-      if is_allowed { expect rating <= other }
-    }
+  near = Rect.around(Point { x: chosen.dx, y: chosen.dy }, 16).intersection(flaw.leeway())
+  for other in rate_grid(photo.picture(), border, near, 1, 1) {
+    is_allowed = is_usable(flaw, radius else cloth.default_reach(), other.offset())
+    if is_allowed { expect rating <= other }
   }
 }
 
