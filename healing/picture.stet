@@ -33,6 +33,8 @@ pub data Picture { samples: [u16], layout: Layout }
 
 // Whether the pixels that start at these two samples agree in every channel.
 pub inline fn Picture.is_same_color(self, a: Int, b: Int) -> Bool {
+  claim result == @are_alike(a, b)
+
   for channel in 0..@layout.channels {
     if @samples[a + channel] != @samples[b + channel] { return false }
   }

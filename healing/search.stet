@@ -79,10 +79,26 @@ spec fn mismatch_at(picture: Picture, border: [Int], dx: Int, dy: Int) -> Int {
 }
 
 spec fn variance_at(picture: Picture, border: [Int], shift: Int) -> Int {
-  channels = range_list(0, picture.layout.channels)
-  squares = border.sum(pixel => channels.sum(it => squared(picture.excess(pixel + it, shift))))
-  border.size * squares
-    - channels.sum(it => squared(border.sum(pixel => picture.excess(pixel + it, shift))))
+  channels = picture.layout.channels
+  border.size * sum_of_squares(picture, border, shift)
+    - squared_sums(picture, border, shift, channels)
+}
+
+// The sum of the borders' differences in one channel.
+spec fn sum_in(picture: Picture, border: [Int], shift: Int, channel: Int) -> Int {
+  border.sum(pixel => picture.excess(pixel + channel, shift))
+}
+
+spec fn squared_sums(picture: Picture, border: [Int], shift: Int, channels: Int) -> Int {
+  range_list(0, channels).sum(channel => squared(sum_in(picture, border, shift, channel)))
+}
+
+spec fn sum_of_squares(picture: Picture, border: [Int], shift: Int) -> Int {
+  border.sum(pixel => squares_at(picture, pixel, shift, picture.layout.channels))
+}
+
+spec fn squares_at(picture: Picture, pixel: Int, shift: Int, channels: Int) -> Int {
+  range_list(0, channels).sum(channel => squared(picture.excess(pixel + channel, shift)))
 }
 
 spec fn is_blank_at(picture: Picture, border: [Int], shift: Int) -> Bool {
@@ -126,6 +142,7 @@ pub fn best_source(picture: Picture, flaw: Flaw, radius: Size?) -> Offset? {
   }
 
   (first, window) = try nearby(flaw, radius)
+  proof if radius is none { default_reach_is_unique(flaw.region, window.right - 1) }
   border = border_to_match(picture, flaw)
   best = best_in(picture, flaw, border, window, first)
 
@@ -185,12 +202,12 @@ fn refined(picture: Picture, flaw: Flaw, border: [Int], window: Rect, start: Off
 
   claim is_source(flaw.region, result.dx, result.dy) and window.contains(result.dx, result.dy)
   claim is_unbeaten(picture, flaw.region, border, neighbors(result, window), result)
-  claim rate(picture, border, result) <= rate(picture, border, start)
+  claim rank_of(picture, border, result) <= rank_of(picture, border, start)
 
   var best = start
   loop {
     invariant is_source(flaw.region, best.dx, best.dy) and window.contains(best.dx, best.dy)
-    invariant rate(picture, border, best) <= rate(picture, border, start)
+    invariant rank_of(picture, border, best) <= rank_of(picture, border, start)
 
     next = best_of_all(picture, flaw, border, neighbors(best, window), best)
     if next == best { return best }
@@ -208,7 +225,7 @@ fn best_of_all(picture: Picture, flaw: Flaw, border: [Int], window: Rect, first:
 
   claim is_source(flaw.region, result.dx, result.dy) and window.contains(result.dx, result.dy)
   claim is_unbeaten(picture, flaw.region, border, window, result)
-  claim rate(picture, border, result) <= rate(picture, border, first)
+  claim rank_of(picture, border, result) <= rank_of(picture, border, first)
 
   candidates = rate_grid(picture, border, window.intersection(flaw.leeway()), 1, 1)
   best_that_qualifies(flaw, candidates, rate(picture, border, first)).offset()
@@ -236,15 +253,10 @@ pub proof fn wider_is_no_worse(picture: Picture, flaw: Flaw, radius: Size, reach
   claim if best_source(picture, flaw, none) returns some(usual)
       and best_source(picture, flaw, radius) returns some(wide) {
     border = border_to_match(picture, flaw)
-    rate(picture, border, wide) <= rate(picture, border, usual)
+    rank_of(picture, border, wide) <= rank_of(picture, border, usual)
   }
 
-  prove every other: Int {
-    if is_default_reach(flaw.region, other) { other == reach }
-  } by {
-    reach_is_at_least(flaw.region, reach, other)
-    reach_is_at_least(flaw.region, other, reach)
-  }
+  default_reach_is_unique(flaw.region, reach)
 }
 
 // Returns the offsets that count as nearby, and one of them that qualifies.
@@ -324,6 +336,10 @@ fn thinned(take border: List<Point>) -> List<Point> {
 fn best_that_qualifies(flaw: Flaw, candidates: [Candidate], best_so_far: Candidate) -> Candidate {
   claim result == best_so_far
     or (candidates.has(result) and is_source(flaw.region, result.dx, result.dy))
+  claim result <= best_so_far
+  claim every it in candidates {
+    if is_source(flaw.region, it.dx, it.dy) { result <= it }
+  }
 
   for candidate in candidates.filter(it => it < best_so_far).sorted() {
     if flaw.qualifies(candidate.offset()) { return candidate }
@@ -339,7 +355,19 @@ Candidate is Ordered
 
 fn Candidate.offset(self) -> Offset { Offset { dx: @dx, dy: @dy } }
 
+spec fn rank_of(picture: Picture, border: [Int], source: Offset) -> (Int, Int, Int, Int) {
+  Offset { dx, dy } = source
+  (mismatch_at(picture, border, dx, dy), squared(dx) + squared(dy), dy, dx)
+}
+
+spec fn Candidate.is_rated(self, picture: Picture, border: [Int]) -> Bool {
+  rank = rank_of(picture, border, @offset())
+  @mismatch == rank.0 and @distance_squared == rank.1
+}
+
 fn rate(picture: Picture, border: [Int], offset: Offset) -> Candidate {
+  claim result.offset() == offset and result.is_rated(picture, border)
+
   rate_row(picture, border, offset, 1, 1)[0]
 }
 
@@ -353,7 +381,17 @@ fn rate_grid(
 ) -> List<Candidate> {
   require across >= 1, down >= 1
 
-  claim every it in result { offsets.contains(it.dx, it.dy) }
+  claim every it in result {
+    offsets.contains(it.dx, it.dy) and it.is_rated(picture, border)
+  }
+
+  claim if across == 1 and down == 1 {
+    every dx: Int, dy: Int {
+      if offsets.contains(dx, dy) {
+        any it in result { it.dx == dx and it.dy == dy }
+      }
+    }
+  }
 
   columns = (offsets.right - offsets.left).ceil_div(across)
   rows = parallel.filled_by((offsets.bottom - offsets.top).ceil_div(down), row => {
@@ -361,7 +399,15 @@ fn rate_grid(
     rate_row(picture, border, start, across, columns)
   })
 
-  rows.flatten()
+  grid = rows.flatten()
+  prove every dx: Int, dy: Int {
+    if across == 1 and down == 1 and offsets.contains(dx, dy) {
+      it = rows[dy - offsets.top][dx - offsets.left]
+      it.dx == dx and it.dy == dy and grid.has(it)
+    }
+  }
+
+  grid
 }
 
 // Rates `count` offsets that are `step` apart in a row. Doing them together reads the picture along
@@ -379,23 +425,10 @@ fn rate_row(
 ) -> List<Candidate> {
   claim result.size == count
   claim every i, it in result { it.dx == start.dx + i * step and it.dy == start.dy }
+  claim every it in result { it.is_rated(picture, border) }
 
-  Picture { samples, layout } = picture
-  shift = layout.shift(start)
-  var sums = List.filled(layout.channels, List.filled(count, 0)), squares = List.filled(count, 0)
-  for pixel in border {
-    for channel, edit channel_sums in sums {
-      at = pixel + channel
-      add_differences(
-        samples[at],
-        samples[at + shift..],
-        step * layout.channels,
-        edit channel_sums,
-        edit squares,
-      )
-    }
-  }
-
+  layout = picture.layout
+  (sums, squares) = differences(picture, border, layout.shift(start), step * layout.channels, count)
   List.filled_by(count, i => {
     (dx, dy) = (start.dx + i * step, start.dy)
     variance = i128(border.size) * i128(squares[i]) - sums.sum(it => i128(it[i]) * i128(it[i]))
@@ -411,8 +444,69 @@ fn rate_row(
   })
 }
 
+// For each of `count` sources that are `step` samples apart, returns the sum of the borders'
+// differences in each channel, and the sum of their squares in all.
+fn differences(
+  picture: Picture,
+  border: [Int],
+  shift: Int,
+  step: Size,
+  count: Size,
+) -> (List<List<Int>>, List<Int>) {
+  claim result.0.size == picture.layout.channels and result.1.size == count
+  claim every channel, it in result.0 {
+    it.size == count
+      and every i in 0..count { it[i] == sum_in(picture, border, shift + i * step, channel) }
+  }
+
+  claim every i in 0..count {
+    result.1[i] == sum_of_squares(picture, border, shift + i * step)
+  }
+
+  Picture { samples, layout } = picture
+  var sums = List.filled(layout.channels, List.filled(count, 0)), squares = List.filled(count, 0)
+  for done, pixel in border {
+    invariant sums.size == layout.channels and squares.size == count
+    invariant every c, it in sums {
+      it.size == count and every i in 0..count {
+        it[i] == sum_in(picture, border[..done], shift + i * step, c)
+      }
+    }
+
+    invariant every i in 0..count {
+      squares[i] == sum_of_squares(picture, border[..done], shift + i * step)
+    }
+
+    spec (sums_before, squares_before) = (sums, squares)
+    for channel in 0..layout.channels {
+      invariant sums.size == layout.channels and squares.size == count
+      invariant every c, it in sums {
+        it.size == count and every i in 0..count {
+          it[i]
+            == sums_before[c][i]
+              + if c < channel { picture.excess(pixel + c, shift + i * step) } else { 0 }
+        }
+      }
+
+      invariant every i in 0..count {
+        squares[i] == squares_before[i] + squares_at(picture, pixel, shift + i * step, channel)
+      }
+
+      at = pixel + channel
+      add_differences(samples[at], samples[at + shift..], step, edit sums[channel], edit squares)
+    }
+  }
+
+  (sums, squares)
+}
+
 fn add_differences(target: u16, sources: [u16], step: Size, edit sums: [Int], edit squares: [Int]) {
   require squares.size == sums.size
+
+  claim every i in 0..sums.size {
+    excess = Int(target) - Int(sources.get(i * step) else 0)
+    sums[i] == (old sums)[i] + excess and squares[i] == (old squares)[i] + squared(excess)
+  }
 
   for i in 0..sums.size {
     difference = Int(target) - Int(sources[i * step])
@@ -424,11 +518,24 @@ fn add_differences(target: u16, sources: [u16], step: Size, edit sums: [Int], ed
 // Whether the border of the source that's `shift` samples further on is all one color, which no
 // pixel of the flaw's own border has.
 fn is_blank(picture: Picture, border: [Int], shift: Int) -> Bool {
+  claim result == is_blank_at(picture, border, shift)
+
   first = border.first() else return false
   border.all(
     pixel => picture.is_same_color(pixel + shift, first + shift)
       and not picture.is_same_color(pixel, first + shift)
   )
+}
+
+proof fn default_reach_is_unique(region: Region, reach: Int) {
+  require is_default_reach(region, reach)
+
+  claim every other: Int {
+    if is_default_reach(region, other) { other == reach }
+  } by {
+    reach_is_at_least(region, reach, other)
+    reach_is_at_least(region, other, reach)
+  }
 }
 
 // The doubling doesn't stop short of `step`, if the step before it found no source.
