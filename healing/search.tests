@@ -275,11 +275,11 @@ test "no source within 16 pixels of the chosen one matches better" (
   region = sketch.region()
   flaw = Flaw.of(region, region.runs) else panic("the mask is empty")
   border = border_to_match(photo.picture(), flaw)
-  rating = rate(photo.picture(), border, chosen)
+  best = rate(photo.picture(), border, chosen)
   near = Rect.around(Point { x: chosen.dx, y: chosen.dy }, 16).intersection(flaw.leeway())
   for other in rate_grid(photo.picture(), border, near, 1, 1) {
     is_allowed = is_usable(flaw, radius else cloth.default_reach(), other.offset())
-    if is_allowed { expect rating <= other }
+    if is_allowed { expect best <= other }
   }
 }
 
