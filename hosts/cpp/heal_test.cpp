@@ -88,6 +88,12 @@ static void a_cover_shot_of_48_megapixels_is_healed() {
   expect_healed("a cover's broad stain", clean, studio::scuff(clean, 3000, 4000, 750));
 }
 
+static double cpu_seconds(auto call) {
+  const std::clock_t start = std::clock();
+  call();
+  return double(std::clock() - start) / CLOCKS_PER_SEC;
+}
+
 static double cpu_seconds_to_find_no_source(Image &image, const Mask &mask) {
   const std::clock_t start = std::clock();
   try {
@@ -228,9 +234,9 @@ static void a_thousand_specks_on_a_cover_shot_are_restored_in_one_call() {
     if (subject) studio::spoil(image, *subject, 3000);
     const std::clock_t start = std::clock();
     seamless::Report report = seamless::heal_each(image.rgb, image.layout(), mask, subject);
-    const double cpu_seconds = double(std::clock() - start) / CLOCKS_PER_SEC;
-    std::printf("%-24s %9zu flaws in %.3f s of CPU time\n", name, report.size(), cpu_seconds);
-    EXPECT(cpu_seconds < 10);  // It takes under two, on all cores together.
+    const double taken = double(std::clock() - start) / CLOCKS_PER_SEC;
+    std::printf("%-24s %9zu flaws in %.3f s of CPU time\n", name, report.size(), taken);
+    EXPECT(taken < 10);  // It takes under two, on all cores together.
     EXPECT(image.rgb == clean.rgb);
     return report;
   };
@@ -254,11 +260,6 @@ static void a_thousand_specks_on_a_cover_shot_are_restored_in_one_call() {
 static void a_large_flaw_is_as_quick_as_in_heal_and_dust_does_not_stall_it() {
   const Image before = studio::backdrop(6000, 8000);
   const Mask coil = studio::coil(before, 1000, 10), dust = studio::dust(before, 1000, 5900);
-  auto cpu_seconds = [](auto call) {
-    const std::clock_t start = std::clock();
-    call();
-    return double(std::clock() - start) / CLOCKS_PER_SEC;
-  };
 
   Image expected = before, image = before;
   const double usual = cpu_seconds([&] { seamless::heal(expected.rgb, before.layout(), coil); });
@@ -387,6 +388,56 @@ static void a_broad_stain_on_cloth_is_restored_by_both_calls() {
   EXPECT(samples == clean);
 }
 
+static Image spoiled_gray(Image image, const Mask &mask) {
+  for (size_t i = 0; i < image.rgb.size(); i++) image.rgb[i] = mask[i / 3] ? 5000 : 30000;
+  return image;
+}
+
+static bool is_all_gray(const Image &image) {
+  return std::ranges::all_of(image.rgb, [](uint16_t sample) { return sample == 30000; });
+}
+
+static double cpu_seconds_for_stain(int width, int height, int specks, bool has_source = true) {
+  Image image{width, height};
+  Mask mask = studio::mask_of(image, [](int x, int y) { return 200 <= x && x <= 2199 && 200 <= y && y <= 2199; });
+  for (int i = 1; i <= specks; i++) mask[size_t(3419 * i % height) * width + 6039 * i % width] = 255;
+  image = spoiled_gray(std::move(image), mask);
+
+  const double taken = cpu_seconds([&] {
+    try {
+      seamless::heal_each(image.rgb, image.layout(), mask);
+    } catch (const seamless::NotHealed &refusal) {
+      EXPECT(!has_source && refusal.problem == Problem::no_source && refusal.flaws.size() == 1);
+      EXPECT(refusal.flaws[0].bounds.left == 200 && refusal.flaws[0].bounds.right == 2200);
+    }
+  });
+  std::printf("%-24s %9d specks in %.3f s of CPU time\n", "a broad stain", specks, taken);
+  EXPECT(has_source ? is_all_gray(image) : image.rgb == spoiled_gray(image, mask).rgb);
+  return taken;
+}
+
+static void a_few_specks_do_not_slow_a_broad_stain() {
+  const double alone = cpu_seconds_for_stain(8000, 6000, 0);
+  EXPECT(cpu_seconds_for_stain(8000, 6000, 19) < 2 * alone + 1);
+  EXPECT(cpu_seconds_for_stain(8000, 6000, 20, false) < 2 * alone + 1);
+  EXPECT(cpu_seconds_for_stain(11648, 8736, 50) < 2 * cpu_seconds_for_stain(11648, 8736, 0) + 1);
+}
+
+static void a_soft_shadow_on_100_megapixels_is_restored_in_seconds() {
+  Image image{11648, 8736};
+  std::mt19937 random;
+  const Mask mask = studio::mask_of(image, [&](double x, double y) {
+    const double distance_squared = (x - 2900) * (x - 2900) + (y - 2900) * (y - 2900);
+    return random() / 4294967296.0 < std::exp(-distance_squared / (2 * 550 * 550));
+  });
+  EXPECT(std::ranges::count(mask, 255) == 1900300);
+  image = spoiled_gray(std::move(image), mask);
+
+  const double taken = cpu_seconds([&] { seamless::heal(image.rgb, image.layout(), mask); });
+  std::printf("%-24s %9d pixels in %.3f s of CPU time\n", "a soft shadow", 1900300, taken);
+  EXPECT(taken < 30 && is_all_gray(image));
+}
+
 int main() {
   each_kind_of_flaw_is_healed();
   a_cover_shot_of_48_megapixels_is_healed();
@@ -406,5 +457,7 @@ int main() {
   a_repair_is_repeated_from_its_source_on_the_same_layer_and_on_another();
   a_distant_source_that_matches_badly_serves_a_whole_cover_shot();
   a_broad_stain_on_cloth_is_restored_by_both_calls();
+  a_few_specks_do_not_slow_a_broad_stain();
+  a_soft_shadow_on_100_megapixels_is_restored_in_seconds();
   std::puts("The C++ tests passed.");
 }
