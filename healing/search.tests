@@ -1,6 +1,7 @@
 import ./photos { Channels, Photo, noise, plain_mismatch }
 import ./picture { Layout }
 import ./sketches { Scatter, Scribble, Side, Sketch }
+import ./stages { Stage }
 
 fn search(photo: Photo, sketch: Sketch, radius: Size? = none) -> Offset? {
   region = sketch.region()
@@ -402,4 +403,40 @@ fn search_for_scatter(count: Size, side: Size, is_ragged: Bool, radius: Size? = 
   sketch = Scatter { count, side, is_ragged }.sketch(3000, width, 1)
   layout = Layout { width, height: width, channels: 1, stride: width }
   search(Photo { samples: List.filled(width * width, u16(0)), layout }, sketch, radius)
+}
+
+type Blot = square | disc | speckled | soft | hatched | halftone
+
+// Whether a blot that's at most 2,000 pixels wide has the pixel that's so far from its middle.
+fn Blot.has(self, x: Int, y: Int) -> Bool {
+  squared = x * x + y * y
+  is_in_knot = x / 20 == 3 and y / 20 == 30
+  match self {
+    :square => max(x.abs(), y.abs()) < 700
+    :disc => squared < 800 * 800
+    :speckled => squared < 900 * 900 and noise(x, y, 0) < 6500
+    :soft =>
+      F64(noise(x, y, 0) * 65_536 + noise(x, y, 1)) < (22.18 - F64(squared) / 100_000.0).exp()
+    :hatched => squared < 800 * 800 and (x % 16 == 0 or is_in_knot)
+    :halftone => squared < 800 * 800 and ((x % 8, y % 8) == (0, 0) or is_in_knot)
+  }
+}
+
+// Searches a large, black picture for the source of a broad blot that has to keep clear of some
+// specks. test/search_work.sh limits the work that this takes too.
+fn search_for_blot(blot: Blot, specks: Size) -> Offset? {
+  width = 4500
+  var sketch = Scatter { count: 0, side: 1 }.sketch(width, width, 1)
+  for y in 0..2000 {
+    for x in 0..2000 {
+      sketch.bytes[y * width + x] = u8(blot.has(x - 1000, y - 1000))
+    }
+  }
+
+  stage = Stage { sketch, subject: Scatter { count: specks, side: 1 }.sketch(width, width, 1) }
+  region = stage.scene().whole()
+  obstacles = region.scene.obstacles(region.runs)
+  layout = Layout { width, height: width, channels: 1, stride: width }
+  photo = Photo { samples: List.filled(width * width, u16(0)), layout }
+  best_source(photo.picture(), try Flaw.of(region, obstacles), none)
 }

@@ -34,3 +34,12 @@ expect_within "A scatter with a small radius" 400 'search_for_scatter(1500, 4, f
 
 # A wide radius may take as long as the broad stain's search above, and one more like it.
 expect_within "A broad stain with a wide radius" 3800 'search_for_ring(800, 0, 3400, 9999) is not none'
+
+# The same 600 units a pixel hold for a broad blot, whatever its edge is like, and however few sources
+# the specks leave it. Most offsets that won't do are then ruled out by just a few pixels.
+for blot in square disc speckled soft hatched halftone; do
+  for specks in 0 15 100; do
+    expect_within "A $blot blot among $specks specks" 12000 \
+      "search_for_blot(:$blot, $specks) != Offset { dx: 0, dy: 0 }"
+  done
+done
