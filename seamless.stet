@@ -105,7 +105,7 @@ export fn heal(
   // Unless it's named, it's the search's choice, so `wider_is_no_worse` holds for the caller too.
   claim if succeeds and options.source is none {
     all = whole_mask(layout, mask)
-    Flaw.of(all, all.runs) is some(masked)
+    Flaw.of(all, all.obstacles()) is some(masked)
       and best_source(Picture { samples: old samples, layout }, masked, options.search_radius)
         == result.source
   }
@@ -148,7 +148,8 @@ export fn heal(
   if not layout.fits(samples.size) { fail :bad_layout }
   if mask.size != layout.width * layout.height { fail :wrong_mask_size }
   region = whole_mask(layout, mask)
-  flaw = Flaw.of(region, region.runs) else fail :empty_mask
+  obstacles = region.obstacles()
+  flaw = Flaw.of(region, obstacles) else fail :empty_mask
 
   original = Picture { samples, layout }
   source = choose_source(original, flaw, options) else fail options.source_problem()
@@ -319,12 +320,12 @@ fn choose_sources(
   // Unless one is named, each is the search's choice, so `wider_is_no_worse` holds for each flaw.
   claim if options.source is none {
     every i, flaw in flaws {
-      Flaw.of(flaw, whole.scene.obstacles(whole.runs)) is some(it)
+      Flaw.of(flaw, whole.obstacles()) is some(it)
         and result[i] == best_source(picture, it, options.search_radius)
     }
   }
 
-  obstacles = whole.scene.obstacles(whole.runs)
+  obstacles = whole.obstacles()
   parallel.map(flaws, flaw => choose_source(picture, try Flaw.of(flaw, obstacles), options))
 }
 

@@ -1,6 +1,7 @@
 // The caller's mask, and the shape of the flaw that it covers.
 
 import ./geometry { Point, Rect, is_in_order }
+import ./shape { Span }
 
 // A flaw's border is every unmasked pixel that's this close to a masked one, diagonals included.
 pub const border_width = 2
@@ -85,26 +86,45 @@ pub fn Mask.runs(self) -> List<Run> {
 
   var runs = List<Run>()
   for y in 0..@height {
-    row = @row(y)
-    var x = 0
-    while row[x..].find_where(byte => byte != 0) is some(gap) {
-      invariant every run in runs { @covers(run) }
-      invariant @is_listed(runs, y)
-      invariant are_in_order(runs) and every run in runs { (run.y, run.right) <= (y, x) }
-      invariant every done in 0..x {
-        if @is_masked(done, y) {
-          any run in runs { run.has(done, y) }
-        }
-      }
+    invariant every run in runs { @covers(run) and run.y < y }
+    invariant @is_listed(runs, y) and are_in_order(runs)
 
-      left = x + gap
-      x = left + row[left..].find_or_end(0)
-      runs.push(Run { y, left, right: x })
-    }
+    runs.append(@runs_at(y))
   }
 
   runs
 }
+
+pub fn Mask.runs_at(self, y: Int) -> List<Run> {
+  require 0 <= y < @height
+
+  claim are_in_order(result) and every run in result { @covers(run) and run.y == y }
+  claim every x in 0..@width {
+    if @is_masked(x, y) {
+      any run in result { run.has(x, y) }
+    }
+  }
+
+  row = @row(y)
+  var runs = List<Run>(), x = 0
+  while row[x..].find_where(byte => byte != 0) is some(gap) {
+    invariant are_in_order(runs)
+      and every run in runs { @covers(run) and run.y == y and run.right <= x }
+    invariant every done in 0..x {
+      if @is_masked(done, y) {
+        any run in runs { run.has(done, y) }
+      }
+    }
+
+    left = x + gap
+    x = left + row[left..].find_or_end(0)
+    runs.push(Run { y, left, right: x })
+  }
+
+  runs
+}
+
+pub fn Run.span(self) -> Span { Span { left: @left, right: @right } }
 
 pub fn Run.area(self) -> Rect { Rect { left: @left, top: @y, right: @right, bottom: @y + 1 } }
 

@@ -1,8 +1,10 @@
 // The caller's two masks together. Each pixel of the picture is subject or backdrop, and each pixel
 // of the backdrop is flawed or clean.
 
+import parallel
 import ./geometry { Point, Rect, is_in_order }
-import ./mask { Mask, Run, are_in_order }
+import ./mask { Mask, Run, are_in_order, border_width }
+import ./shape { Shape, Span, covers, merged }
 
 pub data Scene { mask: Mask, subject: Mask? = none }
   where if subject is some(it) { it.width == mask.width and it.height == mask.height } else { true }
@@ -30,12 +32,10 @@ pub spec fn Scene.covers(self, run: Run) -> Bool {
   @mask.covers(run) and every x in run.left..run.right { @is_backdrop(x, run.y) }
 }
 
-// Whether the runs go row by row, and each has a pixel and no clean one.
-pub spec fn Scene.are_obstacles(self, runs: [Run]) -> Bool {
-  every j, run in runs {
-    run.left < run.right
-      and every x in run.left..run.right { not @is_clean(x, run.y) }
-      and every i in 0..j { runs[i].y <= run.y }
+// Whether a shape has just those pixels of the picture that aren't clean.
+pub spec fn Scene.are_obstacles(self, obstacles: Shape) -> Bool {
+  every x: Int, y: Int {
+    @is_clean(x, y) == (@mask.is_inside(x, y) and not obstacles.has(x, y))
   }
 }
 
@@ -109,32 +109,6 @@ fn Scene.backdrop_in(self, run: Run) -> List<Run> {
   parts
 }
 
-// Returns rectangles that together hold a flawed run and its border, and nothing else.
-pub fn Scene.surroundings(self, run: Run) -> List<Rect> {
-  proved require @covers(run)
-
-  claim every area in result { area.left < area.right and area.top < area.bottom }
-  claim every x: Int, y: Int {
-    (any area in result { area.contains(x, y) }) == (run.is_near(x, y) and @is_backdrop(x, y))
-  }
-
-  area = @mask.surroundings(run)
-  if not @has_subject_in(area) { return [area] }
-
-  var areas = List<Rect>()
-  for y in area.top..area.bottom {
-    invariant every across: Int, down: Int {
-      (any it in areas { it.contains(across, down) })
-        == (down < y and run.is_near(across, down) and @is_backdrop(across, down))
-    }
-
-    parts = @backdrop_in(Run { y, left: area.left, right: area.right })
-    areas.append(parts.map(part => part.area()))
-  }
-
-  areas
-}
-
 fn Scene.has_subject_in(self, area: Rect) -> Bool {
   proved require area.intersection(@mask.frame()) == area
 
@@ -150,19 +124,6 @@ fn Scene.has_subject_in(self, area: Rect) -> Bool {
   }
 
   false
-}
-
-// Returns all that a source has to keep clear of, row by row. `flawed` is the scene's runs.
-pub fn Scene.obstacles(self, flawed: [Run]) -> List<Run> {
-  proved require @are_obstacles(flawed)
-
-  claim @are_obstacles(result)
-
-  subject = @subject else return flawed
-  var obstacles = subject.runs()
-  obstacles.extend(flawed)
-  obstacles.sort_by(run => run.y)
-  obstacles
 }
 
 // Flawed pixels that are dealt with together.
@@ -214,4 +175,52 @@ pub fn Region.border(self) -> List<Point> {
 
 pub fn Region.is_near_subject(self) -> Bool {
   @runs.any(run => @scene.has_subject_in(@scene.mask.surroundings(run)))
+}
+
+// Returns all that a source has to keep clear of, if this is the whole of its scene's mask.
+pub fn Region.obstacles(self) -> Shape {
+  claim if every x: Int, y: Int { @has(x, y) == @scene.is_flawed(x, y) } {
+    @scene.are_obstacles(result)
+  }
+
+  rows = parallel.filled_by(@scene.mask.height, y => @obstacles_at(y))
+  Shape.of(0, rows)
+}
+
+fn Region.obstacles_at(self, y: Int) -> List<Span> {
+  var spans = @runs_near(y, 0).map(run => run.span())
+  if @scene.subject is some(subject) { spans.append(subject.runs_at(y).map(run => run.span())) }
+  merged(spans)
+}
+
+// Whether a pixel is in the region or its border.
+pub spec fn Region.is_in_patch(self, x: Int, y: Int) -> Bool {
+  @scene.is_backdrop(x, y) and any run in @runs { run.is_near(x, y) }
+}
+
+// Returns the region and its border.
+pub fn Region.patch(self) -> Shape {
+  require not @runs.is_empty()
+
+  claim every x: Int, y: Int { result.has(x, y) == @is_in_patch(x, y) }
+
+  top = @scene.mask.surroundings(@runs[0]).top
+  bottom = @scene.mask.surroundings(@runs[@runs.size - 1]).bottom
+  Shape.of(top, parallel.filled_by(bottom - top, i => @patch_at(top + i)))
+}
+
+fn Region.patch_at(self, y: Int) -> List<Span> {
+  var spans = List<Span>()
+  for run in @runs_near(y, border_width) {
+    Rect { left, right, .. } = @scene.mask.surroundings(run)
+    for part in @scene.backdrop_in(Run { y, left, right }) { spans.push(part.span()) }
+  }
+
+  merged(spans)
+}
+
+// The runs that are at most `distance` rows from `y`.
+fn Region.runs_near(self, y: Int, distance: Size) -> [Run] {
+  start = @runs.partition_point(run => run.y < y - distance)
+  @runs[start..@runs.partition_point(run => run.y <= y + distance)]
 }

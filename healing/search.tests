@@ -5,7 +5,8 @@ import ./stages { Stage }
 
 fn search(photo: Photo, sketch: Sketch, radius: Size? = none) -> Offset? {
   region = sketch.region()
-  best_source(photo.picture(), Flaw.of(region, region.runs) else panic("the mask is empty"), radius)
+  obstacles = region.obstacles()
+  best_source(photo.picture(), Flaw.of(region, obstacles) else panic("the mask is empty"), radius)
 }
 
 // Tries every offset within `radius`. Of those that tie, the first in reading order is kept.
@@ -274,7 +275,8 @@ test "no source within 16 pixels of the chosen one matches better" (
   chosen = search(photo, sketch, radius) else return
 
   region = sketch.region()
-  flaw = Flaw.of(region, region.runs) else panic("the mask is empty")
+  obstacles = region.obstacles()
+  flaw = Flaw.of(region, obstacles) else panic("the mask is empty")
   border = border_to_match(photo.picture(), flaw)
   best = rate(photo.picture(), border, chosen)
   near = Rect.around(Point { x: chosen.dx, y: chosen.dy }, 16).intersection(flaw.leeway())
@@ -435,7 +437,7 @@ fn search_for_blot(blot: Blot, specks: Size) -> Offset? {
 
   stage = Stage { sketch, subject: Scatter { count: specks, side: 1 }.sketch(width, width, 1) }
   region = stage.scene().whole()
-  obstacles = region.scene.obstacles(region.runs)
+  obstacles = region.obstacles()
   layout = Layout { width, height: width, channels: 1, stride: width }
   photo = Photo { samples: List.filled(width * width, u16(0)), layout }
   best_source(photo.picture(), try Flaw.of(region, obstacles), none)

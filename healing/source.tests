@@ -1,17 +1,21 @@
 import ./geometry { Point }
 import ./sketches { Scribble, Sketch }
 import ./stages { Shoot, Stage }
+import ./mask { Run }
 
-fn flaw_of(region: Region) -> Flaw { Flaw.of(region, region.runs) else panic("the mask is empty") }
+fn flaw_of(region: Region, obstacles: Shape) -> Flaw {
+  Flaw.of(region, obstacles) else panic("the mask is empty")
+}
 
 test "an empty mask has no flaw" {
-  expect Flaw.of(Sketch.drawn(["...", "..."]).region(), []) is none
+  region = Sketch.drawn(["...", "..."]).region()
+  expect Flaw.of(region, region.obstacles()) is none
 }
 
 test "a source's border must be clear of the mask and inside the picture" {
   sketch = Sketch.drawn(["..#......"])
   region = sketch.region()
-  flaw = flaw_of(region)
+  flaw = flaw_of(region, region.obstacles())
   expect not flaw.qualifies(Offset { dx: 2, dy: 0 })
   expect flaw.qualifies(Offset { dx: 3, dy: 0 })
   expect flaw.qualifies(Offset { dx: 4, dy: 0 })
@@ -20,18 +24,19 @@ test "a source's border must be clear of the mask and inside the picture" {
 
 test "a source has the flaw's shape, so a slanting cable's lies close beside it" {
   sketch = Sketch.of(60, 60, (x, y) => x == y and 10 <= x < 50)
-  expect flaw_of(sketch.region()).qualifies(Offset { dx: 3, dy: -2 })
+  expect flaw_of(sketch.region(), sketch.region().obstacles()).qualifies(Offset { dx: 3, dy: -2 })
 }
 
 test "an overlap in any one row of a tall flaw is found" (row: u8) {
   sketch = Sketch.of(20, 256, (x, y) => x == 2 or (x == 8 and y == row))
-  expect not flaw_of(sketch.region()).qualifies(Offset { dx: 6, dy: 0 })
+  expect not flaw_of(sketch.region(), sketch.region().obstacles())
+    .qualifies(Offset { dx: 6, dy: 0 })
 }
 
 test "the sources that qualify are those that a search of each pixel finds" (scribble: Scribble) {
   sketch = scribble.sketch()
   region = sketch.region()
-  flaw = flaw_of(region)
+  flaw = flaw_of(region, region.obstacles())
   var found = List<Offset>()
   for dy in -20..=20 {
     for dx in -20..=20 {
@@ -47,7 +52,7 @@ test "skipping past an overlap never misses a source" (scribble: Scribble, size:
   radius = Int(size % 21)
   window = Rect.around(Point { x: 0, y: 0 }, radius)
   limit = each(1, 7, 1000)
-  expect flaw_of(sketch.region()).sources(window, limit)
+  expect flaw_of(sketch.region(), sketch.region().obstacles()).sources(window, limit)
     == sketch.sources(radius).first_items(limit)
 }
 
@@ -55,13 +60,14 @@ test "the subject beside a flaw needs no source, so that may lie on the subject 
   stage = Stage.drawn([".SS#SS.S#"])
   region = Region.of(stage.scene(), [Run { y: 0, left: 3, right: 4 }])
   window = Rect.around(Point { x: 0, y: 0 }, 9)
-  expect flaw_of(region).sources(window, 9) == [Offset { dx: -3, dy: 0 }, Offset { dx: 3, dy: 0 }]
+  expect flaw_of(region, stage.scene().whole().obstacles()).sources(window, 9)
+    == [Offset { dx: -3, dy: 0 }, Offset { dx: 3, dy: 0 }]
 }
 
 test "a source keeps clear of the subject, and of the rest of the mask" (shoot: Shoot) {
   stage = shoot.stage()
   runs = stage.scene().whole().runs
-  obstacles = stage.scene().obstacles(runs)
+  obstacles = stage.scene().whole().obstacles()
   for points in stage.flaws() {
     own = runs.filter(run => points.has(Point { x: run.left, y: run.y }))
     region = Region.of(stage.scene(), own)
