@@ -42,7 +42,7 @@ None.
   only makes the first search, and never looks beyond itself.
 - Every source is compared if the reach is up to 32 pixels, or if at most 256 qualify within it.
   Otherwise the search may go from a coarse grid to a fine one, and so can miss the very best. It then
-  moves to the best source within 16 pixels, again and again, until none is better.
+  moves on to better sources until rule 11 holds.
 - A border of over 8,192 pixels is matched on that many, and only those decide what's blank.
 - Where the mask or its border reaches the picture's edge, the border stops there, and the light
   follows the other sides.

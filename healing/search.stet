@@ -168,6 +168,34 @@ fn refined(picture: Picture, flaw: Flaw, border: [Int], window: Rect, start: Off
 
     next = best_of_all(picture, flaw, border, neighbors(best, window), best)
     if next == best { return best }
+    best = extended(picture, flaw, border, window, best, next)
+  }
+}
+
+// Doubles the step from `origin` to `start` for as long as that gives a better source. Specks can
+// leave a lane of sources that's thousands of pixels long, and comparing all along it would take
+// seconds.
+fn extended(
+  picture: Picture,
+  flaw: Flaw,
+  border: [Int],
+  window: Rect,
+  origin: Offset,
+  start: Offset,
+) -> Offset {
+  proved require is_source(flaw.region, start.dx, start.dy), window.contains(start.dx, start.dy)
+
+  claim is_source(flaw.region, result.dx, result.dy) and window.contains(result.dx, result.dy)
+  claim rank_of(picture, border, result) <= rank_of(picture, border, start)
+
+  var best = start
+  loop {
+    invariant is_source(flaw.region, best.dx, best.dy) and window.contains(best.dx, best.dy)
+    invariant rank_of(picture, border, best) <= rank_of(picture, border, start)
+
+    next = Offset { dx: 2 * best.dx - origin.dx, dy: 2 * best.dy - origin.dy }
+    if not (window.contains(next.dx, next.dy) and flaw.qualifies(next)) { return best }
+    if rate(picture, border, next) >= rate(picture, border, best) { return best }
     best = next
   }
 }

@@ -428,17 +428,36 @@ fn Blot.has(self, x: Int, y: Int) -> Bool {
 // specks. test/search_work.sh limits the work that this takes too.
 fn search_for_blot(blot: Blot, specks: Size) -> Offset? {
   width = 4500
-  var sketch = Scatter { count: 0, side: 1 }.sketch(width, width, 1)
+  var sketch = Sketch { bytes: List.filled(width * width, u8(0)), width, height: width }
   for y in 0..2000 {
     for x in 0..2000 {
       sketch.bytes[y * width + x] = u8(blot.has(x - 1000, y - 1000))
     }
   }
 
-  stage = Stage { sketch, subject: Scatter { count: specks, side: 1 }.sketch(width, width, 1) }
+  search_on_black(Stage {
+    sketch,
+    subject: Scatter { count: specks, side: 1 }.sketch(width, width, 1),
+  })
+}
+
+// Specks leave a stain only a lane of sources, between the coarse grid's rows. The search comes
+// upon the far end, and each source from there on beats the one before it.
+fn search_along_lane() -> Offset? {
+  sketch = Sketch.of(6000, 1400, (x, y) => 5400 <= x < 5900 and 10 <= y < 510)
+  subject = Sketch.of(
+    6000,
+    1400,
+    (x, y) => x % 450 == 440 and y is 300 | 531 | 1037 and not sketch.is_masked(x, y),
+  )
+  search_on_black(Stage { sketch, subject }, 6000)
+}
+
+fn search_on_black(stage: Stage, radius: Size? = none) -> Offset? {
+  Sketch { width, height, .. } = stage.sketch
   region = stage.scene().whole()
   obstacles = region.obstacles()
-  layout = Layout { width, height: width, channels: 1, stride: width }
-  photo = Photo { samples: List.filled(width * width, u16(0)), layout }
-  best_source(photo.picture(), try Flaw.of(region, obstacles), none)
+  layout = Layout { width, height, channels: 1, stride: width }
+  photo = Photo { samples: List.filled(width * height, u16(0)), layout }
+  best_source(photo.picture(), try Flaw.of(region, obstacles), radius)
 }

@@ -43,3 +43,6 @@ for blot in square disc speckled soft hatched halftone; do
       "search_for_blot(:$blot, $specks) != Offset { dx: 0, dy: 0 }"
   done
 done
+
+# Going along the lane 16 pixels at a time would take 17,000 million units.
+expect_within "A long lane of sources" 3500 'search_along_lane() == Offset { dx: 0, dy: 524 }'
