@@ -307,6 +307,7 @@ fn choose_sources(
   flaws: [Region],
   options: Options,
 ) -> List<Offset?> {
+  proved require whole.is_whole()
   proved require every flaw in flaws { flaw.scene == whole.scene and not flaw.runs.is_empty() }
 
   claim result.size == flaws.size and every i, flaw in flaws {
@@ -409,7 +410,7 @@ spec fn describes_picture(layout: Layout, sample_count: Int) -> Bool {
 }
 
 proof fn report_follows_flaws(whole: Region, flaws: [Region], report: [HealedFlaw]) {
-  require every x: Int, y: Int { whole.has(x, y) == whole.scene.is_flawed(x, y) }
+  require whole.is_whole()
   require every run in whole.runs {
     any flaw in flaws { flaw.runs.has(run) }
   }

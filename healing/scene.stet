@@ -4,7 +4,7 @@
 import parallel
 import ./geometry { Point, Rect, is_in_order }
 import ./mask { Mask, Run, are_in_order, border_width }
-import ./shape { Shape, Span, covers, merged }
+import ./shape { Shape, Span, covers, is_row, merged }
 
 pub data Scene { mask: Mask, subject: Mask? = none }
   where if subject is some(it) { it.width == mask.width and it.height == mask.height } else { true }
@@ -109,6 +109,18 @@ fn Scene.backdrop_in(self, run: Run) -> List<Run> {
   parts
 }
 
+// Returns what one row has of a flawed run and its border.
+fn Scene.backdrop_near(self, run: Run, y: Int) -> List<Span> {
+  require (y - run.y).abs() <= border_width
+
+  claim every x: Int {
+    covers(result, x) == (run.is_near(x, y) and @is_backdrop(x, y))
+  }
+
+  Rect { left, right, .. } = @mask.surroundings(run)
+  @backdrop_in(Run { y, left, right }).map(part => part.span())
+}
+
 fn Scene.has_subject_in(self, area: Rect) -> Bool {
   proved require area.intersection(@mask.frame()) == area
 
@@ -139,13 +151,17 @@ pub fn Region.of(scene: Scene, take runs: List<Run>) -> Region {
 // All of the flawed pixels, as one region.
 pub fn Scene.whole(self) -> Region {
   claim result.scene == self and result.runs.is_empty() == @is_flawless()
-  claim every x: Int, y: Int { result.has(x, y) == @is_flawed(x, y) }
+  claim result.is_whole()
 
   Region.of(self, @runs())
 }
 
 pub spec fn Region.has(self, x: Int, y: Int) -> Bool {
   any run in @runs { run.has(x, y) }
+}
+
+pub spec fn Region.is_whole(self) -> Bool {
+  every x: Int, y: Int { @has(x, y) == @scene.is_flawed(x, y) }
 }
 
 pub spec fn Region.size(self) -> Int { @runs.sum(run => run.right - run.left) }
@@ -177,11 +193,11 @@ pub fn Region.is_near_subject(self) -> Bool {
   @runs.any(run => @scene.has_subject_in(@scene.mask.surroundings(run)))
 }
 
-// Returns all that a source has to keep clear of, if this is the whole of its scene's mask.
+// Returns all that a source has to keep clear of.
 pub fn Region.obstacles(self) -> Shape {
-  claim if every x: Int, y: Int { @has(x, y) == @scene.is_flawed(x, y) } {
-    @scene.are_obstacles(result)
-  }
+  proved require @is_whole()
+
+  claim @scene.are_obstacles(result)
 
   rows = parallel.filled_by(@scene.mask.height, y => @obstacles_at(y))
   Shape.of(0, rows)
@@ -210,10 +226,16 @@ pub fn Region.patch(self) -> Shape {
 }
 
 fn Region.patch_at(self, y: Int) -> List<Span> {
+  claim is_row(result) and every x: Int { covers(result, x) == @is_in_patch(x, y) }
+
   var spans = List<Span>()
-  for run in @runs_near(y, border_width) {
-    Rect { left, right, .. } = @scene.mask.surroundings(run)
-    for part in @scene.backdrop_in(Run { y, left, right }) { spans.push(part.span()) }
+  near = @runs_near(y, border_width)
+  for done, run in near {
+    invariant every x: Int {
+      covers(spans, x) == (@scene.is_backdrop(x, y) and any it in near[..done] { it.is_near(x, y) })
+    }
+
+    spans.append(@scene.backdrop_near(run, y))
   }
 
   merged(spans)
@@ -221,6 +243,10 @@ fn Region.patch_at(self, y: Int) -> List<Span> {
 
 // The runs that are at most `distance` rows from `y`.
 fn Region.runs_near(self, y: Int, distance: Size) -> [Run] {
+  claim every run: Run {
+    result.has(run) == (@runs.has(run) and y - distance <= run.y <= y + distance)
+  }
+
   start = @runs.partition_point(run => run.y < y - distance)
   @runs[start..@runs.partition_point(run => run.y <= y + distance)]
 }

@@ -92,10 +92,10 @@ inline fn end_of(row: [Span], start: Size, passes: fn(Span) -> Bool) -> Size {
   start + 1 + row[start + 1..].partition_point(passes)
 }
 
-pub type Shape { pub readonly top: Int, pub readonly rows: List<List<Span>> }
+pub type Shape { pub readonly top: Size, pub readonly rows: List<List<Span>> }
   claim every row in @rows { is_row(row) }
 
-pub fn Shape.of(top: Int, take rows: List<List<Span>>) -> Shape {
+pub fn Shape.of(top: Size, take rows: List<List<Span>>) -> Shape {
   proved require every row in rows { is_row(row) }
 
   Shape { top, rows }
@@ -113,29 +113,38 @@ pub inline fn Shape.row(self, y: Int) -> [Span] {
   if @top <= y < @top + @rows.size { @rows[y - @top] } else { [] }
 }
 
-pub spec fn Shape.lies_in(self, left: Int, top: Int, right: Int, bottom: Int) -> Bool {
-  every i, row in @rows {
-    every span in row {
-      left <= span.left and span.right <= right and top <= @top + i < bottom
-    }
+// Whether `area` has all of the shape's pixels above row `end`, and one of them on each of its
+// sides.
+pub spec fn Shape.is_bounded_by(self, area: Rect, end: Int) -> Bool {
+  every x: Int, y: Int {
+    if y < end and @has(x, y) { area.contains(x, y) }
   }
+    and any y: Int { @has(area.left, y) }
+    and any y: Int { @has(area.right - 1, y) }
+    and any x: Int { @has(x, area.top) }
+    and any x: Int { @has(x, area.bottom - 1) }
 }
 
 // The smallest rectangle that holds it, unless it's empty.
 pub fn Shape.bounds(self) -> Rect? {
-  claim (result is none) == every row in @rows { row.is_empty() }
   claim if result is some(it) {
-    every left: Int, top: Int, right: Int, bottom: Int {
-      @lies_in(left, top, right, bottom)
-        == (left <= it.left and top <= it.top and it.right <= right and it.bottom <= bottom)
-    }
+    @is_bounded_by(it, @top + @rows.size)
+  } else {
+    every row in @rows { row.is_empty() }
   }
 
   var bounds: Rect? = none
   for i, row in @rows {
+    invariant if bounds is some(it) {
+      @is_bounded_by(it, @top + i)
+    } else {
+      every done in 0..i { @rows[done].is_empty() }
+    }
+
     if row.is_empty() { continue }
     y = @top + i
     area = Rect { left: row[0].left, top: y, right: row[row.size - 1].right, bottom: y + 1 }
+    prove @has(area.left, y) and @has(area.right - 1, y)
     bounds = area.joined(bounds else area)
   }
 

@@ -63,6 +63,13 @@ pub fn Flaw.of(region: Region, obstacles: Shape) -> Flaw? {
   if region.runs.is_empty() { return none }
   patch = region.patch()
   bounds = try patch.bounds()
+  prove every dx: Int, dy: Int {
+    is_source(region, dx, dy)
+      == (stays_inside(region, bounds, dx, dy) and misses(patch, obstacles, dx, dy))
+  } by {
+    spans_decide(region, patch, bounds, obstacles, dx, dy)
+  }
+
   Flaw { region, patch, bounds, obstacles }
 }
 
@@ -144,6 +151,7 @@ fn Flaw.overlap(self, offset: Offset, suspect: Size) -> Overlap? {
   rows = @patch.rows
   var start = suspect, end = suspect
   while end - start < rows.size {
+    invariant 0 <= start <= end <= rows.size
     invariant every i in start..end {
       not meets(rows[i], @obstacles.spans_at(@patch.top + i + offset.dy), offset.dx)
     }
@@ -219,6 +227,45 @@ fn Sieve.rule_out(edit self, spans: [Span], others: [Span]) {
       start = max(other.left - span.right + 1 - @left, 0)
       end = min(other.right - span.left - @left, @is_blocked.size)
       if start < end { @is_blocked[start..end].fill(true) }
+    }
+  }
+}
+
+// A source qualifies just if its bounds are inside the picture, and none of its spans is on an
+// obstacle.
+proof fn spans_decide(
+  region: Region,
+  patch: Shape,
+  bounds: Rect,
+  obstacles: Shape,
+  dx: Int,
+  dy: Int,
+) {
+  require every x: Int, y: Int { patch.has(x, y) == region.is_in_patch(x, y) }
+  require patch.is_bounded_by(bounds, patch.top + patch.rows.size),
+    region.scene.are_obstacles(obstacles)
+
+  claim is_source(region, dx, dy)
+    == (stays_inside(region, bounds, dx, dy) and misses(patch, obstacles, dx, dy))
+
+  prove stays_inside(region, bounds, dx, dy) == every x: Int, y: Int {
+    if patch.has(x, y) { region.scene.mask.is_inside(x + dx, y + dy) }
+  }
+
+  spans_miss_as_pixels_do(patch, obstacles, dx, dy)
+}
+
+proof fn spans_miss_as_pixels_do(patch: Shape, obstacles: Shape, dx: Int, dy: Int) {
+  claim misses(patch, obstacles, dx, dy)
+    == every x: Int, y: Int { not (patch.has(x, y) and obstacles.has(x + dx, y + dy)) }
+
+  // Two spans that meet share the first pixel of one of them.
+  prove every i, row in patch.rows {
+    every a in row {
+      every b in obstacles.spans_at(patch.top + i + dy) {
+        (x, y) = (max(a.left, b.left - dx), patch.top + i)
+        if a.lands_on(b, dx) { patch.has(x, y) and obstacles.has(x + dx, y + dy) }
+      }
     }
   }
 }
