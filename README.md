@@ -95,6 +95,19 @@ On the same picture, a thousand specks take about 0.4 s, with or without a subje
 as long as in `heal`. A speck whose nearest source is hundreds of pixels away takes some 15 times as
 long as another. A subject needs about 50 bytes for each unbroken stretch of it in a row.
 
+## Heal a cable from corner to corner
+Both calls refuse it as `no_source`, since a source has the cable's shape, and that can't move and stay
+inside the picture. Heal it in halves:
+```cpp
+std::vector<uint8_t> right_half = cable;
+for (int y = 0; y < height; y++) std::fill_n(&right_half[size_t(y) * width], width / 2, 0);
+
+seamless::heal_each(rgb, layout, cable, right_half);  // This heals the left half,
+seamless::heal_each(rgb, layout, right_half);         // and this the right.
+```
+The first call takes the right half as its subject, which keeps it out of the left half's border and
+source. If you only left it out of the mask, its color would bleed into the repair.
+
 ## Name the source
 ```cpp
 // The pixel at (x, y) takes its detail from (x + 12, y - 8), in every flaw.

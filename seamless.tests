@@ -302,11 +302,13 @@ fn Photo.heal_each(
   heal_each(edit @samples, @layout, sketch.bytes, subject, options)
 }
 
-// A canvas of 120 by 80, which gets lighter to the right and downward.
-fn canvas(x: Int, y: Int) -> Int {
+fn canvas_weave(x: Int, y: Int) -> Int {
   (a, b) = (x % 12, y % 8)
-  26_000 + 80 * ((37 * a + 59 * b + 11 * a * b) % 101) + 20 * x + 30 * y
+  26_000 + 80 * ((37 * a + 59 * b + 11 * a * b) % 101)
 }
+
+// A canvas that gets lighter to the right and downward.
+fn canvas(x: Int, y: Int) -> Int { canvas_weave(x, y) + 20 * x + 30 * y }
 
 fn brushed(areas: [Rect]) -> Sketch {
   Sketch.of(120, 80, (x, y) => areas.any(it => it.contains(x, y)))
@@ -910,4 +912,15 @@ test "a scuff that's too wide for every source to be compared is healed in step 
 
   (repair, _) = spoiled(sketch, (x, y) => canvas(x, y) + grain(x, y)).healed_by_both(sketch)
   expect (repair.source.dx % 12, repair.source.dy % 8) == (0, 0)
+}
+
+test "a cable from corner to corner has no source, but is restored in halves" {
+  cable = Sketch.of(900, 600, (x, y) => (3 * y - 2 * x).abs() < 9)
+  right_half = Sketch.of(900, 600, (x, y) => x >= 450 and cable.is_masked(x, y))
+  clean = Photo.of(cable, 1, (x, y, _) => canvas_weave(x, y) + x + y)
+  var photo = spoiled(cable, (x, y) => clean.at(x, y, 0))
+  expect photo.refusal(cable, none).problem == :no_source
+  expect photo.heal_each(cable, right_half.bytes).map(it => it.source) == [Offset { dx: 0, dy: 16 }]
+  expect photo.heal_each(right_half).map(it => it.source) == [Offset { dx: 0, dy: -16 }]
+  expect photo == clean
 }
