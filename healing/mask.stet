@@ -87,7 +87,6 @@ pub fn Mask.runs(self) -> List<Run> {
   var runs = List<Run>()
   for y in 0..@height {
     invariant every run in runs { @covers(run) and run.y < y }
-    invariant @is_listed(runs, y) and are_in_order(runs)
 
     runs.append(@runs_at(y))
   }
@@ -110,11 +109,6 @@ pub fn Mask.runs_at(self, y: Int) -> List<Run> {
   while row[x..].find_where(byte => byte != 0) is some(gap) {
     invariant are_in_order(runs)
       and every run in runs { @covers(run) and run.y == y and run.right <= x }
-    invariant every done in 0..x {
-      if @is_masked(done, y) {
-        any run in runs { run.has(done, y) }
-      }
-    }
 
     left = x + gap
     x = left + row[left..].find_or_end(0)

@@ -165,20 +165,19 @@ fn differences(
   Picture { samples, layout } = picture
   var sums = List.filled(layout.channels, List.filled(count, 0)), squares = List.filled(count, 0)
   for done, pixel in border {
-    invariant sums.size == layout.channels and squares.size == count
+    // Each source has the sums that it would by itself, over the pixels that are done.
+    invariant every i in 0..count {
+      squares[i] == sum_of_squares(picture, border[..done], shift + i * step)
+    }
+
     invariant every c, it in sums {
       it.size == count and every i in 0..count {
         it[i] == sum_in(picture, border[..done], shift + i * step, c)
       }
     }
 
-    invariant every i in 0..count {
-      squares[i] == sum_of_squares(picture, border[..done], shift + i * step)
-    }
-
     spec (sums_before, squares_before) = (sums, squares)
     for channel in 0..layout.channels {
-      invariant sums.size == layout.channels and squares.size == count
       invariant every c, it in sums {
         it.size == count and every i in 0..count {
           it[i]

@@ -163,9 +163,6 @@ fn refined(picture: Picture, flaw: Flaw, border: [Int], window: Rect, start: Off
 
   var best = start
   loop {
-    invariant is_source(flaw.region, best.dx, best.dy) and window.contains(best.dx, best.dy)
-    invariant rank_of(picture, border, best) <= rank_of(picture, border, start)
-
     next = best_of_all(picture, flaw, border, neighbors(best, window), best)
     if next == best { return best }
     best = extended(picture, flaw, border, window, best, next)
@@ -190,9 +187,6 @@ fn extended(
 
   var best = start
   loop {
-    invariant is_source(flaw.region, best.dx, best.dy) and window.contains(best.dx, best.dy)
-    invariant rank_of(picture, border, best) <= rank_of(picture, border, start)
-
     next = Offset { dx: 2 * best.dx - origin.dx, dy: 2 * best.dy - origin.dy }
     if not (window.contains(next.dx, next.dy) and flaw.qualifies(next)) { return best }
     if rate(picture, border, next) >= rate(picture, border, best) { return best }

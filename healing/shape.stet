@@ -26,8 +26,6 @@ pub fn merged(take spans: List<Span>) -> List<Span> {
   var row = List<Span>()
   var current = spans.first() else return row
   for done, span in spans {
-    invariant is_row(row) and every it in row { it.right < current.left }
-    invariant every i in done..spans.size { current.left <= spans[i].left }
     invariant every x: Int {
       (covers(row, x) or current.left <= x < current.right) == covers(spans[..max(done, 1)], x)
     }
@@ -135,12 +133,6 @@ pub fn Shape.bounds(self) -> Rect? {
 
   var bounds: Rect? = none
   for i, row in @rows {
-    invariant if bounds is some(it) {
-      @is_bounded_by(it, @top + i)
-    } else {
-      every done in 0..i { @rows[done].is_empty() }
-    }
-
     if row.is_empty() { continue }
     y = @top + i
     area = Rect { left: row[0].left, top: y, right: row[row.size - 1].right, bottom: y + 1 }

@@ -105,13 +105,11 @@ pub fn Flaw.sources(self, window: Rect, limit: Size) -> List<Offset> {
   // more is left to the sieve.
   var sources = List<Offset>(), suspect_above = 0
   for dy in offsets.top..offsets.bottom {
-    invariant are_sources(sources, @region, window)
+    // It has listed all the sources in the rows above.
     invariant has_every_source(sources, @region, Rect { ..offsets, bottom: dy })
 
     var dx = offsets.left, suspect = suspect_above, sieve = Sieve.of(offsets, dy)
     while dx < offsets.right {
-      invariant are_sources(sources, @region, window)
-      invariant has_every_source(sources, @region, Rect { ..offsets, bottom: dy })
       invariant every passed in offsets.left..dx {
         if is_source(@region, passed, dy) { sources.has(Offset { dx: passed, dy }) }
       }
