@@ -199,11 +199,21 @@ pub fn Region.obstacles(self) -> Shape {
 
   claim @scene.are_obstacles(result)
 
-  rows = parallel.filled_by(@scene.mask.height, y => @obstacles_at(y))
-  Shape.of(0, rows)
+  // Leaving out the rows above and below the mask keeps a small repair's memory small.
+  (top, bottom) = if @scene.subject is none and not @runs.is_empty() {
+    (@runs[0].y, @runs[@runs.size - 1].y + 1)
+  } else {
+    (0, @scene.mask.height)
+  }
+
+  Shape.of(top, parallel.filled_by(bottom - top, i => @obstacles_at(top + i)))
 }
 
 fn Region.obstacles_at(self, y: Int) -> List<Span> {
+  claim is_row(result) and every x: Int {
+    covers(result, x) == (@has(x, y) or (@scene.subject is some(it) and it.is_masked(x, y)))
+  }
+
   var spans = @runs_near(y, 0).map(run => run.span())
   if @scene.subject is some(subject) { spans.append(subject.runs_at(y).map(run => run.span())) }
   merged(spans)

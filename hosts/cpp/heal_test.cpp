@@ -438,6 +438,12 @@ static void a_soft_shadow_on_100_megapixels_is_restored_in_seconds() {
   EXPECT(taken < 30 && is_all_gray(image));
 }
 
+static void a_speck_with_a_named_source_needs_little_memory_in_a_tall_picture() {
+  Image image{20, 8000};
+  const Mask mask = studio::scuff(image, 10, 4000, 3);
+  seamless::heal(image.rgb, image.layout(), mask, {.memory_limit = 20000, .source = seamless::Offset{0, 20}});
+}
+
 int main() {
   each_kind_of_flaw_is_healed();
   a_cover_shot_of_48_megapixels_is_healed();
@@ -459,5 +465,6 @@ int main() {
   a_broad_stain_on_cloth_is_restored_by_both_calls();
   a_few_specks_do_not_slow_a_broad_stain();
   a_soft_shadow_on_100_megapixels_is_restored_in_seconds();
+  a_speck_with_a_named_source_needs_little_memory_in_a_tall_picture();
   std::puts("The C++ tests passed.");
 }
