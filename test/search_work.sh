@@ -17,9 +17,9 @@ expect_within() {
 }
 
 # Each limit is about twice what it takes.
-expect_within "A thin loop" 6000 'search_for_ring(800, 800, 3400) is not none'
-expect_within "A thin loop with no source" 4500 'search_for_ring(800, 800, 2600) is none'
-expect_within "A broad stain" 4000 'search_for_ring(800, 0, 3400) is not none'
+expect_within "A thin loop" 3000 'search_for_ring(800, 800, 3400) is not none'
+expect_within "A thin loop with no source" 1200 'search_for_ring(800, 800, 2600) is none'
+expect_within "A broad stain" 3000 'search_for_ring(800, 0, 3400) is not none'
 
 # Whatever its pieces are like, a mask may take 600 units for each of the picture's 20 million
 # pixels. These have just enough pieces to leave few sources or none, which is the most work.
@@ -29,7 +29,7 @@ for scatter in '4500, 1, false' '2500, 4, false' '700, 16, false' '200, 64, fals
 done
 expect_within "A scatter with a source" 12000 'search_for_scatter(1500, 4, false) is not none'
 
-# A small radius doesn't look for the default reach, which here takes 7,000 million units.
+# A small radius doesn't look for the default reach, which here takes over 1,000 million units.
 expect_within "A scatter with a small radius" 400 'search_for_scatter(1500, 4, false, 100) is none'
 
 # A wide radius may take as long as the broad stain's search above, and one more like it.
