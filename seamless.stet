@@ -102,7 +102,7 @@ export fn heal(
     is_within_default_reach(whole_mask(layout, mask), result.source.dx, result.source.dy)
   }
 
-  // Unless it's named, it's the search's choice, so `wider_is_no_worse` holds for the caller too.
+  // Unless it's named, it's the search's choice, so what's proved of that holds for the caller too.
   claim if succeeds and options.source is none {
     all = whole_mask(layout, mask)
     Flaw.of(all, all.obstacles()) is some(masked)
@@ -182,6 +182,16 @@ export fn heal_each(
     regions = flaws_in(scene_of(layout, mask, subject).whole())
     result.size == regions.size and every i, region in regions {
       result[i].place == place_of(region) and is_allowed_source(region, options, result[i].source)
+    }
+  }
+
+  // Unless one is named, each is the search's choice, so what's proved of that holds for each flaw.
+  claim if succeeds and options.source is none {
+    all = scene_of(layout, mask, subject).whole()
+    every i, region in flaws_in(all) {
+      Flaw.of(region, all.obstacles()) is some(it)
+        and best_source(Picture { samples: old samples, layout }, it, options.search_radius)
+          == result[i].source
     }
   }
 
@@ -318,7 +328,6 @@ fn choose_sources(
     }
   }
 
-  // Unless one is named, each is the search's choice, so `wider_is_no_worse` holds for each flaw.
   claim if options.source is none {
     every i, flaw in flaws {
       Flaw.of(flaw, whole.obstacles()) is some(it)
