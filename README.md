@@ -58,8 +58,8 @@ int main() {
   [seamless.hpp](hosts/cpp/seamless.hpp).
 - **`search_radius`** is a hard limit. One that's at least the default reach, which
   [NOTES.md](NOTES.md) gives, gets the source that no radius does, or a better one. It searches both
-  areas, so it can take as long as two calls. A wide search may still miss the very best source, and
-  of two wide radii, the larger may give the worse one.
+  areas, so it can take as long as two calls. A wide search may still miss the very best source,
+  though never one within 16 pixels of its choice. Of two wide radii, the larger may give the worse one.
 - **`refusal.problem`** is `no_source`, `bad_source`, `unsettled`, `empty_mask`, `wrong_mask_size` or
   `bad_layout`. Running out of memory throws `std::bad_alloc`.
 - **Threads** may heal different pictures at once. A call uses several cores, unless its thread has
@@ -67,6 +67,7 @@ int main() {
 
 On a 48-megapixel RGB picture with four cores, a scuff takes about 0.05 s, a tape mark or a cable 0.2 s,
 and a stain of a million pixels 2 s. A mask of many pieces that has few sources or none takes 1 to 7 s.
+A soft shadow of two million speckled pixels, on 100 megapixels, takes 3 to 5 s.
 With the default reach, a large RGB repair needs about 300 bytes for each masked pixel, and a scuff 3 MB.
 
 ## Clean a whole backdrop
@@ -92,8 +93,9 @@ try {
   the others apply to each flaw.
 
 On the same picture, a thousand specks take about 0.4 s, with or without a subject, and one large flaw
-as long as in `heal`. A speck whose nearest source is hundreds of pixels away takes some 15 times as
-long as another. A subject needs about 50 bytes for each unbroken stretch of it in a row.
+as long as in `heal`, even if specks leave it few sources or none. A speck whose nearest source is
+hundreds of pixels away takes some 15 times as long as another. So give a speckled mask to `heal`, since
+here each speck is a flaw. A subject needs about 30 bytes for each unbroken stretch of it in a row.
 
 ## Heal a cable from corner to corner
 Both calls refuse it as `no_source`, since a source has the cable's shape, and that can't move and stay
@@ -136,6 +138,11 @@ For both calls:
   and none of the subject.
 - That source is the one that you named, if you did, and it's within `search_radius` if you gave one.
   With neither, it's within the default reach that [NOTES.md](NOTES.md) gives.
+- If you name none, no source within 16 pixels of the reported one, both across and down, has a smaller
+  mismatch, of those that qualify and are within `search_radius`, or with none the default reach.
+- A `search_radius` of at least the default reach never gives a worse source than no radius does.
+- In those two, a mismatch is as NOTES.md defines it, with a blank source's counted three times. That
+  it's worked out on the right pixels, those of the flaw's border, is only tested.
 - Every masked sample is written. It's the reported source's sample plus a correction for the light,
   rounded and cut off at black and white.
 - `bad_layout`, `wrong_mask_size`, `empty_mask`, and `no_source` or `bad_source` are given exactly when
@@ -151,8 +158,6 @@ For `heal` alone:
 - The repair meets the light around it. That is, its corrections solve Poisson's equation for that
   source and the pixels around the mask, to within the limit that's checked on every call (see below).
 - A call is only `unsettled` after the solver has spent all of `max_iterations` on one set of equations.
-- A `search_radius` of at least the default reach never gives a worse source than no radius does, by
-  the search's own rating. That it rates them as NOTES.md says is only tested.
 
 For `heal_each` alone:
 - Every masked pixel is in just one reported flaw, and inside its `bounds`. Which pixels go together as
@@ -179,17 +184,16 @@ Indexes and sums outside the write are checked as they run, and a bug there woul
   solver is proved to keep to the limit that it's given, but not that it's always given yours.
 - Nothing of the flaw shows in the repair, and `clipped_samples` is the right count.
 - The source is the best match, and ties go as NOTES.md says. That's compared with a plain search out
-  to 32 pixels. Beyond that, matches are planted at the edges of the reach, between the coarse grid's
-  offsets, and among the few sources that dust leaves. Wide searches are compared with the default one
-  on generated cloth.
+  to 32 pixels, also beside flat areas. Beyond that, matches are planted at the edges of the reach,
+  between the coarse grid's offsets, and among the few sources that dust leaves. Wide searches are
+  compared with the default one on generated cloth.
 - In `heal_each`, which pixels make one flaw, the order of the flaws, their first pixels, that `bounds`
   is the smallest, and which flaws `no_source` and `bad_source` list. Those are compared with a slow
   model on generated masks and subjects. Which flaws `unsettled` lists is tested on examples.
 - The subject's samples have no effect on any source or repair.
-- One flaw with no subject gets just what `heal` gives. Each flaw goes through the same search, for
-  which it's proved that a wider radius is no worse.
-- A call ends, and the search stays quick. test/search_work.sh limits its work on a thin loop, a broad
-  stain, and masks of many pieces, and with a small radius and a wide one.
+- One flaw with no subject gets just what `heal` gives.
+- A call ends, and the search stays quick. test/search_work.sh limits its work on a thin loop, masks of
+  many pieces, and six kinds of broad stain, alone and among specks, and with a small radius and a wide one.
 - The C++ header, calls from several threads, and that running out of memory changes nothing.
 
 ## Where things are
@@ -198,7 +202,8 @@ Indexes and sums outside the write are checked as they run, and a bug there woul
 | seamless.stet | `heal`, `heal_each` and their claims |
 | proved.stet | The claims that naming a reported source repeats its repair |
 | healing/mask, scene, pieces | The mask, the subject, and how they divide into flaws |
-| healing/source, search | Which sources qualify, and which is best |
+| healing/shape, source | Pixels as spans in rows, and which sources qualify |
+| healing/rating, search | How well a source matches, and which is best |
 | healing/mend, blend, grid | One flaw's repair, and Poisson's equation |
 | healing/solver, multigrid, maze | How that's solved |
 | healing/paste | The one write to the picture |
