@@ -924,3 +924,41 @@ test "a cable from corner to corner has no source, but is restored in halves" {
   expect photo.heal_each(right_half).map(it => it.source) == [Offset { dx: 0, dy: -16 }]
   expect photo == clean
 }
+
+test "two flaws may take the very same source" {
+  expect cover([pixel(40, 2), pixel(40, 18)]).restore()
+    == [healed(pixel(40, 2), 0, 8), healed(pixel(40, 18), 0, -8)]
+}
+
+test "a flaw inside a loop is its own flaw, and its source may lie outside the loop" {
+  outline = [area(50, 62, 30, 30), area(50, 50, 30, 42), area(62, 62, 30, 42), area(50, 62, 42, 42)]
+  expect cover(outline[..] + [pixel(56, 36)]).restore()
+    == [healed(area(50, 62, 30, 42), 0, -16), healed(pixel(56, 36), -12, 0)]
+}
+
+test "a cable from corner to corner is restored in one call if it passes behind the subject" {
+  cable = Sketch.of(120, 80, (x, y) => (3 * y - 2 * x).abs() < 4)
+  stage = Stage { sketch: cable, subject: brushed([area(55, 64, 0, 79)]) }
+  expect stage.restore() == [healed(area(0, 54, 0, 37), 0, 8), healed(area(65, 119, 43, 79), 0, -8)]
+  expect stage.spoiled().refusal(cable, none)
+    == Refusal { problem: :no_source, flaws: [place(area(0, 119, 0, 79))] }
+}
+
+test "each flaw has its own count of clipped samples" {
+  stage = cover([pixel(20, 20), pixel(80, 60)])
+  var photo = stage.spoiled().with_sample(20, 12, 65_535)
+  expect photo.heal_each(stage.sketch) == [
+    HealedFlaw { ..healed(pixel(20, 20), 0, -8), clipped_samples: 1 },
+    healed(pixel(80, 60), 0, -8),
+  ]
+
+  expect (photo.at(20, 20, 0), photo.at(80, 60, 0)) == (65_535, 35_480)
+}
+
+test "an area that's only nearly flat isn't blank, and giving it as the subject keeps it out" {
+  stage = cover([area(50, 61, 30, 41)], [area(0, 39, 0, 79)])
+  var photo = spoiled(stage.sketch, (x, y) => grain_beside(65_535 - (x + y) % 2, x, y))
+  expect photo.healed_by_both(stage.sketch).0.source == Offset { dx: -24, dy: -1 }
+  expect photo.heal_each(stage.sketch, stage.subject.bytes).map(it => it.source)
+    == [Offset { dx: -4, dy: 32 }]
+}

@@ -170,6 +170,20 @@ static void a_refusal_says_why_and_changes_nothing() {
   }
 }
 
+static void each_problem_has_its_own_message() {
+  const std::pair<Problem, std::string> messages[] = {
+      {Problem::bad_layout, "the layout doesn't describe a picture within the samples"},
+      {Problem::wrong_mask_size, "the mask doesn't have one byte for each pixel"},
+      {Problem::empty_mask, "no pixel is masked"},
+      {Problem::no_source, "no source within reach is inside the picture and clear of the mask"},
+      {Problem::unsettled, "the solver didn't settle within its limit on iterations"},
+      {Problem::bad_source, "the named source is off the picture, on the mask or subject, or past the radius"},
+  };
+  for (const auto &[problem, message] : messages) {
+    EXPECT(seamless::NotHealed(seamless_Problem(problem)).what() == message);
+  }
+}
+
 static void a_mask_that_overlaps_the_samples_is_refused() {
   const Image before = studio::backdrop(20, 20);
   Image image = before;
@@ -452,6 +466,7 @@ int main() {
   the_defaults_are_the_documented_ones();
   options_that_are_given_by_position_keep_their_meaning();
   a_refusal_says_why_and_changes_nothing();
+  each_problem_has_its_own_message();
   a_mask_that_overlaps_the_samples_is_refused();
   running_out_of_memory_at_any_point_changes_nothing();
   threads_can_heal_their_own_layers_at_once();
