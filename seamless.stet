@@ -17,7 +17,7 @@ import ./healing/scene { Region, Scene }
 import ./healing/search {
   best_source, has_no_source_within, is_usable, is_within, is_within_default_reach,
 }
-import ./healing/source { Flaw, is_source }
+import ./healing/source { Flaw, qualifies_spec }
 
 pub type Layout = picture.Layout
 pub type Offset = geometry.Offset
@@ -91,7 +91,7 @@ export fn heal(
   // The source is within the radius, lies wholly inside the picture and includes no masked pixel.
   claim if succeeds {
     Offset { dx, dy } = result.source
-    is_source(whole_mask(layout, mask), dx, dy) and is_within(options.search_radius, dx, dy)
+    qualifies_spec(whole_mask(layout, mask), dx, dy) and is_within(options.search_radius, dx, dy)
   }
 
   // If a source is named, no other is used.
@@ -270,7 +270,8 @@ spec fn reports_each_pixel(pixels: Scene, report: [HealedFlaw]) -> Bool {
     every x in 0..pixels.mask.width {
       if pixels.is_flawed(x, y) {
         any it in report {
-          it.place.bounds.contains(x, y) and pixels.is_clean(x + it.source.dx, y + it.source.dy)
+          it.place.bounds.contains(x, y)
+            and pixels.is_clean_spec(x + it.source.dx, y + it.source.dy)
         }
       }
     }
@@ -279,7 +280,7 @@ spec fn reports_each_pixel(pixels: Scene, report: [HealedFlaw]) -> Bool {
 
 spec fn is_allowed_source(flaw: Region, options: Options, source: Offset) -> Bool {
   Offset { dx, dy } = source
-  is_source(flaw, dx, dy)
+  qualifies_spec(flaw, dx, dy)
     and is_within(options.search_radius, dx, dy)
     and if options.source is some(named) {
       source == named
@@ -291,7 +292,8 @@ spec fn is_allowed_source(flaw: Region, options: Options, source: Offset) -> Boo
 // Whether the source that's named won't do, or if none is named, no source will.
 spec fn lacks_source(flaw: Region, options: Options) -> Bool {
   named = options.source else return has_no_source_within(flaw, options.search_radius)
-  not (is_source(flaw, named.dx, named.dy) and is_within(options.search_radius, named.dx, named.dy))
+  not (qualifies_spec(flaw, named.dx, named.dy)
+    and is_within(options.search_radius, named.dx, named.dy))
 }
 
 // Returns the source that's named, if that's usable. It only searches if none is named.
@@ -426,7 +428,7 @@ proof fn report_follows_flaws(whole: Region, flaws: [Region], report: [HealedFla
 
   require report.size == flaws.size and every i, flaw in flaws {
     flaw.scene == whole.scene
-      and is_source(flaw, report[i].source.dx, report[i].source.dy)
+      and qualifies_spec(flaw, report[i].source.dx, report[i].source.dy)
       and every x: Int, y: Int {
         if flaw.has(x, y) { report[i].place.bounds.contains(x, y) }
       }
@@ -437,7 +439,7 @@ proof fn report_follows_flaws(whole: Region, flaws: [Region], report: [HealedFla
   prove every i, flaw in flaws {
     every x: Int, y: Int {
       if flaw.has(x, y) {
-        whole.scene.is_clean(x + report[i].source.dx, y + report[i].source.dy)
+        whole.scene.is_clean_spec(x + report[i].source.dx, y + report[i].source.dy)
       }
     }
   }

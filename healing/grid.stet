@@ -63,7 +63,7 @@ spec fn are_contacts_of(
     is_due = points.get(contact.cell) is some(point)
       and side_of(point, contact.outside)
         < (if contact.cell < cells { 4 } else if contact.cell == cells { sides } else { 0 })
-      and scene.is_backdrop(contact.outside.x, contact.outside.y)
+      and scene.is_backdrop_spec(contact.outside.x, contact.outside.y)
       and not points.has(contact.outside)
 
     contacts.count_of(contact) == if is_due { 1 } else { 0 }
@@ -82,7 +82,7 @@ spec fn side_of(point: Point, other: Point) -> Int {
 }
 
 spec fn has_neighbor(point: Point, scene: Scene, side: Int) -> Bool {
-  0 <= side < 4 and scene.is_backdrop(point.x + steps[side].x, point.y + steps[side].y)
+  0 <= side < 4 and scene.is_backdrop_spec(point.x + steps[side].x, point.y + steps[side].y)
 }
 
 spec fn neighbor_count(point: Point, scene: Scene, sides: Int) -> F64 {
@@ -112,7 +112,7 @@ pub fn Grid.of(points: [Point], scene: Scene) -> Grid {
       invariant are_behind(cursors, points, point)
 
       neighbor = Point { x: point.x + step.x, y: point.y + step.y }
-      if not scene.has_backdrop_at(neighbor.x, neighbor.y) { continue }
+      if not scene.is_backdrop(neighbor.x, neighbor.y) { continue }
       cell.diagonal += 1.0
 
       edit at = cursors[side]

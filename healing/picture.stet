@@ -33,7 +33,7 @@ pub data Picture { samples: [u16], layout: Layout }
 
 // Whether the pixels that start at these two samples agree in every channel.
 pub inline fn Picture.is_same_color(self, a: Int, b: Int) -> Bool {
-  claim result == @are_alike(a, b)
+  claim result == @is_same_color_spec(a, b)
 
   for channel in 0..@layout.channels {
     if @samples[a + channel] != @samples[b + channel] { return false }
@@ -51,6 +51,6 @@ pub spec fn Picture.excess(self, at: Int, shift: Int) -> Int {
   Int(@samples.get(at) else 0) - Int(@samples.get(at + shift) else 0)
 }
 
-pub spec fn Picture.are_alike(self, a: Int, b: Int) -> Bool {
+pub spec fn Picture.is_same_color_spec(self, a: Int, b: Int) -> Bool {
   every channel in 0..@layout.channels { @samples.get(a + channel) == @samples.get(b + channel) }
 }

@@ -70,10 +70,10 @@ pub fn open_and_walled_in(flaw: Region) -> (Region, Region) {
 
 fn touches_border(scene: Scene, run: Run) -> Bool {
   for x in run.left..run.right {
-    if scene.is_clean_at(x, run.y - 1) or scene.is_clean_at(x, run.y + 1) { return true }
+    if scene.is_clean(x, run.y - 1) or scene.is_clean(x, run.y + 1) { return true }
   }
 
-  scene.is_clean_at(run.left - 1, run.y) or scene.is_clean_at(run.right, run.y)
+  scene.is_clean(run.left - 1, run.y) or scene.is_clean(run.right, run.y)
 }
 
 fn are_touching(a: Run, b: Run) -> Bool { apart_across(a, b) + (a.y - b.y).abs() <= 1 }

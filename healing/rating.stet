@@ -12,7 +12,7 @@ const blank_weight = 3
 pub spec fn mismatch_at(picture: Picture, border: [Int], dx: Int, dy: Int) -> Int {
   shift = dy * picture.layout.stride + dx * picture.layout.channels
   variance = variance_at(picture, border, shift)
-  if is_blank_at(picture, border, shift) { 3 * variance } else { variance }
+  if is_blank_spec(picture, border, shift) { 3 * variance } else { variance }
 }
 
 spec fn variance_at(picture: Picture, border: [Int], shift: Int) -> Int {
@@ -38,10 +38,11 @@ spec fn squares_at(picture: Picture, pixel: Int, shift: Int, channels: Int) -> I
   range_list(0, channels).sum(channel => squared(picture.excess(pixel + channel, shift)))
 }
 
-spec fn is_blank_at(picture: Picture, border: [Int], shift: Int) -> Bool {
+spec fn is_blank_spec(picture: Picture, border: [Int], shift: Int) -> Bool {
   first = border.first() else return false
   every pixel in border {
-    picture.are_alike(pixel + shift, first + shift) and not picture.are_alike(pixel, first + shift)
+    picture.is_same_color_spec(pixel + shift, first + shift)
+      and not picture.is_same_color_spec(pixel, first + shift)
   }
 }
 
@@ -216,7 +217,7 @@ fn add_differences(target: u16, sources: [u16], step: Size, edit sums: [Int], ed
 // Whether the border of the source that's `shift` samples further on is all one color, which no
 // pixel of the flaw's own border has.
 fn is_blank(picture: Picture, border: [Int], shift: Int) -> Bool {
-  claim result == is_blank_at(picture, border, shift)
+  claim result == is_blank_spec(picture, border, shift)
 
   first = border.first() else return false
   color = first + shift

@@ -9,16 +9,16 @@ import ./shape { Shape, Span, covers, is_row, merged }
 pub data Scene { mask: Mask, subject: Mask? = none }
   where if subject is some(it) { it.width == mask.width and it.height == mask.height } else { true }
 
-pub spec fn Scene.is_backdrop(self, x: Int, y: Int) -> Bool {
+pub spec fn Scene.is_backdrop_spec(self, x: Int, y: Int) -> Bool {
   @mask.is_inside(x, y) and not (@subject is some(subject) and subject.is_masked(x, y))
 }
 
 pub spec fn Scene.is_flawed(self, x: Int, y: Int) -> Bool {
-  @is_backdrop(x, y) and @mask.is_masked(x, y)
+  @is_backdrop_spec(x, y) and @mask.is_masked(x, y)
 }
 
-pub spec fn Scene.is_clean(self, x: Int, y: Int) -> Bool {
-  @is_backdrop(x, y) and not @mask.is_masked(x, y)
+pub spec fn Scene.is_clean_spec(self, x: Int, y: Int) -> Bool {
+  @is_backdrop_spec(x, y) and not @mask.is_masked(x, y)
 }
 
 pub spec fn Scene.is_flawless(self) -> Bool {
@@ -29,26 +29,26 @@ pub spec fn Scene.is_flawless(self) -> Bool {
 
 // Whether a run has a pixel, and only flawed ones.
 pub spec fn Scene.covers(self, run: Run) -> Bool {
-  @mask.covers(run) and every x in run.left..run.right { @is_backdrop(x, run.y) }
+  @mask.covers(run) and every x in run.left..run.right { @is_backdrop_spec(x, run.y) }
 }
 
 // Whether a shape has just those pixels of the picture that aren't clean.
 pub spec fn Scene.are_obstacles(self, obstacles: Shape) -> Bool {
   every x: Int, y: Int {
-    @is_clean(x, y) == (@mask.is_inside(x, y) and not obstacles.has(x, y))
+    @is_clean_spec(x, y) == (@mask.is_inside(x, y) and not obstacles.has(x, y))
   }
 }
 
-pub inline fn Scene.has_backdrop_at(self, x: Int, y: Int) -> Bool {
-  claim result == @is_backdrop(x, y)
+pub inline fn Scene.is_backdrop(self, x: Int, y: Int) -> Bool {
+  claim result == @is_backdrop_spec(x, y)
 
   @mask.frame().contains(x, y) and not (@subject is some(subject) and subject.row(y)[x] != 0)
 }
 
-pub fn Scene.is_clean_at(self, x: Int, y: Int) -> Bool {
-  claim result == @is_clean(x, y)
+pub fn Scene.is_clean(self, x: Int, y: Int) -> Bool {
+  claim result == @is_clean_spec(x, y)
 
-  @has_backdrop_at(x, y) and @mask.row(y)[x] == 0
+  @is_backdrop(x, y) and @mask.row(y)[x] == 0
 }
 
 // Returns all the flawed pixels, in reading order.
@@ -69,7 +69,7 @@ fn Scene.runs(self) -> List<Run> {
 
     invariant every done in 0..at {
       every x in strokes[done].left..strokes[done].right {
-        if @is_backdrop(x, strokes[done].y) {
+        if @is_backdrop_spec(x, strokes[done].y) {
           any run in runs { run.has(x, strokes[done].y) }
         }
       }
@@ -88,11 +88,11 @@ fn Scene.backdrop_in(self, run: Run) -> List<Run> {
   claim are_in_order(result) and every part in result {
     part.y == run.y
       and run.left <= part.left < part.right <= run.right
-      and every x in part.left..part.right { @is_backdrop(x, run.y) }
+      and every x in part.left..part.right { @is_backdrop_spec(x, run.y) }
   }
 
   claim every x in run.left..run.right {
-    if @is_backdrop(x, run.y) {
+    if @is_backdrop_spec(x, run.y) {
       any part in result { part.has(x, run.y) }
     }
   }
@@ -114,7 +114,7 @@ fn Scene.backdrop_near(self, run: Run, y: Int) -> List<Span> {
   require (y - run.y).abs() <= border_width
 
   claim every x: Int {
-    covers(result, x) == (run.is_near(x, y) and @is_backdrop(x, y))
+    covers(result, x) == (run.is_near(x, y) and @is_backdrop_spec(x, y))
   }
 
   Rect { left, right, .. } = @mask.surroundings(run)
@@ -126,7 +126,7 @@ fn Scene.has_subject_in(self, area: Rect) -> Bool {
 
   claim if not result {
     every x: Int, y: Int {
-      if area.contains(x, y) { @is_backdrop(x, y) }
+      if area.contains(x, y) { @is_backdrop_spec(x, y) }
     }
   }
 
@@ -185,7 +185,7 @@ pub spec fn Region.has_just(self, points: [Point]) -> Bool {
 // Returns each pixel of the border once, in reading order.
 pub fn Region.border(self) -> List<Point> {
   var border = @scene.mask.border(@runs)
-  border.retain(point => @scene.has_backdrop_at(point.x, point.y))
+  border.retain(point => @scene.is_backdrop(point.x, point.y))
   border
 }
 
@@ -221,7 +221,7 @@ fn Region.obstacles_at(self, y: Int) -> List<Span> {
 
 // Whether a pixel is in the region or its border.
 pub spec fn Region.is_in_patch(self, x: Int, y: Int) -> Bool {
-  @scene.is_backdrop(x, y) and any run in @runs { run.is_near(x, y) }
+  @scene.is_backdrop_spec(x, y) and any run in @runs { run.is_near(x, y) }
 }
 
 // Returns the region and its border.
@@ -242,7 +242,8 @@ fn Region.patch_at(self, y: Int) -> List<Span> {
   near = @runs_near(y, border_width)
   for done, run in near {
     invariant every x: Int {
-      covers(spans, x) == (@scene.is_backdrop(x, y) and any it in near[..done] { it.is_near(x, y) })
+      covers(spans, x)
+        == (@scene.is_backdrop_spec(x, y) and any it in near[..done] { it.is_near(x, y) })
     }
 
     spans.append(@scene.backdrop_near(run, y))

@@ -3,7 +3,7 @@
 import ./geometry { Offset, Point, Rect }
 import ./picture { Picture }
 import ./scene { Region }
-import ./source { Flaw, is_source }
+import ./source { Flaw, qualifies_spec }
 import ./rating { Candidate, mismatch_at, rank_of, rate, rate_grid }
 
 // Even a speck gets this much of a choice.
@@ -29,7 +29,7 @@ pub spec fn is_within(radius: Size?, dx: Int, dy: Int) -> Bool {
 
 pub spec fn has_no_source_within(region: Region, radius: Size?) -> Bool {
   every dx: Int, dy: Int {
-    not (is_within(radius, dx, dy) and is_source(region, dx, dy))
+    not (is_within(radius, dx, dy) and qualifies_spec(region, dx, dy))
   }
 }
 
@@ -44,7 +44,7 @@ spec fn is_default_reach(region: Region, reach: Int) -> Bool {
 // Whether no source is within `reach` pixels, both across and down.
 spec fn is_blocked_out_to(region: Region, reach: Int) -> Bool {
   every dy in -reach..reach + 1 {
-    every dx in -reach..reach + 1 { not is_source(region, dx, dy) }
+    every dx in -reach..reach + 1 { not qualifies_spec(region, dx, dy) }
   }
 }
 
@@ -59,7 +59,7 @@ pub spec fn is_within_default_reach(region: Region, dx: Int, dy: Int) -> Bool {
 }
 
 spec fn may_choose(region: Region, radius: Size?, dx: Int, dy: Int) -> Bool {
-  is_source(region, dx, dy)
+  qualifies_spec(region, dx, dy)
     and if radius is none {
       is_within_default_reach(region, dx, dy)
     } else {
@@ -77,7 +77,7 @@ pub fn is_usable(flaw: Flaw, radius: Size?, source: Offset) -> Bool {
 // anywhere.
 pub fn best_source(picture: Picture, flaw: Flaw, radius: Size?) -> Offset? {
   claim if result is some(it) {
-    is_source(flaw.region, it.dx, it.dy) and is_within(radius, it.dx, it.dy)
+    qualifies_spec(flaw.region, it.dx, it.dy) and is_within(radius, it.dx, it.dy)
   }
 
   claim if result is some(it) and radius is none {
@@ -118,9 +118,10 @@ pub fn best_source(picture: Picture, flaw: Flaw, radius: Size?) -> Offset? {
 
 // Returns the best source that it finds in `window`, where `first` is one.
 fn best_in(picture: Picture, flaw: Flaw, border: [Int], window: Rect, first: Offset) -> Offset {
-  proved require is_source(flaw.region, first.dx, first.dy), window.contains(first.dx, first.dy)
+  proved require qualifies_spec(flaw.region, first.dx, first.dy),
+    window.contains(first.dx, first.dy)
 
-  claim is_source(flaw.region, result.dx, result.dy) and window.contains(result.dx, result.dy)
+  claim qualifies_spec(flaw.region, result.dx, result.dy) and window.contains(result.dx, result.dy)
   claim is_unbeaten(picture, flaw.region, border, neighbors(result, window), result)
 
   // A flaw that the subject surrounds may have no border.
@@ -135,7 +136,7 @@ fn best_in(picture: Picture, flaw: Flaw, border: [Int], window: Rect, first: Off
   // far.
   var best = rate(picture, border, first)
   loop {
-    invariant is_source(flaw.region, best.dx, best.dy) and window.contains(best.dx, best.dy)
+    invariant qualifies_spec(flaw.region, best.dx, best.dy) and window.contains(best.dx, best.dy)
     invariant offsets.intersection(window) == offsets
 
     across = (offsets.right - offsets.left).ceil_div(grid_side)
@@ -155,9 +156,10 @@ fn best_in(picture: Picture, flaw: Flaw, border: [Int], window: Rect, first: Off
 
 // Moves from `start` to its best neighbor in `window`, again and again, until none is better.
 fn refined(picture: Picture, flaw: Flaw, border: [Int], window: Rect, start: Offset) -> Offset {
-  proved require is_source(flaw.region, start.dx, start.dy), window.contains(start.dx, start.dy)
+  proved require qualifies_spec(flaw.region, start.dx, start.dy),
+    window.contains(start.dx, start.dy)
 
-  claim is_source(flaw.region, result.dx, result.dy) and window.contains(result.dx, result.dy)
+  claim qualifies_spec(flaw.region, result.dx, result.dy) and window.contains(result.dx, result.dy)
   claim is_unbeaten(picture, flaw.region, border, neighbors(result, window), result)
   claim rank_of(picture, border, result) <= rank_of(picture, border, start)
 
@@ -180,9 +182,10 @@ fn extended(
   origin: Offset,
   start: Offset,
 ) -> Offset {
-  proved require is_source(flaw.region, start.dx, start.dy), window.contains(start.dx, start.dy)
+  proved require qualifies_spec(flaw.region, start.dx, start.dy),
+    window.contains(start.dx, start.dy)
 
-  claim is_source(flaw.region, result.dx, result.dy) and window.contains(result.dx, result.dy)
+  claim qualifies_spec(flaw.region, result.dx, result.dy) and window.contains(result.dx, result.dy)
   claim rank_of(picture, border, result) <= rank_of(picture, border, start)
 
   var best = start
@@ -200,9 +203,10 @@ fn neighbors(source: Offset, window: Rect) -> Rect {
 
 // Compares every source in `window`, where `first` is one.
 fn best_of_all(picture: Picture, flaw: Flaw, border: [Int], window: Rect, first: Offset) -> Offset {
-  proved require is_source(flaw.region, first.dx, first.dy), window.contains(first.dx, first.dy)
+  proved require qualifies_spec(flaw.region, first.dx, first.dy),
+    window.contains(first.dx, first.dy)
 
-  claim is_source(flaw.region, result.dx, result.dy) and window.contains(result.dx, result.dy)
+  claim qualifies_spec(flaw.region, result.dx, result.dy) and window.contains(result.dx, result.dy)
   claim is_unbeaten(picture, flaw.region, border, window, result)
   claim rank_of(picture, border, result) <= rank_of(picture, border, first)
 
@@ -219,7 +223,7 @@ spec fn is_unbeaten(
   chosen: Offset,
 ) -> Bool {
   every dx: Int, dy: Int {
-    if window.contains(dx, dy) and is_source(region, dx, dy) {
+    if window.contains(dx, dy) and qualifies_spec(region, dx, dy) {
       mismatch_at(picture, border, chosen.dx, chosen.dy) <= mismatch_at(picture, border, dx, dy)
     }
   }
@@ -241,7 +245,7 @@ pub proof fn wider_is_no_worse(picture: Picture, flaw: Flaw, radius: Size, reach
 // Returns the offsets that count as nearby, and one of them that qualifies.
 fn nearby(flaw: Flaw, radius: Size?) -> (Offset, Rect)? {
   claim if result is some((first, window)) {
-    is_source(flaw.region, first.dx, first.dy)
+    qualifies_spec(flaw.region, first.dx, first.dy)
       and window.contains(first.dx, first.dy)
       and window == offsets_within(radius else window.right - 1)
       and if radius is none { is_default_reach(flaw.region, window.right - 1) }
@@ -263,7 +267,7 @@ fn default_window(flaw: Flaw, limit: Size?) -> (Offset, Rect)? {
       and is_within(limit, reach, reach)
       and window == offsets_within(reach)
       and flaw.sources(offsets_within(reach / 2), 1).first() == first
-      and is_source(flaw.region, first.dx, first.dy)
+      and qualifies_spec(flaw.region, first.dx, first.dy)
       and window.contains(first.dx, first.dy)
   }
 
@@ -314,10 +318,10 @@ fn thinned(take border: List<Point>) -> List<Point> {
 // It takes reading all of a source to see that it qualifies, so the best are tried first.
 fn best_that_qualifies(flaw: Flaw, candidates: [Candidate], best_so_far: Candidate) -> Candidate {
   claim result == best_so_far
-    or (candidates.has(result) and is_source(flaw.region, result.dx, result.dy))
+    or (candidates.has(result) and qualifies_spec(flaw.region, result.dx, result.dy))
   claim result <= best_so_far
   claim every it in candidates {
-    if is_source(flaw.region, it.dx, it.dy) { result <= it }
+    if qualifies_spec(flaw.region, it.dx, it.dy) { result <= it }
   }
 
   for candidate in candidates.filter(it => it < best_so_far).sorted() {

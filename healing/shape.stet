@@ -99,14 +99,14 @@ pub fn Shape.of(top: Size, take rows: List<List<Span>>) -> Shape {
   Shape { top, rows }
 }
 
-pub spec fn Shape.spans_at(self, y: Int) -> [Span] {
+pub spec fn Shape.row_spec(self, y: Int) -> [Span] {
   if @top <= y < @top + @rows.size { @rows[y - @top] } else { [] }
 }
 
-pub spec fn Shape.has(self, x: Int, y: Int) -> Bool { covers(@spans_at(y), x) }
+pub spec fn Shape.has(self, x: Int, y: Int) -> Bool { covers(@row_spec(y), x) }
 
 pub inline fn Shape.row(self, y: Int) -> [Span] {
-  claim result == @spans_at(y) and is_row(result)
+  claim result == @row_spec(y) and is_row(result)
 
   if @top <= y < @top + @rows.size { @rows[y - @top] } else { [] }
 }

@@ -7,24 +7,24 @@ import ./scene { Region }
 import ./shape { Shape, Span, in_the_way, meets }
 
 // The rule, pixel by pixel: whatever backdrop is within two pixels of the flaw has a clean source.
-pub spec fn is_source(region: Region, dx: Int, dy: Int) -> Bool {
+pub spec fn qualifies_spec(region: Region, dx: Int, dy: Int) -> Bool {
   every y in 0..region.scene.mask.height {
     every x in 0..region.scene.mask.width {
-      if region.is_in_patch(x, y) { region.scene.is_clean(x + dx, y + dy) }
+      if region.is_in_patch(x, y) { region.scene.is_clean_spec(x + dx, y + dy) }
     }
   }
 }
 
 spec fn are_sources(offsets: [Offset], region: Region, window: Rect) -> Bool {
   every it in offsets {
-    is_source(region, it.dx, it.dy) and window.contains(it.dx, it.dy)
+    qualifies_spec(region, it.dx, it.dy) and window.contains(it.dx, it.dy)
   }
 }
 
 spec fn has_every_source(sources: [Offset], region: Region, window: Rect) -> Bool {
   every dy in window.top..window.bottom {
     every dx in window.left..window.right {
-      if is_source(region, dx, dy) { sources.has(Offset { dx, dy }) }
+      if qualifies_spec(region, dx, dy) { sources.has(Offset { dx, dy }) }
     }
   }
 }
@@ -38,7 +38,7 @@ pub type Flaw {
   obstacles: read Shape,
 }
   claim every dx: Int, dy: Int {
-    is_source(@region, dx, dy)
+    qualifies_spec(@region, dx, dy)
       == (stays_inside(@region, @bounds, dx, dy) and misses(@patch, @obstacles, dx, dy))
   }
 
@@ -50,7 +50,7 @@ spec fn stays_inside(region: Region, area: Rect, dx: Int, dy: Int) -> Bool {
 }
 
 spec fn misses(patch: Shape, obstacles: Shape, dx: Int, dy: Int) -> Bool {
-  every i, row in patch.rows { not meets(row, obstacles.spans_at(patch.top + i + dy), dx) }
+  every i, row in patch.rows { not meets(row, obstacles.row_spec(patch.top + i + dy), dx) }
 }
 
 // Returns none if the region is empty.
@@ -64,7 +64,7 @@ pub fn Flaw.of(region: Region, obstacles: Shape) -> Flaw? {
   patch = region.patch()
   bounds = try patch.bounds()
   prove every dx: Int, dy: Int {
-    is_source(region, dx, dy)
+    qualifies_spec(region, dx, dy)
       == (stays_inside(region, bounds, dx, dy) and misses(patch, obstacles, dx, dy))
   } by {
     spans_decide(region, patch, bounds, obstacles, dx, dy)
@@ -84,7 +84,7 @@ pub fn Flaw.leeway(self) -> Rect {
 }
 
 pub fn Flaw.qualifies(self, offset: Offset) -> Bool {
-  claim result == is_source(@region, offset.dx, offset.dy)
+  claim result == qualifies_spec(@region, offset.dx, offset.dy)
 
   @leeway().contains(offset.dx, offset.dy) and @overlap(offset, @patch.rows.size / 2) is none
 }
@@ -111,7 +111,7 @@ pub fn Flaw.sources(self, window: Rect, limit: Size) -> List<Offset> {
     var dx = offsets.left, suspect = suspect_above, sieve = Sieve.of(offsets, dy)
     while dx < offsets.right {
       invariant every passed in offsets.left..dx {
-        if is_source(@region, passed, dy) { sources.has(Offset { dx: passed, dy }) }
+        if qualifies_spec(@region, passed, dy) { sources.has(Offset { dx: passed, dy }) }
       }
 
       invariant sieve.is_sound(@region)
@@ -140,10 +140,10 @@ data Overlap { row: Size, obstacle: Span }
 fn Flaw.overlap(self, offset: Offset, suspect: Size) -> Overlap? {
   require @leeway().contains(offset.dx, offset.dy), suspect < @patch.rows.size
 
-  claim (result is none) == is_source(@region, offset.dx, offset.dy)
+  claim (result is none) == qualifies_spec(@region, offset.dx, offset.dy)
   claim if result is some(it) {
     it.row < @patch.rows.size
-      and @obstacles.spans_at(@patch.top + it.row + offset.dy).has(it.obstacle)
+      and @obstacles.row_spec(@patch.top + it.row + offset.dy).has(it.obstacle)
   }
 
   rows = @patch.rows
@@ -151,7 +151,7 @@ fn Flaw.overlap(self, offset: Offset, suspect: Size) -> Overlap? {
   while end - start < rows.size {
     invariant 0 <= start <= end <= rows.size
     invariant every i in start..end {
-      not meets(rows[i], @obstacles.spans_at(@patch.top + i + offset.dy), offset.dx)
+      not meets(rows[i], @obstacles.row_spec(@patch.top + i + offset.dy), offset.dx)
     }
 
     is_onward = start == 0 or (end < rows.size and end - suspect <= suspect - start)
@@ -178,7 +178,7 @@ const pairs_per_row = 16
 type Sieve { left: Int, dy: Int, is_blocked: List<Bool>, turn: u32 = 0, budget: Int = 0 }
 
 spec fn Sieve.is_sound(self, region: Region) -> Bool {
-  every i, is_blocked in @is_blocked { not (is_blocked and is_source(region, @left + i, @dy)) }
+  every i, is_blocked in @is_blocked { not (is_blocked and qualifies_spec(region, @left + i, @dy)) }
 }
 
 fn Sieve.of(offsets: Rect, dy: Int) -> Sieve {
@@ -243,7 +243,7 @@ proof fn spans_decide(
   require patch.is_bounded_by(bounds, patch.top + patch.rows.size),
     region.scene.are_obstacles(obstacles)
 
-  claim is_source(region, dx, dy)
+  claim qualifies_spec(region, dx, dy)
     == (stays_inside(region, bounds, dx, dy) and misses(patch, obstacles, dx, dy))
 
   prove stays_inside(region, bounds, dx, dy) == every x: Int, y: Int {
@@ -260,7 +260,7 @@ proof fn spans_miss_as_pixels_do(patch: Shape, obstacles: Shape, dx: Int, dy: In
   // Two spans that meet share the first pixel of one of them.
   prove every i, row in patch.rows {
     every a in row {
-      every b in obstacles.spans_at(patch.top + i + dy) {
+      every b in obstacles.row_spec(patch.top + i + dy) {
         (x, y) = (max(a.left, b.left - dx), patch.top + i)
         if a.lands_on(b, dx) { patch.has(x, y) and obstacles.has(x + dx, y + dy) }
       }
