@@ -17,7 +17,7 @@ import ./healing/scene { Region, Scene }
 import ./healing/search {
   best_source, has_no_source_within, is_usable, is_within, is_within_default_reach,
 }
-import ./healing/source { Flaw, qualifies_spec }
+import ./healing/source { Stencil, qualifies_spec }
 
 pub type Layout = picture.Layout
 pub type Offset = geometry.Offset
@@ -105,8 +105,8 @@ export fn heal(
   // Unless it's named, it's the search's choice, so what's proved of that holds for the caller too.
   claim if succeeds and options.source is none {
     all = whole_mask(layout, mask)
-    Flaw.of(all, all.obstacles()) is some(masked)
-      and best_source(Picture { samples: old samples, layout }, masked, options.search_radius)
+    Stencil.of(all, all.obstacles()) is some(stencil)
+      and best_source(Picture { samples: old samples, layout }, stencil, options.search_radius)
         == result.source
   }
 
@@ -149,10 +149,10 @@ export fn heal(
   if mask.size != layout.width * layout.height { fail :wrong_mask_size }
   region = whole_mask(layout, mask)
   obstacles = region.obstacles()
-  flaw = Flaw.of(region, obstacles) else fail :empty_mask
+  stencil = Stencil.of(region, obstacles) else fail :empty_mask
 
   original = Picture { samples, layout }
-  source = choose_source(original, flaw, options) else fail options.source_problem()
+  source = choose_source(original, stencil, options) else fail options.source_problem()
   blended = blend(original, region, source, options.max_iterations) else fail :unsettled
 
   // This is the only write, and nothing can fail after it.
@@ -189,7 +189,7 @@ export fn heal_each(
   claim if succeeds and options.source is none {
     all = scene_of(layout, mask, subject).whole()
     every i, region in flaws_in(all) {
-      Flaw.of(region, all.obstacles()) is some(it)
+      Stencil.of(region, all.obstacles()) is some(it)
         and best_source(Picture { samples: old samples, layout }, it, options.search_radius)
           == result[i].source
     }
@@ -297,15 +297,15 @@ spec fn lacks_source(flaw: Region, options: Options) -> Bool {
 }
 
 // Returns the source that's named, if that's usable. It only searches if none is named.
-fn choose_source(picture: Picture, flaw: Flaw, options: Options) -> Offset? {
+fn choose_source(picture: Picture, stencil: Stencil, options: Options) -> Offset? {
   claim if result is some(source) {
-    is_allowed_source(flaw.region, options, source)
+    is_allowed_source(stencil.region, options, source)
   } else {
-    lacks_source(flaw.region, options)
+    lacks_source(stencil.region, options)
   }
 
-  named = options.source else return best_source(picture, flaw, options.search_radius)
-  if is_usable(flaw, options.search_radius, named) { named } else { none }
+  named = options.source else return best_source(picture, stencil, options.search_radius)
+  if is_usable(stencil, options.search_radius, named) { named } else { none }
 }
 
 // Why a flaw was left without a source. A named one that won't do doesn't mean that there's none.
@@ -332,13 +332,13 @@ fn choose_sources(
 
   claim if options.source is none {
     every i, flaw in flaws {
-      Flaw.of(flaw, whole.obstacles()) is some(it)
+      Stencil.of(flaw, whole.obstacles()) is some(it)
         and result[i] == best_source(picture, it, options.search_radius)
     }
   }
 
   obstacles = whole.obstacles()
-  parallel.map(flaws, flaw => choose_source(picture, try Flaw.of(flaw, obstacles), options))
+  parallel.map(flaws, flaw => choose_source(picture, try Stencil.of(flaw, obstacles), options))
 }
 
 // Returns every flaw's answer, or else fails with those that have none.

@@ -1,4 +1,4 @@
-// The caller's mask, and the shape of the flaw that it covers.
+// One of the caller's masks, of the flaws or of the subject, and the runs of pixels that it marks.
 
 import ./geometry { Point, Rect, is_in_order }
 import ./shape { Span }
@@ -19,7 +19,7 @@ pub spec fn Mask.is_masked(self, x: Int, y: Int) -> Bool {
 }
 
 // Whether a run has a pixel, and only masked ones.
-pub spec fn Mask.covers(self, run: Run) -> Bool {
+pub spec fn Mask.is_masked_run(self, run: Run) -> Bool {
   run.y < @height
     and run.left < run.right <= @width
     and every x in run.left..run.right { @is_masked(x, run.y) }
@@ -81,12 +81,12 @@ pub fn Mask.row(self, y: Int) -> [u8] {
 // Returns all the masked pixels, in reading order. Later steps work from these, so a thin cable
 // across a large picture costs only as much as its own pixels.
 pub fn Mask.runs(self) -> List<Run> {
-  claim every run in result { @covers(run) }
+  claim every run in result { @is_masked_run(run) }
   claim @is_listed(result, @height) and are_in_order(result)
 
   var runs = List<Run>()
   for y in 0..@height {
-    invariant every run in runs { @covers(run) and run.y < y }
+    invariant every run in runs { @is_masked_run(run) and run.y < y }
 
     runs.append(@runs_at(y))
   }
@@ -97,7 +97,7 @@ pub fn Mask.runs(self) -> List<Run> {
 pub fn Mask.runs_at(self, y: Int) -> List<Run> {
   require 0 <= y < @height
 
-  claim are_in_order(result) and every run in result { @covers(run) and run.y == y }
+  claim are_in_order(result) and every run in result { @is_masked_run(run) and run.y == y }
   claim every x in 0..@width {
     if @is_masked(x, y) {
       any run in result { run.has(x, y) }
@@ -108,7 +108,7 @@ pub fn Mask.runs_at(self, y: Int) -> List<Run> {
   var runs = List<Run>(), x = 0
   while row[x..].find_where(byte => byte != 0) is some(gap) {
     invariant are_in_order(runs)
-      and every run in runs { @covers(run) and run.y == y and run.right <= x }
+      and every run in runs { @is_masked_run(run) and run.y == y and run.right <= x }
 
     left = x + gap
     x = left + row[left..].find_or_end(0)

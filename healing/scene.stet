@@ -28,8 +28,8 @@ pub spec fn Scene.is_flawless(self) -> Bool {
 }
 
 // Whether a run has a pixel, and only flawed ones.
-pub spec fn Scene.covers(self, run: Run) -> Bool {
-  @mask.covers(run) and every x in run.left..run.right { @is_backdrop_spec(x, run.y) }
+pub spec fn Scene.is_flawed_run(self, run: Run) -> Bool {
+  @mask.is_masked_run(run) and every x in run.left..run.right { @is_backdrop_spec(x, run.y) }
 }
 
 // Whether a shape has just those pixels of the picture that aren't clean.
@@ -53,7 +53,7 @@ pub fn Scene.is_clean(self, x: Int, y: Int) -> Bool {
 
 // Returns all the flawed pixels, in reading order.
 fn Scene.runs(self) -> List<Run> {
-  claim are_in_order(result) and every run in result { @covers(run) }
+  claim are_in_order(result) and every run in result { @is_flawed_run(run) }
   claim every x: Int, y: Int {
     if @is_flawed(x, y) {
       any run in result { run.has(x, y) }
@@ -140,10 +140,10 @@ fn Scene.has_subject_in(self, area: Rect) -> Bool {
 
 // Flawed pixels that are dealt with together.
 pub type Region { pub readonly scene: Scene, pub readonly runs: List<Run> }
-  claim are_in_order(@runs) and every run in @runs { @scene.covers(run) }
+  claim are_in_order(@runs) and every run in @runs { @scene.is_flawed_run(run) }
 
 pub fn Region.of(scene: Scene, take runs: List<Run>) -> Region {
-  proved require are_in_order(runs) and every run in runs { scene.covers(run) }
+  proved require are_in_order(runs) and every run in runs { scene.is_flawed_run(run) }
 
   Region { scene, runs }
 }

@@ -6,7 +6,11 @@ import ./stages { Stage }
 fn search(photo: Photo, sketch: Sketch, radius: Size? = none) -> Offset? {
   region = sketch.region()
   obstacles = region.obstacles()
-  best_source(photo.picture(), Flaw.of(region, obstacles) else panic("the mask is empty"), radius)
+  best_source(
+    photo.picture(),
+    Stencil.of(region, obstacles) else panic("the mask is empty"),
+    radius,
+  )
 }
 
 // Tries every offset within `radius`. Of those that tie, the first in reading order is kept.
@@ -276,12 +280,12 @@ test "no source within 16 pixels of the chosen one matches better" (
 
   region = sketch.region()
   obstacles = region.obstacles()
-  flaw = Flaw.of(region, obstacles) else panic("the mask is empty")
-  border = border_to_match(photo.picture(), flaw)
+  stencil = Stencil.of(region, obstacles) else panic("the mask is empty")
+  border = border_to_match(photo.picture(), stencil)
   best = rate(photo.picture(), border, chosen)
-  near = Rect.around(Point { x: chosen.dx, y: chosen.dy }, 16).intersection(flaw.leeway())
+  near = Rect.around(Point { x: chosen.dx, y: chosen.dy }, 16).intersection(stencil.leeway())
   for other in rate_grid(photo.picture(), border, near, 1, 1) {
-    is_allowed = is_usable(flaw, radius else cloth.default_reach(), other.offset())
+    is_allowed = is_usable(stencil, radius else cloth.default_reach(), other.offset())
     if is_allowed { expect best <= other }
   }
 }
@@ -459,5 +463,5 @@ fn search_on_black(stage: Stage, radius: Size? = none) -> Offset? {
   obstacles = region.obstacles()
   layout = Layout { width, height, channels: 1, stride: width }
   photo = Photo { samples: List.filled(width * height, u16(0)), layout }
-  best_source(photo.picture(), try Flaw.of(region, obstacles), radius)
+  best_source(photo.picture(), try Stencil.of(region, obstacles), radius)
 }

@@ -29,9 +29,9 @@ spec fn has_every_source(sources: [Offset], region: Region, window: Rect) -> Boo
   }
 }
 
-// A region that's to have one source. `patch` is the region and its border, and `bounds` holds
-// that.
-pub type Flaw {
+// A flaw's shape, which can be laid on the picture at any offset to see whether that source
+// qualifies. `patch` is the flaw's region and its border, and `bounds` holds that.
+pub type Stencil {
   pub readonly region: read Region,
   patch: Shape,
   bounds: Rect,
@@ -54,10 +54,10 @@ spec fn misses(patch: Shape, obstacles: Shape, dx: Int, dy: Int) -> Bool {
 }
 
 // Returns none if the region is empty.
-pub fn Flaw.of(region: Region, obstacles: Shape) -> Flaw? {
+pub fn Stencil.of(region: Region, obstacles: Shape) -> Stencil? {
   proved require region.scene.are_obstacles(obstacles)
 
-  claim if result is some(flaw) { flaw.region == region }
+  claim if result is some(stencil) { stencil.region == region }
   claim (result is none) == region.runs.is_empty()
 
   if region.runs.is_empty() { return none }
@@ -70,11 +70,11 @@ pub fn Flaw.of(region: Region, obstacles: Shape) -> Flaw? {
     spans_decide(region, patch, bounds, obstacles, dx, dy)
   }
 
-  Flaw { region, patch, bounds, obstacles }
+  Stencil { region, patch, bounds, obstacles }
 }
 
 // The offsets that keep the source inside the picture, with dx across and dy down.
-pub fn Flaw.leeway(self) -> Rect {
+pub fn Stencil.leeway(self) -> Rect {
   Rect {
     left: -@bounds.left,
     top: -@bounds.top,
@@ -83,14 +83,14 @@ pub fn Flaw.leeway(self) -> Rect {
   }
 }
 
-pub fn Flaw.qualifies(self, offset: Offset) -> Bool {
+pub fn Stencil.qualifies(self, offset: Offset) -> Bool {
   claim result == qualifies_spec(@region, offset.dx, offset.dy)
 
   @leeway().contains(offset.dx, offset.dy) and @overlap(offset, @patch.rows.size / 2) is none
 }
 
 // Returns the first `limit` sources in `window` that qualify, in reading order.
-pub fn Flaw.sources(self, window: Rect, limit: Size) -> List<Offset> {
+pub fn Stencil.sources(self, window: Rect, limit: Size) -> List<Offset> {
   require limit >= 1
 
   claim are_sources(result, @region, window)
@@ -137,7 +137,7 @@ pub fn Flaw.sources(self, window: Rect, limit: Size) -> List<Offset> {
 data Overlap { row: Size, obstacle: Span }
 
 // Returns none if the whole source is clean. It looks outward from the row `suspect`.
-fn Flaw.overlap(self, offset: Offset, suspect: Size) -> Overlap? {
+fn Stencil.overlap(self, offset: Offset, suspect: Size) -> Overlap? {
   require @leeway().contains(offset.dx, offset.dy), suspect < @patch.rows.size
 
   claim (result is none) == qualifies_spec(@region, offset.dx, offset.dy)
@@ -195,16 +195,16 @@ fn Sieve.next_open(self, dx: Int) -> Int {
 }
 
 // Does about as much work as it takes to compare so many pairs.
-fn Sieve.sift(edit self, flaw: Flaw, pairs: Int) {
-  claim if (old self).is_sound(flaw.region) { @is_sound(flaw.region) }
+fn Sieve.sift(edit self, stencil: Stencil, pairs: Int) {
+  claim if (old self).is_sound(stencil.region) { @is_sound(stencil.region) }
 
   @budget += pairs
   while @budget > 0 {
     // Neighboring rows rule out much the same offsets. Steps of the golden ratio keep them apart.
     @turn = @turn +% 0x9e3779b9
-    row = Int((i128(@turn) * i128(flaw.patch.rows.size)) >> 32)
-    spans = flaw.patch.rows[row]
-    others = flaw.obstacles.row(flaw.patch.top + row + @dy)
+    row = Int((i128(@turn) * i128(stencil.patch.rows.size)) >> 32)
+    spans = stencil.patch.rows[row]
+    others = stencil.obstacles.row(stencil.patch.top + row + @dy)
     @budget -= pairs_per_row
     if spans.is_empty() or others.is_empty() { continue }
 

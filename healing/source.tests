@@ -3,44 +3,45 @@ import ./sketches { Scribble, Sketch }
 import ./stages { Shoot, Stage }
 import ./mask { Run }
 
-fn flaw_of(region: Region, obstacles: Shape) -> Flaw {
-  Flaw.of(region, obstacles) else panic("the mask is empty")
+fn stencil_of(region: Region, obstacles: Shape) -> Stencil {
+  Stencil.of(region, obstacles) else panic("the mask is empty")
 }
 
-test "an empty mask has no flaw" {
+test "an empty mask has no stencil" {
   region = Sketch.drawn(["...", "..."]).region()
-  expect Flaw.of(region, region.obstacles()) is none
+  expect Stencil.of(region, region.obstacles()) is none
 }
 
 test "a source's border must be clear of the mask and inside the picture" {
   sketch = Sketch.drawn(["..#......"])
   region = sketch.region()
-  flaw = flaw_of(region, region.obstacles())
-  expect not flaw.qualifies(Offset { dx: 2, dy: 0 })
-  expect flaw.qualifies(Offset { dx: 3, dy: 0 })
-  expect flaw.qualifies(Offset { dx: 4, dy: 0 })
-  expect not flaw.qualifies(Offset { dx: 5, dy: 0 })
+  stencil = stencil_of(region, region.obstacles())
+  expect not stencil.qualifies(Offset { dx: 2, dy: 0 })
+  expect stencil.qualifies(Offset { dx: 3, dy: 0 })
+  expect stencil.qualifies(Offset { dx: 4, dy: 0 })
+  expect not stencil.qualifies(Offset { dx: 5, dy: 0 })
 }
 
 test "a source has the flaw's shape, so a slanting cable's lies close beside it" {
   sketch = Sketch.of(60, 60, (x, y) => x == y and 10 <= x < 50)
-  expect flaw_of(sketch.region(), sketch.region().obstacles()).qualifies(Offset { dx: 3, dy: -2 })
+  expect stencil_of(sketch.region(), sketch.region().obstacles())
+    .qualifies(Offset { dx: 3, dy: -2 })
 }
 
 test "an overlap in any one row of a tall flaw is found" (row: u8) {
   sketch = Sketch.of(20, 256, (x, y) => x == 2 or (x == 8 and y == row))
-  expect not flaw_of(sketch.region(), sketch.region().obstacles())
+  expect not stencil_of(sketch.region(), sketch.region().obstacles())
     .qualifies(Offset { dx: 6, dy: 0 })
 }
 
 test "the sources that qualify are those that a search of each pixel finds" (scribble: Scribble) {
   sketch = scribble.sketch()
   region = sketch.region()
-  flaw = flaw_of(region, region.obstacles())
+  stencil = stencil_of(region, region.obstacles())
   var found = List<Offset>()
   for dy in -20..=20 {
     for dx in -20..=20 {
-      if flaw.qualifies(Offset { dx, dy }) { found.push(Offset { dx, dy }) }
+      if stencil.qualifies(Offset { dx, dy }) { found.push(Offset { dx, dy }) }
     }
   }
 
@@ -52,7 +53,7 @@ test "skipping past an overlap never misses a source" (scribble: Scribble, size:
   radius = Int(size % 21)
   window = Rect.around(Point { x: 0, y: 0 }, radius)
   limit = each(1, 7, 1000)
-  expect flaw_of(sketch.region(), sketch.region().obstacles()).sources(window, limit)
+  expect stencil_of(sketch.region(), sketch.region().obstacles()).sources(window, limit)
     == sketch.sources(radius).first_items(limit)
 }
 
@@ -60,7 +61,7 @@ test "the subject beside a flaw needs no source, so that may lie on the subject 
   stage = Stage.drawn([".SS#SS.S#"])
   region = Region.of(stage.scene(), [Run { y: 0, left: 3, right: 4 }])
   window = Rect.around(Point { x: 0, y: 0 }, 9)
-  expect flaw_of(region, stage.scene().whole().obstacles()).sources(window, 9)
+  expect stencil_of(region, stage.scene().whole().obstacles()).sources(window, 9)
     == [Offset { dx: -3, dy: 0 }, Offset { dx: 3, dy: 0 }]
 }
 
@@ -71,11 +72,11 @@ test "a source keeps clear of the subject, and of the rest of the mask" (shoot: 
   for points in stage.flaws() {
     own = runs.filter(run => points.has(Point { x: run.left, y: run.y }))
     region = Region.of(stage.scene(), own)
-    flaw = Flaw.of(region, obstacles) else panic("the flaw is empty")
+    stencil = Stencil.of(region, obstacles) else panic("the flaw is empty")
     expected = stage.sources_of(points, 32)
-    expect flaw.sources(Rect.around(Point { x: 0, y: 0 }, 32), 5000) == expected
+    expect stencil.sources(Rect.around(Point { x: 0, y: 0 }, 32), 5000) == expected
 
     offsets = List.filled_by(65 * 65, i => Offset { dx: i % 65 - 32, dy: i / 65 - 32 })
-    expect offsets.filter(offset => flaw.qualifies(offset)) == expected
+    expect offsets.filter(offset => stencil.qualifies(offset)) == expected
   }
 }
