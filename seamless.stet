@@ -13,10 +13,9 @@ import ./healing/paste {
 }
 import ./healing/picture { Picture }
 import ./healing/pieces { flaws_in }
+import ./healing/reach { has_no_source_within, is_usable, is_within, is_within_default_reach }
 import ./healing/scene { Region, Scene }
-import ./healing/search {
-  best_source, has_no_source_within, is_usable, is_within, is_within_default_reach,
-}
+import ./healing/search { best_source }
 import ./healing/source { Stencil, qualifies_spec }
 
 pub type Layout = picture.Layout

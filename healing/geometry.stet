@@ -20,10 +20,6 @@ pub data Offset { dx: Int, dy: Int }
 // `right` and `bottom` are just outside the rectangle.
 pub data Rect { left: Int, top: Int, right: Int, bottom: Int }
 
-pub fn Rect.around(center: Point, radius: Int) -> Rect {
-  Rect { left: center.x, top: center.y, right: center.x + 1, bottom: center.y + 1 }.grown(radius)
-}
-
 pub fn Rect.contains(self, x: Int, y: Int) -> Bool { @left <= x < @right and @top <= y < @bottom }
 
 pub fn Rect.grown(self, margin: Int) -> Rect {
@@ -52,4 +48,13 @@ pub fn Rect.joined(self, other: Rect) -> Rect {
     right: max(@right, other.right),
     bottom: max(@bottom, other.bottom),
   }
+}
+
+// A rectangle of offsets, with dx across and dy down.
+pub type Window = Rect
+
+// The offsets that are at most `radius` from `center`, both across and down.
+pub fn window_around(center: Offset, radius: Int) -> Window {
+  Offset { dx, dy } = center
+  Window { left: dx, top: dy, right: dx + 1, bottom: dy + 1 }.grown(radius)
 }

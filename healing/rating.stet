@@ -1,7 +1,7 @@
 // Rates how well the border of a source matches that of the flaw.
 
 import parallel
-import ./geometry { Offset, Rect }
+import ./geometry { Offset, Window }
 import ./picture { Picture }
 
 // Two unrelated grains differ by twice as much as either does from a flat area. So if a blank
@@ -75,7 +75,7 @@ pub fn rate(picture: Picture, border: [Int], offset: Offset) -> Candidate {
 pub fn rate_grid(
   picture: Picture,
   border: [Int],
-  offsets: Rect,
+  offsets: Window,
   across: Int,
   down: Int,
 ) -> List<Candidate> {

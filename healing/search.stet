@@ -1,13 +1,14 @@
 // Chooses the nearby source whose border is most like the flaw's.
 
-import ./geometry { Offset, Point, Rect }
+import ./geometry { Offset, Point, Window, window_around }
 import ./picture { Picture }
+import ./rating { Candidate, mismatch_at, rank_of, rate, rate_grid }
+import ./reach {
+  default_reach, default_reach_is_unique, has_no_source_within, is_default_reach, is_within,
+  is_within_default_reach, least_radius, may_choose, reach_for,
+}
 import ./scene { Region }
 import ./source { Stencil, qualifies_spec }
-import ./rating { Candidate, mismatch_at, rank_of, rate, rate_grid }
-
-// Even a speck gets this much of a choice.
-const least_radius = 32
 
 // A longer border makes each offset dearer to rate, so it gets a grid with fewer of them, and a
 // very long one is thinned out. That bounds the time that a grid takes.
@@ -22,56 +23,6 @@ const listed_sources = 256
 
 // A coarse grid may be out of step with a weave, so every source this near its choice is compared.
 const neighborhood = 16
-
-pub spec fn is_within(radius: Size?, dx: Int, dy: Int) -> Bool {
-  if radius is some(limit) { -limit <= dx <= limit and -limit <= dy <= limit } else { true }
-}
-
-pub spec fn has_no_source_within(region: Region, radius: Size?) -> Bool {
-  every dx: Int, dy: Int {
-    not (is_within(radius, dx, dy) and qualifies_spec(region, dx, dy))
-  }
-}
-
-// Whether the search reaches this far when the caller gives no radius: 32 pixels, doubled until
-// that's at least twice as far as the nearest source.
-spec fn is_default_reach(region: Region, reach: Int) -> Bool {
-  is_doubled_from(32, reach)
-    and not is_blocked_out_to(region, reach / 2)
-    and (reach == 32 or is_blocked_out_to(region, reach / 4))
-}
-
-// Whether no source is within `reach` pixels, both across and down.
-spec fn is_blocked_out_to(region: Region, reach: Int) -> Bool {
-  every dy in -reach..reach + 1 {
-    every dx in -reach..reach + 1 { not qualifies_spec(region, dx, dy) }
-  }
-}
-
-spec fn is_doubled_from(start: Int, number: Int) -> Bool {
-  number == start or (number > 0 and number % 2 == 0 and is_doubled_from(start, number / 2))
-}
-
-pub spec fn is_within_default_reach(region: Region, dx: Int, dy: Int) -> Bool {
-  any reach: Int {
-    is_default_reach(region, reach) and max(dx.abs(), dy.abs()) <= reach
-  }
-}
-
-spec fn may_choose(region: Region, radius: Size?, dx: Int, dy: Int) -> Bool {
-  qualifies_spec(region, dx, dy)
-    and if radius is none {
-      is_within_default_reach(region, dx, dy)
-    } else {
-      is_within(radius, dx, dy)
-    }
-}
-
-// Whether a source qualifies, and is within `radius` if that's given. The offset may be any at all.
-pub fn is_usable(stencil: Stencil, radius: Size?, source: Offset) -> Bool {
-  is_too_far = radius is some(limit) and not offsets_within(limit).contains(source.dx, source.dy)
-  not is_too_far and stencil.qualifies(source)
-}
 
 // Returns none only if no source qualifies: within `radius` if that's given, and otherwise
 // anywhere.
@@ -98,18 +49,18 @@ pub fn best_source(picture: Picture, stencil: Stencil, radius: Size?) -> Offset?
     }
   }
 
-  (first, window) = try nearby(stencil, radius)
-  proof if radius is none { default_reach_is_unique(stencil.region, window.right - 1) }
+  full = try reach_for(stencil, radius)
+  proof if radius is none { default_reach_is_unique(stencil.region, full.radius) }
   border = border_to_match(picture, stencil)
-  best = best_in(picture, stencil, border, window, first)
+  best = best_in(picture, stencil, border, full.window(), full.start)
 
   // A wider window has a coarser grid, which may step over what the default one finds. Neither
   // search starts from the other's answer, since that would change where it looks closely.
-  if radius is not none and default_window(stencil, radius) is some((usual_first, usual_window)) {
-    usual = best_in(picture, stencil, border, usual_window, usual_first)
+  if radius is not none and default_reach(stencil, radius) is some(nearer) {
+    usual = best_in(picture, stencil, border, nearer.window(), nearer.start)
     if rate(picture, border, usual) < rate(picture, border, best) {
       // It may have neighbors that are beyond the default reach.
-      return refined(picture, stencil, border, window, usual)
+      return refined(picture, stencil, border, full.window(), usual)
     }
   }
 
@@ -121,7 +72,7 @@ fn best_in(
   picture: Picture,
   stencil: Stencil,
   border: [Int],
-  window: Rect,
+  window: Window,
   first: Offset,
 ) -> Offset {
   proved require qualifies_spec(stencil.region, first.dx, first.dy),
@@ -150,7 +101,7 @@ fn best_in(
     down = (offsets.bottom - offsets.top).ceil_div(grid_side)
     best = best_that_qualifies(stencil, rate_grid(picture, border, offsets, across, down), best)
     if across <= 1 and down <= 1 { break }
-    offsets = offsets.intersection(Rect.around(Point { x: best.dx, y: best.dy }, max(across, down)))
+    offsets = offsets.intersection(window_around(best.offset(), max(across, down)))
   }
 
   for source in stencil.sources(window, listed_sources) {
@@ -166,7 +117,7 @@ fn refined(
   picture: Picture,
   stencil: Stencil,
   border: [Int],
-  window: Rect,
+  window: Window,
   start: Offset,
 ) -> Offset {
   proved require qualifies_spec(stencil.region, start.dx, start.dy),
@@ -192,7 +143,7 @@ fn extended(
   picture: Picture,
   stencil: Stencil,
   border: [Int],
-  window: Rect,
+  window: Window,
   origin: Offset,
   start: Offset,
 ) -> Offset {
@@ -212,8 +163,8 @@ fn extended(
   }
 }
 
-fn neighbors(source: Offset, window: Rect) -> Rect {
-  window.intersection(Rect.around(Point { x: source.dx, y: source.dy }, neighborhood))
+fn neighbors(source: Offset, window: Window) -> Window {
+  window.intersection(window_around(source, neighborhood))
 }
 
 // Compares every source in `window`, where `first` is one.
@@ -221,7 +172,7 @@ fn best_of_all(
   picture: Picture,
   stencil: Stencil,
   border: [Int],
-  window: Rect,
+  window: Window,
   first: Offset,
 ) -> Offset {
   proved require qualifies_spec(stencil.region, first.dx, first.dy),
@@ -241,7 +192,7 @@ spec fn is_unbeaten(
   picture: Picture,
   region: Region,
   border: [Int],
-  window: Rect,
+  window: Window,
   chosen: Offset,
 ) -> Bool {
   every dx: Int, dy: Int {
@@ -263,67 +214,6 @@ pub proof fn wider_is_no_worse(picture: Picture, stencil: Stencil, radius: Size,
 
   default_reach_is_unique(stencil.region, reach)
 }
-
-// Returns the offsets that count as nearby, and one of them that qualifies.
-fn nearby(stencil: Stencil, radius: Size?) -> (Offset, Rect)? {
-  claim if result is some((first, window)) {
-    qualifies_spec(stencil.region, first.dx, first.dy)
-      and window.contains(first.dx, first.dy)
-      and window == offsets_within(radius else window.right - 1)
-      and if radius is none { is_default_reach(stencil.region, window.right - 1) }
-  }
-
-  claim if result is none { has_no_source_within(stencil.region, radius) }
-
-  given = radius else return default_window(stencil, none)
-  (try stencil.sources(offsets_within(given), 1).first(), offsets_within(given))
-}
-
-// Returns the offsets within the default reach, and one of them that qualifies. They reach at least
-// twice as far as a source has to move to be clear of the flaw, which is little for a long cable
-// and much for a broad stain. It returns none as soon as the reach would pass `limit`.
-fn default_window(stencil: Stencil, limit: Size?) -> (Offset, Rect)? {
-  claim if result is some((first, window)) {
-    reach = window.right - 1
-    is_default_reach(stencil.region, reach)
-      and is_within(limit, reach, reach)
-      and window == offsets_within(reach)
-      and stencil.sources(offsets_within(reach / 2), 1).first() == first
-      and qualifies_spec(stencil.region, first.dx, first.dy)
-      and window.contains(first.dx, first.dy)
-  }
-
-  claim if result is none and limit is none { has_no_source_within(stencil.region, none) }
-  claim if result is none {
-    every reach: Int {
-      not (is_default_reach(stencil.region, reach) and is_within(limit, reach, reach))
-    }
-  }
-
-  leeway = stencil.leeway()
-  var half = least_radius / 2
-  loop {
-    invariant is_doubled_from(32, 2 * half) and half >= 16
-    invariant half == 16 or is_blocked_out_to(stencil.region, half / 2)
-
-    prove every reach: Int {
-      if is_default_reach(stencil.region, reach) { 2 * half <= reach }
-    } by {
-      reach_is_at_least(stencil.region, reach, 2 * half)
-    }
-
-    if limit is some(most) and 2 * half > most { return none }
-    window = offsets_within(half)
-    if stencil.sources(window, 1).first() is some(first) {
-      return (first, offsets_within(2 * half))
-    }
-
-    if window.intersection(leeway) == leeway { return none }
-    half *= 2
-  }
-}
-
-fn offsets_within(radius: Int) -> Rect { Rect.around(Point { x: 0, y: 0 }, radius) }
 
 // Where the pixels that sources are matched on are, among the picture's samples.
 fn border_to_match(picture: Picture, stencil: Stencil) -> List<Int> {
@@ -358,33 +248,4 @@ fn best_that_qualifies(
   }
 
   best_so_far
-}
-
-proof fn default_reach_is_unique(region: Region, reach: Int) {
-  require is_default_reach(region, reach)
-
-  claim every other: Int {
-    if is_default_reach(region, other) { other == reach }
-  } by {
-    reach_is_at_least(region, reach, other)
-    reach_is_at_least(region, other, reach)
-  }
-}
-
-// The doubling doesn't stop short of `step`, if the step before it found no source.
-proof fn reach_is_at_least(region: Region, reach: Int, step: Int) {
-  require is_default_reach(region, reach), is_doubled_from(32, step)
-  require step == 32 or is_blocked_out_to(region, step / 4)
-
-  claim step <= reach
-
-  doublings_are_apart(reach, step)
-}
-
-proof fn doublings_are_apart(less: Int, more: Int) {
-  require is_doubled_from(32, less), is_doubled_from(32, more)
-
-  claim less >= 32 and if less < more { 2 * less <= more }
-
-  if less != 32 and more != 32 { doublings_are_apart(less / 2, more / 2) }
 }

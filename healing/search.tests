@@ -1,5 +1,6 @@
 import ./photos { Channels, Photo, noise, plain_mismatch }
 import ./picture { Layout }
+import ./reach { is_usable }
 import ./sketches { Scatter, Scribble, Side, Sketch }
 import ./stages { Stage }
 
@@ -283,7 +284,7 @@ test "no source within 16 pixels of the chosen one matches better" (
   stencil = Stencil.of(region, obstacles) else panic("the mask is empty")
   border = border_to_match(photo.picture(), stencil)
   best = rate(photo.picture(), border, chosen)
-  near = Rect.around(Point { x: chosen.dx, y: chosen.dy }, 16).intersection(stencil.leeway())
+  near = window_around(chosen, 16).intersection(stencil.leeway())
   for other in rate_grid(photo.picture(), border, near, 1, 1) {
     is_allowed = is_usable(stencil, radius else cloth.default_reach(), other.offset())
     if is_allowed { expect best <= other }

@@ -2,7 +2,7 @@
 // qualifies if it's wholly inside the picture, and includes no masked pixel and none of the
 // subject.
 
-import ./geometry { Offset, Rect }
+import ./geometry { Offset, Rect, Window }
 import ./scene { Region }
 import ./shape { Shape, Span, in_the_way, meets }
 
@@ -15,13 +15,13 @@ pub spec fn qualifies_spec(region: Region, dx: Int, dy: Int) -> Bool {
   }
 }
 
-spec fn are_sources(offsets: [Offset], region: Region, window: Rect) -> Bool {
+spec fn are_sources(offsets: [Offset], region: Region, window: Window) -> Bool {
   every it in offsets {
     qualifies_spec(region, it.dx, it.dy) and window.contains(it.dx, it.dy)
   }
 }
 
-spec fn has_every_source(sources: [Offset], region: Region, window: Rect) -> Bool {
+spec fn has_every_source(sources: [Offset], region: Region, window: Window) -> Bool {
   every dy in window.top..window.bottom {
     every dx in window.left..window.right {
       if qualifies_spec(region, dx, dy) { sources.has(Offset { dx, dy }) }
@@ -73,9 +73,9 @@ pub fn Stencil.of(region: Region, obstacles: Shape) -> Stencil? {
   Stencil { region, patch, bounds, obstacles }
 }
 
-// The offsets that keep the source inside the picture, with dx across and dy down.
-pub fn Stencil.leeway(self) -> Rect {
-  Rect {
+// The offsets that keep the source inside the picture.
+pub fn Stencil.leeway(self) -> Window {
+  Window {
     left: -@bounds.left,
     top: -@bounds.top,
     right: @region.scene.mask.width - @bounds.right + 1,
@@ -90,7 +90,7 @@ pub fn Stencil.qualifies(self, offset: Offset) -> Bool {
 }
 
 // Returns the first `limit` sources in `window` that qualify, in reading order.
-pub fn Stencil.sources(self, window: Rect, limit: Size) -> List<Offset> {
+pub fn Stencil.sources(self, window: Window, limit: Size) -> List<Offset> {
   require limit >= 1
 
   claim are_sources(result, @region, window)
@@ -106,7 +106,7 @@ pub fn Stencil.sources(self, window: Rect, limit: Size) -> List<Offset> {
   var sources = List<Offset>(), suspect_above = 0
   for dy in offsets.top..offsets.bottom {
     // It has listed all the sources in the rows above.
-    invariant has_every_source(sources, @region, Rect { ..offsets, bottom: dy })
+    invariant has_every_source(sources, @region, Window { ..offsets, bottom: dy })
 
     var dx = offsets.left, suspect = suspect_above, sieve = Sieve.of(offsets, dy)
     while dx < offsets.right {
@@ -181,7 +181,7 @@ spec fn Sieve.is_sound(self, region: Region) -> Bool {
   every i, is_blocked in @is_blocked { not (is_blocked and qualifies_spec(region, @left + i, @dy)) }
 }
 
-fn Sieve.of(offsets: Rect, dy: Int) -> Sieve {
+fn Sieve.of(offsets: Window, dy: Int) -> Sieve {
   width = max(offsets.right - offsets.left, 0)
   Sieve { left: offsets.left, dy, is_blocked: List.filled(width, false) }
 }

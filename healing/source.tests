@@ -1,4 +1,4 @@
-import ./geometry { Point }
+import ./geometry { Point, window_around }
 import ./sketches { Scribble, Sketch }
 import ./stages { Shoot, Stage }
 import ./mask { Run }
@@ -51,7 +51,7 @@ test "the sources that qualify are those that a search of each pixel finds" (scr
 test "skipping past an overlap never misses a source" (scribble: Scribble, size: u8) {
   sketch = scribble.sketch()
   radius = Int(size % 21)
-  window = Rect.around(Point { x: 0, y: 0 }, radius)
+  window = window_around(Offset { dx: 0, dy: 0 }, radius)
   limit = each(1, 7, 1000)
   expect stencil_of(sketch.region(), sketch.region().obstacles()).sources(window, limit)
     == sketch.sources(radius).first_items(limit)
@@ -60,7 +60,7 @@ test "skipping past an overlap never misses a source" (scribble: Scribble, size:
 test "the subject beside a flaw needs no source, so that may lie on the subject or off the picture" {
   stage = Stage.drawn([".SS#SS.S#"])
   region = Region.of(stage.scene(), [Run { y: 0, left: 3, right: 4 }])
-  window = Rect.around(Point { x: 0, y: 0 }, 9)
+  window = window_around(Offset { dx: 0, dy: 0 }, 9)
   expect stencil_of(region, stage.scene().whole().obstacles()).sources(window, 9)
     == [Offset { dx: -3, dy: 0 }, Offset { dx: 3, dy: 0 }]
 }
@@ -74,7 +74,7 @@ test "a source keeps clear of the subject, and of the rest of the mask" (shoot: 
     region = Region.of(stage.scene(), own)
     stencil = Stencil.of(region, obstacles) else panic("the flaw is empty")
     expected = stage.sources_of(points, 32)
-    expect stencil.sources(Rect.around(Point { x: 0, y: 0 }, 32), 5000) == expected
+    expect stencil.sources(window_around(Offset { dx: 0, dy: 0 }, 32), 5000) == expected
 
     offsets = List.filled_by(65 * 65, i => Offset { dx: i % 65 - 32, dy: i / 65 - 32 })
     expect offsets.filter(offset => stencil.qualifies(offset)) == expected
