@@ -1,6 +1,7 @@
 // Chooses the nearby source whose border is most like the flaw's.
 
-import ./geometry { Offset, Point, Window, window_around }
+import ./geometry { Offset, Window, window_around }
+import ./matched_border { border_to_match, max_border }
 import ./picture { Picture }
 import ./rating { Candidate, mismatch_at, rank_of, rate, rate_grid }
 import ./reach {
@@ -10,9 +11,8 @@ import ./reach {
 import ./scene { Region }
 import ./source { Stencil, qualifies_spec }
 
-// A longer border makes each offset dearer to rate, so it gets a grid with fewer of them, and a
-// very long one is thinned out. That bounds the time that a grid takes.
-const max_border = 8192
+// A longer border makes each offset dearer to rate, so it gets a grid with fewer of them. That
+// bounds the time that a grid takes.
 const least_grid_side = 2 * least_radius + 1
 const most_grid_side = 257
 const comparisons_per_grid = max_border * least_grid_side * least_grid_side
@@ -39,7 +39,7 @@ pub fn best_source(picture: Picture, stencil: Stencil, radius: Size?) -> Offset?
 
   // No source within 16 pixels of it, that the search was allowed to use, has a smaller mismatch.
   claim if result is some(it) {
-    matched = border_to_match(picture, stencil)
+    matched = border_to_match(picture, stencil.region)
     every dy in it.dy - 16..it.dy + 17 {
       every dx in it.dx - 16..it.dx + 17 {
         if may_choose(stencil.region, radius, dx, dy) {
@@ -51,7 +51,7 @@ pub fn best_source(picture: Picture, stencil: Stencil, radius: Size?) -> Offset?
 
   full = try reach_for(stencil, radius)
   proof if radius is none { default_reach_is_unique(stencil.region, full.radius) }
-  border = border_to_match(picture, stencil)
+  border = border_to_match(picture, stencil.region)
   best = best_in(picture, stencil, border, full.window(), full.start)
 
   // A wider window has a coarser grid, which may step over what the default one finds. Neither
@@ -208,26 +208,11 @@ pub proof fn wider_is_no_worse(picture: Picture, stencil: Stencil, radius: Size,
 
   claim if best_source(picture, stencil, none) returns some(usual)
       and best_source(picture, stencil, radius) returns some(wide) {
-    border = border_to_match(picture, stencil)
+    border = border_to_match(picture, stencil.region)
     rank_of(picture, border, wide) <= rank_of(picture, border, usual)
   }
 
   default_reach_is_unique(stencil.region, reach)
-}
-
-// Where the pixels that sources are matched on are, among the picture's samples.
-fn border_to_match(picture: Picture, stencil: Stencil) -> List<Int> {
-  thinned(stencil.region.border()).map(point => picture.layout.index(point))
-}
-
-// Keeps one pixel from each of `max_border` equal stretches. Which one varies, or on a straight
-// cable they could all be on the same side.
-fn thinned(take border: List<Point>) -> List<Point> {
-  if border.size <= max_border { return border }
-  List.filled_by(
-    max_border,
-    i => border[i * border.size / max_border + i % (border.size / max_border)],
-  )
 }
 
 // It takes reading all of a source to see that it qualifies, so the best are tried first.

@@ -1,3 +1,5 @@
+import ./geometry { Point }
+import ./matched_border { thinned }
 import ./photos { Channels, Photo, noise, plain_mismatch }
 import ./picture { Layout }
 import ./reach { is_usable }
@@ -282,7 +284,7 @@ test "no source within 16 pixels of the chosen one matches better" (
   region = sketch.region()
   obstacles = region.obstacles()
   stencil = Stencil.of(region, obstacles) else panic("the mask is empty")
-  border = border_to_match(photo.picture(), stencil)
+  border = border_to_match(photo.picture(), region)
   best = rate(photo.picture(), border, chosen)
   near = window_around(chosen, 16).intersection(stencil.leeway())
   for other in rate_grid(photo.picture(), border, near, 1, 1) {
@@ -371,20 +373,6 @@ test "every source is compared, if there are up to 256" {
   sketch = Sketch.of(1457, 1, (x, _) => x < 600)
   offset = Offset { dx: each(600, 601, 727, 854, 855), dy: 0 }
   expect search(with_match_at(sketch, offset), sketch) == offset
-}
-
-test "a long border is thinned evenly, on all of its sides" {
-  border = List.filled_by(4 * max_border, i => Point { x: i % 4, y: i / 4 })
-  kept = thinned(border)
-  expect kept.map(point => point.y) == List.filled_by(max_border, y => y)
-  for x in 0..4 { expect kept.count(point => point.x == x) == max_border / 4 }
-}
-
-test "a border is matched on all of its pixels, up to 8,192 of them" {
-  size = each(8191, 8192, 8193, 16_383, 16_384, 20_000)
-  kept = thinned(List.filled_by(size, x => Point { x, y: 0 }))
-  expect Set.of(kept).size == kept.size and kept.size == min(size, 8192)
-  expect kept[0].x <= 2 and kept[kept.size - 1].x >= size - 3
 }
 
 // Searches for the source of a ring, in the corner of a square picture. test/search_work.sh limits
