@@ -5,7 +5,7 @@ import ./matched_border { border_to_match, max_border }
 import ./picture { Picture }
 import ./rating { Candidate, mismatch_at, rank_of, rate, rate_grid }
 import ./reach {
-  default_reach, default_reach_is_unique, has_no_source_within, is_default_reach, is_within,
+  Reach, default_reach, default_reach_is_unique, has_no_source_within, is_default_reach, is_within,
   is_within_default_reach, least_radius, may_choose, reach_for,
 }
 import ./scene { Region }
@@ -49,157 +49,22 @@ pub fn best_source(picture: Picture, stencil: Stencil, radius: Size?) -> Offset?
     }
   }
 
-  full = try reach_for(stencil, radius)
-  proof if radius is none { default_reach_is_unique(stencil.region, full.radius) }
+  full_reach = try reach_for(stencil, radius)
+  proof if radius is none { default_reach_is_unique(stencil.region, full_reach.radius) }
   border = border_to_match(picture, stencil.region)
-  best = best_in(picture, stencil, border, full.window(), full.start)
+  search = Search { picture, stencil, border, reach: full_reach }
+  best = search.run()
 
-  // A wider window has a coarser grid, which may step over what the default one finds. Neither
+  // A wider reach has a coarser grid, which may step over what the default one finds. Neither
   // search starts from the other's answer, since that would change where it looks closely.
-  if radius is not none and default_reach(stencil, radius) is some(nearer) {
-    usual = best_in(picture, stencil, border, nearer.window(), nearer.start)
-    if rate(picture, border, usual) < rate(picture, border, best) {
-      // It may have neighbors that are beyond the default reach.
-      return refined(picture, stencil, border, full.window(), usual)
-    }
+  if radius is not none and default_reach(stencil, radius) is some(usual_reach) {
+    usual = Search { ..search, reach: usual_reach }.run()
+
+    // It may have neighbors that are beyond the default reach.
+    if search.rate(usual) < search.rate(best) { return search.follow_better_neighbors(usual) }
   }
 
   best
-}
-
-// Returns the best source that it finds in `window`, where `first` is one.
-fn best_in(
-  picture: Picture,
-  stencil: Stencil,
-  border: [Int],
-  window: Window,
-  first: Offset,
-) -> Offset {
-  proved require qualifies_spec(stencil.region, first.dx, first.dy),
-    window.contains(first.dx, first.dy)
-
-  claim qualifies_spec(stencil.region, result.dx, result.dy)
-    and window.contains(result.dx, result.dy)
-  claim is_unbeaten(picture, stencil.region, border, neighbors(result, window), result)
-
-  // A flaw that the subject surrounds may have no border.
-  grid_side = min((comparisons_per_grid / max(border.size, 1)).isqrt(), most_grid_side)
-
-  var offsets = window.intersection(stencil.leeway())
-  if max(offsets.right - offsets.left, offsets.bottom - offsets.top) <= grid_side {
-    return best_of_all(picture, stencil, border, window, first)
-  }
-
-  // A window with too many offsets is tried on a coarse grid, and then again around the best so
-  // far.
-  var best = rate(picture, border, first)
-  loop {
-    invariant qualifies_spec(stencil.region, best.dx, best.dy) and window.contains(best.dx, best.dy)
-    invariant offsets.intersection(window) == offsets
-
-    across = (offsets.right - offsets.left).ceil_div(grid_side)
-    down = (offsets.bottom - offsets.top).ceil_div(grid_side)
-    best = best_that_qualifies(stencil, rate_grid(picture, border, offsets, across, down), best)
-    if across <= 1 and down <= 1 { break }
-    offsets = offsets.intersection(window_around(best.offset(), max(across, down)))
-  }
-
-  for source in stencil.sources(window, listed_sources) {
-    candidate = rate(picture, border, source)
-    if candidate < best { best = candidate }
-  }
-
-  refined(picture, stencil, border, window, best.offset())
-}
-
-// Moves from `start` to its best neighbor in `window`, again and again, until none is better.
-fn refined(
-  picture: Picture,
-  stencil: Stencil,
-  border: [Int],
-  window: Window,
-  start: Offset,
-) -> Offset {
-  proved require qualifies_spec(stencil.region, start.dx, start.dy),
-    window.contains(start.dx, start.dy)
-
-  claim qualifies_spec(stencil.region, result.dx, result.dy)
-    and window.contains(result.dx, result.dy)
-  claim is_unbeaten(picture, stencil.region, border, neighbors(result, window), result)
-  claim rank_of(picture, border, result) <= rank_of(picture, border, start)
-
-  var best = start
-  loop {
-    next = best_of_all(picture, stencil, border, neighbors(best, window), best)
-    if next == best { return best }
-    best = extended(picture, stencil, border, window, best, next)
-  }
-}
-
-// Doubles the step from `origin` to `start` for as long as that gives a better source. Specks can
-// leave a lane of sources that's thousands of pixels long, and comparing all along it would take
-// seconds.
-fn extended(
-  picture: Picture,
-  stencil: Stencil,
-  border: [Int],
-  window: Window,
-  origin: Offset,
-  start: Offset,
-) -> Offset {
-  proved require qualifies_spec(stencil.region, start.dx, start.dy),
-    window.contains(start.dx, start.dy)
-
-  claim qualifies_spec(stencil.region, result.dx, result.dy)
-    and window.contains(result.dx, result.dy)
-  claim rank_of(picture, border, result) <= rank_of(picture, border, start)
-
-  var best = start
-  loop {
-    next = Offset { dx: 2 * best.dx - origin.dx, dy: 2 * best.dy - origin.dy }
-    if not (window.contains(next.dx, next.dy) and stencil.qualifies(next)) { return best }
-    if rate(picture, border, next) >= rate(picture, border, best) { return best }
-    best = next
-  }
-}
-
-fn neighbors(source: Offset, window: Window) -> Window {
-  window.intersection(window_around(source, neighborhood))
-}
-
-// Compares every source in `window`, where `first` is one.
-fn best_of_all(
-  picture: Picture,
-  stencil: Stencil,
-  border: [Int],
-  window: Window,
-  first: Offset,
-) -> Offset {
-  proved require qualifies_spec(stencil.region, first.dx, first.dy),
-    window.contains(first.dx, first.dy)
-
-  claim qualifies_spec(stencil.region, result.dx, result.dy)
-    and window.contains(result.dx, result.dy)
-  claim is_unbeaten(picture, stencil.region, border, window, result)
-  claim rank_of(picture, border, result) <= rank_of(picture, border, first)
-
-  candidates = rate_grid(picture, border, window.intersection(stencil.leeway()), 1, 1)
-  best_that_qualifies(stencil, candidates, rate(picture, border, first)).offset()
-}
-
-// Whether no source in `window` has a smaller mismatch than `chosen`.
-spec fn is_unbeaten(
-  picture: Picture,
-  region: Region,
-  border: [Int],
-  window: Window,
-  chosen: Offset,
-) -> Bool {
-  every dx: Int, dy: Int {
-    if window.contains(dx, dy) and qualifies_spec(region, dx, dy) {
-      mismatch_at(picture, border, chosen.dx, chosen.dy) <= mismatch_at(picture, border, dx, dy)
-    }
-  }
 }
 
 // A radius of at least the default reach gives the source that no radius does, or a better one.
@@ -215,22 +80,130 @@ pub proof fn wider_is_no_worse(picture: Picture, stencil: Stencil, radius: Size,
   default_reach_is_unique(stencil.region, reach)
 }
 
-// It takes reading all of a source to see that it qualifies, so the best are tried first.
-fn best_that_qualifies(
-  stencil: Stencil,
-  candidates: [Candidate],
-  best_so_far: Candidate,
-) -> Candidate {
+// The search for one flaw's source within one reach. `border` is what sources are matched on.
+type Search { picture: Picture, stencil: read Stencil, border: [Int], reach: Reach }
+
+spec fn Search.allows(self, source: Offset) -> Bool { @reach.allows(@stencil.region, source) }
+
+// Whether no source in `window` has a smaller mismatch than `chosen`.
+spec fn Search.is_unbeaten(self, chosen: Offset, window: Window) -> Bool {
+  every dx: Int, dy: Int {
+    if window.contains(dx, dy) and qualifies_spec(@stencil.region, dx, dy) {
+      mismatch_at(@picture, @border, chosen.dx, chosen.dy) <= mismatch_at(@picture, @border, dx, dy)
+    }
+  }
+}
+
+// Returns the best source that it finds, which is the very best if one grid holds all the offsets.
+fn Search.run(self) -> Offset {
+  proved require @allows(@reach.start)
+
+  claim @allows(result) and @is_unbeaten(result, @neighbors(result))
+
+  // A flaw that the subject surrounds may have no border.
+  grid_side = min((comparisons_per_grid / max(@border.size, 1)).isqrt(), most_grid_side)
+
+  window = @reach.window()
+  offsets = window.intersection(@stencil.leeway())
+  if max(offsets.right - offsets.left, offsets.bottom - offsets.top) <= grid_side {
+    return @compare_all(window, @reach.start)
+  }
+
+  var best = @coarse_to_fine(offsets, grid_side)
+  for source in @stencil.sources(window, listed_sources) {
+    invariant @allows(best.offset())
+
+    candidate = @rate(source)
+    if candidate < best { best = candidate }
+  }
+
+  @follow_better_neighbors(best.offset())
+}
+
+// Returns the best of all the sources in `window`, where `start` is one.
+fn Search.compare_all(self, window: Window, start: Offset) -> Offset {
+  proved require qualifies_spec(@stencil.region, start.dx, start.dy),
+    window.contains(start.dx, start.dy)
+
+  claim qualifies_spec(@stencil.region, result.dx, result.dy)
+    and window.contains(result.dx, result.dy)
+  claim @is_unbeaten(result, window)
+  claim rank_of(@picture, @border, result) <= rank_of(@picture, @border, start)
+
+  candidates = rate_grid(@picture, @border, window.intersection(@stencil.leeway()), 1, 1)
+  @best_that_qualifies(candidates, @rate(start)).offset()
+}
+
+// Tries `offsets` on a coarse grid, and then on finer ones around the best so far.
+fn Search.coarse_to_fine(self, offsets: Window, grid_side: Int) -> Candidate {
+  proved require @allows(@reach.start), offsets.intersection(@reach.window()) == offsets
+
+  claim @allows(result.offset())
+
+  var best = @rate(@reach.start), window = offsets
+  loop {
+    invariant @allows(best.offset()) and window.intersection(offsets) == window
+
+    across = (window.right - window.left).ceil_div(grid_side)
+    down = (window.bottom - window.top).ceil_div(grid_side)
+    best = @best_that_qualifies(rate_grid(@picture, @border, window, across, down), best)
+    if across <= 1 and down <= 1 { return best }
+    window = window.intersection(window_around(best.offset(), max(across, down)))
+  }
+}
+
+// Moves from `start` to its best neighbor, again and again, until none is better.
+fn Search.follow_better_neighbors(self, start: Offset) -> Offset {
+  proved require @allows(start)
+
+  claim @allows(result) and @is_unbeaten(result, @neighbors(result))
+  claim rank_of(@picture, @border, result) <= rank_of(@picture, @border, start)
+
+  var best = start
+  loop {
+    next = @compare_all(@neighbors(best), best)
+    if next == best { return best }
+    best = @lengthen_step(best, next)
+  }
+}
+
+// Doubles the step from `origin` to `start` for as long as that gives a better source. Specks can
+// leave a lane of sources that's thousands of pixels long, and comparing all along it would take
+// seconds.
+fn Search.lengthen_step(self, origin: Offset, start: Offset) -> Offset {
+  proved require @allows(start)
+
+  claim @allows(result)
+  claim rank_of(@picture, @border, result) <= rank_of(@picture, @border, start)
+
+  var best = start
+  loop {
+    next = Offset { dx: 2 * best.dx - origin.dx, dy: 2 * best.dy - origin.dy }
+    if not (@reach.window().contains(next.dx, next.dy) and @stencil.qualifies(next)) { return best }
+    if @rate(next) >= @rate(best) { return best }
+    best = next
+  }
+}
+
+// A grid is rated without asking which of its offsets qualify. Trying the best first means that
+// only those that would win have to be checked.
+fn Search.best_that_qualifies(self, candidates: [Candidate], best_so_far: Candidate) -> Candidate {
   claim result == best_so_far
-    or (candidates.has(result) and qualifies_spec(stencil.region, result.dx, result.dy))
+    or (candidates.has(result) and qualifies_spec(@stencil.region, result.dx, result.dy))
   claim result <= best_so_far
   claim every it in candidates {
-    if qualifies_spec(stencil.region, it.dx, it.dy) { result <= it }
+    if qualifies_spec(@stencil.region, it.dx, it.dy) { result <= it }
   }
 
   for candidate in candidates.filter(it => it < best_so_far).sorted() {
-    if stencil.qualifies(candidate.offset()) { return candidate }
+    if @stencil.qualifies(candidate.offset()) { return candidate }
   }
 
   best_so_far
 }
+
+fn Search.neighbors(self, source: Offset) -> Window {
+  @reach.window().intersection(window_around(source, neighborhood))
+}
+
+fn Search.rate(self, source: Offset) -> Candidate { rate(@picture, @border, source) }
