@@ -14,7 +14,8 @@ import ./healing/paste {
 import ./healing/picture { Picture }
 import ./healing/pieces { flaws_in }
 import ./healing/reach { has_no_source_within, is_usable, is_within, is_within_default_reach }
-import ./healing/scene { Region, Scene }
+import ./healing/region { Region }
+import ./healing/scene { Scene }
 import ./healing/search { best_source }
 import ./healing/source { Stencil, qualifies_spec }
 
@@ -178,7 +179,7 @@ export fn heal_each(
   // Each flaw's source is the one that's named, or else is nearby. It lies wholly inside the
   // picture, and is clear of the subject and of every flaw.
   claim if succeeds {
-    regions = flaws_in(scene_of(layout, mask, subject).whole())
+    regions = flaws_in(Region.whole(scene_of(layout, mask, subject)))
     result.size == regions.size and every i, region in regions {
       result[i].place == place_of(region) and is_allowed_source(region, options, result[i].source)
     }
@@ -186,7 +187,7 @@ export fn heal_each(
 
   // Unless one is named, each is the search's choice, so what's proved of that holds for each flaw.
   claim if succeeds and options.source is none {
-    all = scene_of(layout, mask, subject).whole()
+    all = Region.whole(scene_of(layout, mask, subject))
     every i, region in flaws_in(all) {
       Stencil.of(region, all.obstacles()) is some(it)
         and best_source(Picture { samples: old samples, layout }, it, options.search_radius)
@@ -196,7 +197,7 @@ export fn heal_each(
 
   // Every flaw is repaired from the source that's reported, as that was before any repair.
   claim if succeeds {
-    every i, region in flaws_in(scene_of(layout, mask, subject).whole()) {
+    every i, region in flaws_in(Region.whole(scene_of(layout, mask, subject))) {
       any it: Mend {
         it.is_of(Picture { samples: old samples, layout }, region, result[i].source)
           and is_mended(Picture { samples, layout }, it)
@@ -216,7 +217,7 @@ export fn heal_each(
     fails Refusal { problem: :wrong_mask_size, .. }
   } else if scene_of(layout, mask, subject).is_flawless() {
     fails Refusal { problem: :empty_mask, .. }
-  } else if any region in flaws_in(scene_of(layout, mask, subject).whole()) {
+  } else if any region in flaws_in(Region.whole(scene_of(layout, mask, subject))) {
     lacks_source(region, options)
   } {
     if options.source is none {
@@ -236,7 +237,7 @@ export fn heal_each(
     fail Refusal { problem: :wrong_mask_size }
   }
 
-  whole = scene_of(layout, mask, subject).whole()
+  whole = Region.whole(scene_of(layout, mask, subject))
   if whole.runs.is_empty() { fail Refusal { problem: :empty_mask } }
 
   original = Picture { samples, layout }
@@ -407,7 +408,7 @@ fn whole_mask(layout: Layout, bytes: [u8]) -> Region {
     blank_mask_has_no_pixel(mask_of(layout, bytes))
   }
 
-  Scene { mask: mask_of(layout, bytes) }.whole()
+  Region.whole(Scene { mask: mask_of(layout, bytes) })
 }
 
 // Whether there's a pixel, no row runs into the next, and the last pixel is within the samples.

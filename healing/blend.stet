@@ -8,7 +8,8 @@ import ./geometry { Offset, Point }
 import ./grid { Contact, Grid }
 import ./mask { points_follow_runs, points_of }
 import ./picture { Picture }
-import ./scene { Region, Scene }
+import ./region { Region }
+import ./scene { Scene }
 import ./solver { Solver, is_settled }
 
 // `samples` has the masked pixels' new values, in reading order. `clipped` counts those that had to

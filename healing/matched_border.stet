@@ -2,7 +2,7 @@
 
 import ./geometry { Point }
 import ./picture { Picture }
-import ./scene { Region }
+import ./region { Region }
 
 // A longer border is thinned out, which bounds the time that it takes to rate a source.
 pub const max_border = 8192

@@ -5,7 +5,7 @@ import ./geometry { Offset }
 import ./mask { points_of }
 import ./picture { Picture }
 import ./pieces { open_and_walled_in }
-import ./scene { Region }
+import ./region { Region }
 
 // The two parts of a flaw, and their new samples. Either may be empty.
 pub data Mend { open: Region, blended: Blend, walled_in: Region, relit: Blend }

@@ -3,7 +3,7 @@ import ./sketches { Sketch }
 import ./stages { Stage }
 
 fn mend_of(stage: Stage, photo: Photo, source: Offset, max_iterations: Size) -> Mend {
-  mend(photo.picture(), stage.scene().whole(), source, max_iterations)
+  mend(photo.picture(), Region.whole(stage.scene()), source, max_iterations)
     else panic("it didn't settle")
 }
 

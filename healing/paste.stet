@@ -4,7 +4,8 @@ import ./geometry { Point }
 import ./mask { Run, points_follow_runs, points_of }
 import ./mend { Mend }
 import ./picture { Layout, Picture }
-import ./scene { Region, Scene }
+import ./region { Region }
+import ./scene { Scene }
 
 // Whether the sample at `index` is a channel of a masked pixel.
 pub spec fn is_masked_sample(layout: Layout, mask: [u8], index: Int) -> Bool {

@@ -2,7 +2,8 @@
 
 import graph { UnionFind }
 import ./mask { Run, are_in_order, border_width }
-import ./scene { Region, Scene }
+import ./region { Region }
+import ./scene { Scene }
 
 // Pixels that are at most two apart, both across and down, belong to the same flaw. So no flaw has
 // a pixel where another's border would be. They're returned in reading order of their first pixels.

@@ -2,7 +2,7 @@ import ./photos { noise }
 import ./sketches { Sketch }
 import ./stages { Shoot, Stage, points_in }
 
-fn count_flaws(rows: [Str]) -> Int { flaws_in(Stage.drawn(rows).scene().whole()).size }
+fn count_flaws(rows: [Str]) -> Int { flaws_in(Region.whole(Stage.drawn(rows).scene())).size }
 
 test "pixels that are two apart are one flaw, even across the subject, and three apart are two" {
   expect count_flaws(["..#", "...", "#.."]) == 1
@@ -18,7 +18,7 @@ test "arms that only meet further down are one flaw, and a speck between them is
 
 test "the flaws are those that a flood fill finds, in the same order" (shoot: Shoot) {
   stage = shoot.stage()
-  expect flaws_in(stage.scene().whole()).map(flaw => points_in(flaw.runs)) == stage.flaws()
+  expect flaws_in(Region.whole(stage.scene())).map(flaw => points_in(flaw.runs)) == stage.flaws()
 }
 
 test "so are those of dust" (seed: u8, sparseness: u8) {
@@ -29,14 +29,14 @@ test "so are those of dust" (seed: u8, sparseness: u8) {
 
 test "a diagonal step is no way out, to the border or to the rest of the flaw" {
   stage = Stage.drawn([".SSSS", "S#SSS", "SS##."])
-  (open, walled_in) = open_and_walled_in(stage.scene().whole())
+  (open, walled_in) = open_and_walled_in(Region.whole(stage.scene()))
   expect open.runs == [Run { y: 2, left: 2, right: 4 }]
   expect walled_in.runs == [Run { y: 1, left: 1, right: 2 }]
 }
 
 test "the open pixels are those that a flood fill from the border finds" (shoot: Shoot) {
   stage = shoot.stage()
-  for flaw in flaws_in(stage.scene().whole()) {
+  for flaw in flaws_in(Region.whole(stage.scene())) {
     (open, walled_in) = open_and_walled_in(flaw)
     expected = stage.open_part_of(points_in(flaw.runs))
     expect points_in(open.runs) == expected

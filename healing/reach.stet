@@ -2,7 +2,7 @@
 // flaw.
 
 import ./geometry { Offset, Window, window_around }
-import ./scene { Region }
+import ./region { Region }
 import ./source { Stencil, qualifies_spec }
 
 // Even a speck gets this much of a choice.

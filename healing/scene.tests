@@ -1,4 +1,4 @@
-import ./stages { Shoot, Stage, points_in }
+import ./stages { Stage }
 
 test "a stroke across the subject is cut there" {
   expect Stage.drawn(["$##$$#.S#$"]).scene().runs() == [
@@ -6,37 +6,4 @@ test "a stroke across the subject is cut there" {
     Run { y: 0, left: 5, right: 6 },
     Run { y: 0, left: 8, right: 9 },
   ]
-}
-
-test "the subject is neither flawed nor part of a border" (shoot: Shoot) {
-  stage = shoot.stage()
-  whole = stage.scene().whole()
-  expect points_in(whole.runs) == stage.flawed_points()
-  expect whole.border() == stage.border_of(stage.flawed_points())
-}
-
-test "a patch is the backdrop within two pixels of its runs" (shoot: Shoot) {
-  stage = shoot.stage()
-  all = stage.scene().runs()
-  if all.is_empty() { return }
-  for runs in all.map(run => List.filled(1, run)) + [all] {
-    patch = Region.of(stage.scene(), runs).patch()
-    for point in stage.sketch.points() {
-      Point { x, y } = point
-      is_near = runs.any(run => run.left - 2 <= x < run.right + 2 and (y - run.y).abs() <= 2)
-      expect is_in(patch, point) == (is_near and stage.is_backdrop(x, y))
-    }
-  }
-}
-
-test "the obstacles are the pixels that aren't clean" (shoot: Shoot) {
-  stage = shoot.stage()
-  obstacles = stage.scene().whole().obstacles()
-  for point in stage.sketch.points() {
-    expect is_in(obstacles, point) != stage.is_clean(point.x, point.y)
-  }
-}
-
-fn is_in(pixels: Shape, point: Point) -> Bool {
-  pixels.row(point.y).any(span => span.left <= point.x < span.right)
 }

@@ -8,7 +8,7 @@ import ./reach {
   Reach, default_reach, default_reach_is_unique, has_no_source_within, is_default_reach, is_within,
   is_within_default_reach, least_radius, may_choose, reach_for,
 }
-import ./scene { Region }
+import ./region { Region }
 import ./source { Stencil, qualifies_spec }
 
 // A longer border makes each offset dearer to rate, so it gets a grid with fewer of them. That

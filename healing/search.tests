@@ -448,7 +448,7 @@ fn search_along_lane() -> Offset? {
 
 fn search_on_black(stage: Stage, radius: Size? = none) -> Offset? {
   Sketch { width, height, .. } = stage.sketch
-  region = stage.scene().whole()
+  region = Region.whole(stage.scene())
   obstacles = region.obstacles()
   layout = Layout { width, height, channels: 1, stride: width }
   photo = Photo { samples: List.filled(width * height, u16(0)), layout }

@@ -3,7 +3,8 @@
 import random
 import ./geometry { Offset, Point }
 import ./mask { Mask }
-import ./scene { Region, Scene }
+import ./region { Region }
+import ./scene { Scene }
 
 pub data Sketch { bytes: List<u8>, width: Size, height: Size } where bytes.size == width * height
 
@@ -41,7 +42,7 @@ pub fn Sketch.mask(self) -> Mask { Mask { bytes: @bytes, width: @width, height: 
 
 pub fn Sketch.scene(self) -> Scene { Scene { mask: @mask() } }
 
-pub fn Sketch.region(self) -> Region { @scene().whole() }
+pub fn Sketch.region(self) -> Region { Region.whole(@scene()) }
 
 pub fn Sketch.contains(self, x: Int, y: Int) -> Bool { 0 <= x < @width and 0 <= y < @height }
 

@@ -3,7 +3,7 @@
 // subject.
 
 import ./geometry { Offset, Rect, Window }
-import ./scene { Region }
+import ./region { Region }
 import ./shape { Shape, Span, in_the_way, meets }
 
 // The rule, pixel by pixel: whatever backdrop is within two pixels of the flaw has a clean source.

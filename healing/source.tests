@@ -61,14 +61,14 @@ test "the subject beside a flaw needs no source, so that may lie on the subject 
   stage = Stage.drawn([".SS#SS.S#"])
   region = Region.of(stage.scene(), [Run { y: 0, left: 3, right: 4 }])
   window = window_around(Offset { dx: 0, dy: 0 }, 9)
-  expect stencil_of(region, stage.scene().whole().obstacles()).sources(window, 9)
+  expect stencil_of(region, Region.whole(stage.scene()).obstacles()).sources(window, 9)
     == [Offset { dx: -3, dy: 0 }, Offset { dx: 3, dy: 0 }]
 }
 
 test "a source keeps clear of the subject, and of the rest of the mask" (shoot: Shoot) {
   stage = shoot.stage()
-  runs = stage.scene().whole().runs
-  obstacles = stage.scene().whole().obstacles()
+  runs = Region.whole(stage.scene()).runs
+  obstacles = Region.whole(stage.scene()).obstacles()
   for points in stage.flaws() {
     own = runs.filter(run => points.has(Point { x: run.left, y: run.y }))
     region = Region.of(stage.scene(), own)
