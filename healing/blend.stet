@@ -59,7 +59,7 @@ spec fn is_corrected(
 }
 
 // Whether this settles Laplace's equation on `points`, with the difference between the picture and
-// the source as its value at each unmasked neighbor.
+// the source as its value at each clean neighbor.
 spec fn is_correction(
   picture: Picture,
   scene: Scene,
@@ -177,7 +177,7 @@ fn corrected(picture: Picture, points: [Point], offset: Offset, corrections: [Li
   Blend { samples: blended, clipped }
 }
 
-// Adds up, for each cell, how much lighter its unmasked neighbors are than their sources.
+// Adds up, for each cell, how much lighter its clean neighbors are than their sources.
 fn loads_of(picture: Picture, grid: Grid, offset: Offset, channel: Int) -> List<Int> {
   claim result.size == grid.cells.size
   claim every i, load in result { load == load_on(i, grid.contacts, picture, offset, channel) }

@@ -23,7 +23,7 @@ const steps = [
   Point { x: 0, y: 1 },
 ]
 
-// Where a cell touches an unmasked pixel, whose value is fixed.
+// Where a cell touches a clean pixel, whose value is fixed.
 pub data Contact { cell: Size, outside: Point }
 
 pub data Grid { cells: List<Cell>, contacts: List<Contact> }

@@ -3,9 +3,6 @@
 import ./geometry { Point, Rect, is_in_order }
 import ./shape { Span }
 
-// A flaw's border is every unmasked pixel that's this close to a masked one, diagonals included.
-pub const border_width = 2
-
 // A byte for each pixel, row by row. Any but zero is masked.
 pub data Mask { bytes: [u8], width: Size, height: Size } where bytes.size == width * height
 
@@ -31,9 +28,9 @@ pub spec fn Run.is_near(self, x: Int, y: Int) -> Bool {
   @y - 2 <= y <= @y + 2 and @left - 2 <= x < @right + 2
 }
 
-// Whether the runs have every masked pixel in the first `rows` rows.
-pub spec fn Mask.is_listed(self, runs: [Run], rows: Int) -> Bool {
-  every y in 0..rows {
+// Whether the runs have every masked pixel.
+spec fn Mask.is_listed(self, runs: [Run]) -> Bool {
+  every y in 0..@height {
     every x in 0..@width {
       if @is_masked(x, y) {
         any run in runs { run.has(x, y) }
@@ -82,7 +79,7 @@ pub fn Mask.row(self, y: Int) -> [u8] {
 // across a large picture costs only as much as its own pixels.
 pub fn Mask.runs(self) -> List<Run> {
   claim every run in result { @is_masked_run(run) }
-  claim @is_listed(result, @height) and are_in_order(result)
+  claim @is_listed(result) and are_in_order(result)
 
   var runs = List<Run>()
   for y in 0..@height {
@@ -121,29 +118,6 @@ pub fn Mask.runs_at(self, y: Int) -> List<Run> {
 pub fn Run.span(self) -> Span { Span { left: @left, right: @right } }
 
 pub fn Run.area(self) -> Rect { Rect { left: @left, top: @y, right: @right, bottom: @y + 1 } }
-
-// The pixels of a run, and all those of the picture that are within `border_width` of them.
-pub fn Mask.surroundings(self, run: Run) -> Rect {
-  run.area().grown(border_width).intersection(@frame())
-}
-
-// Returns each pixel of the border once, in reading order.
-pub fn Mask.border(self, runs: [Run]) -> List<Point> {
-  var border = List<Point>()
-  for run in runs {
-    area = @surroundings(run)
-    for y in area.top..area.bottom {
-      row = @row(y)
-      for x in area.left..area.right {
-        if row[x] == 0 { border.push(Point { x, y }) }
-      }
-    }
-  }
-
-  border.sort_by_int(point => point.y * @width + point.x)
-  border.dedup()
-  border
-}
 
 // Runs that are in order give points that are, and just those that they cover.
 pub proof fn points_follow_runs(runs: [Run]) {

@@ -18,9 +18,3 @@ test "the runs hold each masked pixel once, in reading order" (scribble: Scribbl
 
   expect points == sketch.masked_points()
 }
-
-test "the border is the unmasked pixels within two of the mask" (scribble: Scribble) {
-  sketch = scribble.sketch()
-  mask = sketch.mask()
-  expect mask.border(mask.runs()) == sketch.border_points()
-}

@@ -1,9 +1,9 @@
 // Divides the flawed pixels into flaws, and finds the parts of a flaw that are walled in.
 
 import graph { UnionFind }
-import ./mask { Run, are_in_order, border_width }
+import ./mask { Run, are_in_order }
 import ./region { Region }
-import ./scene { Scene }
+import ./scene { Scene, border_width }
 
 // Pixels that are at most two apart, both across and down, belong to the same flaw. So no flaw has
 // a pixel where another's border would be. They're returned in reading order of their first pixels.

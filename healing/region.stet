@@ -3,8 +3,8 @@
 
 import parallel
 import ./geometry { Point, is_in_order }
-import ./mask { Run, are_in_order, border_width }
-import ./scene { Scene }
+import ./mask { Run, are_in_order }
+import ./scene { Scene, border_width }
 import ./shape { Shape, Span, covers, is_row, merged }
 
 pub type Region { pub readonly scene: Scene, pub readonly runs: List<Run> }
@@ -50,15 +50,8 @@ pub spec fn Region.has_just(self, points: [Point]) -> Bool {
   is_in_order(points) and every point: Point { points.has(point) == @has(point.x, point.y) }
 }
 
-// Returns each pixel of the border once, in reading order.
-pub fn Region.border(self) -> List<Point> {
-  var border = @scene.mask.border(@runs)
-  border.retain(point => @scene.is_backdrop(point.x, point.y))
-  border
-}
-
 pub fn Region.is_near_subject(self) -> Bool {
-  @runs.any(run => @scene.has_subject_in(@scene.mask.surroundings(run)))
+  @runs.any(run => @scene.has_subject_in(@scene.surroundings(run)))
 }
 
 // Returns all that a source has to keep clear of.
@@ -98,8 +91,8 @@ pub fn Region.patch(self) -> Shape {
 
   claim every x: Int, y: Int { result.has(x, y) == @is_in_patch(x, y) }
 
-  top = @scene.mask.surroundings(@runs[0]).top
-  bottom = @scene.mask.surroundings(@runs[@runs.size - 1]).bottom
+  top = @scene.surroundings(@runs[0]).top
+  bottom = @scene.surroundings(@runs[@runs.size - 1]).bottom
   Shape.of(top, parallel.filled_by(bottom - top, i => @patch_at(top + i)))
 }
 
@@ -118,6 +111,24 @@ fn Region.patch_at(self, y: Int) -> List<Span> {
   }
 
   merged(spans)
+}
+
+// Returns the clean pixels of the patch, in reading order.
+pub fn Region.border(self) -> List<Point> {
+  if @runs.is_empty() { return [] }
+
+  patch = @patch()
+  var border = List<Point>()
+  for i, row in patch.rows {
+    y = patch.top + i
+    for span in row {
+      for x in span.left..span.right {
+        if @scene.is_clean(x, y) { border.push(Point { x, y }) }
+      }
+    }
+  }
+
+  border
 }
 
 // The runs that are at most `distance` rows from `y`.

@@ -1,4 +1,12 @@
+import ./sketches { Scribble }
 import ./stages { Shoot, points_in }
+
+test "with no subject, the border is the unmasked pixels within two of the mask" (
+  scribble: Scribble,
+) {
+  sketch = scribble.sketch()
+  expect sketch.region().border() == sketch.border_points()
+}
 
 test "the subject is neither flawed nor part of a border" (shoot: Shoot) {
   stage = shoot.stage()

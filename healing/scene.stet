@@ -2,8 +2,11 @@
 // of the backdrop is flawed or clean.
 
 import ./geometry { Rect }
-import ./mask { Mask, Run, are_in_order, border_width }
+import ./mask { Mask, Run, are_in_order }
 import ./shape { Shape, Span, covers }
+
+// A flaw's border is every clean pixel that's this close to one of its own, diagonals included.
+pub const border_width = 2
 
 pub data Scene { mask: Mask, subject: Mask? = none }
   where if subject is some(it) { it.width == mask.width and it.height == mask.height } else { true }
@@ -108,6 +111,11 @@ fn Scene.backdrop_in(self, run: Run) -> List<Run> {
   parts
 }
 
+// The pixels of a run, and all those of the picture that are within `border_width` of them.
+pub fn Scene.surroundings(self, run: Run) -> Rect {
+  run.area().grown(border_width).intersection(@mask.frame())
+}
+
 // Returns what one row has of a flawed run and its border.
 pub fn Scene.backdrop_near(self, run: Run, y: Int) -> List<Span> {
   require (y - run.y).abs() <= border_width
@@ -116,7 +124,7 @@ pub fn Scene.backdrop_near(self, run: Run, y: Int) -> List<Span> {
     covers(result, x) == (run.is_near(x, y) and @is_backdrop_spec(x, y))
   }
 
-  Rect { left, right, .. } = @mask.surroundings(run)
+  Rect { left, right, .. } = @surroundings(run)
   @backdrop_in(Run { y, left, right }).map(part => part.span())
 }
 

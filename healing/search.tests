@@ -129,8 +129,7 @@ test "a tie goes to the higher, and then to the one further left" {
 // Noise, with a copy of the flaw's border at `offset`. No other source matches, or comes close.
 fn with_match_at(sketch: Sketch, offset: Offset) -> Photo {
   var photo = Photo.of(sketch, 1, noise)
-  mask = sketch.mask()
-  for point in mask.border(mask.runs()) {
+  for point in sketch.region().border() {
     at = (point.y + offset.dy) * photo.layout.stride + point.x + offset.dx
     photo.samples[at] = u16(noise(point.x, point.y, 0))
   }
@@ -262,7 +261,7 @@ test "widening the search beyond the default never gives a worse source" (
   set_time_limit(120s)
   sketch = cloth.sketch()
   photo = Photo.of(sketch, 1, (x, y, _) => cloth.sample(x, y))
-  border = sketch.mask().border(sketch.mask().runs())
+  border = sketch.region().border()
   ranks = [none, cloth.default_reach() + widening].map(radius => {
     source = search(photo, sketch, radius) else panic("there's no source")
     Offset { dx, dy } = source
