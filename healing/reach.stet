@@ -62,7 +62,13 @@ fn offsets_within(radius: Int) -> Window { window_around(Offset { dx: 0, dy: 0 }
 
 // Whether a source qualifies, and is within this reach.
 pub spec fn Reach.allows(self, region: Region, source: Offset) -> Bool {
-  qualifies_spec(region, source.dx, source.dy) and max(source.dx.abs(), source.dy.abs()) <= @radius
+  qualifies_spec(region, source.dx, source.dy)
+    and -@radius <= source.dx <= @radius
+    and -@radius <= source.dy <= @radius
+}
+
+pub spec fn Reach.includes(self, window: Window) -> Bool {
+  -@radius <= min(window.left, window.top) and max(window.right, window.bottom) <= @radius + 1
 }
 
 // Reaches as far as `radius` if that's given, and otherwise as far as the flaw needs. Returns none

@@ -105,6 +105,7 @@ fn Search.run(self) -> Offset {
 
   window = @reach.window()
   offsets = window.intersection(@stencil.leeway())
+  prove @reach.includes(window) and @reach.includes(offsets)
   if max(offsets.right - offsets.left, offsets.bottom - offsets.top) <= grid_side {
     return @compare_all(window, @reach.start)
   }
@@ -122,11 +123,9 @@ fn Search.run(self) -> Offset {
 
 // Returns the best of all the sources in `window`, where `start` is one.
 fn Search.compare_all(self, window: Window, start: Offset) -> Offset {
-  proved require qualifies_spec(@stencil.region, start.dx, start.dy),
-    window.contains(start.dx, start.dy)
+  proved require @allows(start), @reach.includes(window), window.contains(start.dx, start.dy)
 
-  claim qualifies_spec(@stencil.region, result.dx, result.dy)
-    and window.contains(result.dx, result.dy)
+  claim @allows(result) and window.contains(result.dx, result.dy)
   claim @is_unbeaten(result, window)
   claim rank_of(@picture, @border, result) <= rank_of(@picture, @border, start)
 
@@ -136,13 +135,13 @@ fn Search.compare_all(self, window: Window, start: Offset) -> Offset {
 
 // Tries `offsets` on a coarse grid, and then on finer ones around the best so far.
 fn Search.coarse_to_fine(self, offsets: Window, grid_side: Int) -> Candidate {
-  proved require @allows(@reach.start), offsets.intersection(@reach.window()) == offsets
+  proved require @allows(@reach.start), @reach.includes(offsets)
 
   claim @allows(result.offset())
 
   var best = @rate(@reach.start), window = offsets
   loop {
-    invariant @allows(best.offset()) and window.intersection(offsets) == window
+    invariant @allows(best.offset()) and @reach.includes(window)
 
     across = (window.right - window.left).ceil_div(grid_side)
     down = (window.bottom - window.top).ceil_div(grid_side)
