@@ -33,5 +33,8 @@ pub fn naming_repeats_a_single_flaw(
   if report.size != 1 { return true }
   named = Options { ..options, source: report[0].source }
   repeated = heal_each(edit again, layout, mask, subject, named) catch _ { return false }
+
+  // The samples are the same because the source is.
+  prove repeated.size == 1 and repeated[0].source == report[0].source
   repeated == report and again == first
 }

@@ -17,6 +17,7 @@ import ./healing/reach { has_no_source_within, is_usable, is_within, is_within_d
 import ./healing/region { Region }
 import ./healing/scene { Scene }
 import ./healing/search { best_source }
+import ./healing/shape { Shape }
 import ./healing/source { Stencil, qualifies_spec }
 
 pub type Layout = picture.Layout
@@ -91,7 +92,8 @@ export fn heal(
   // The source is within the radius, lies wholly inside the picture and includes no masked pixel.
   claim if succeeds {
     Offset { dx, dy } = result.source
-    qualifies_spec(whole_mask(layout, mask), dx, dy) and is_within(options.search_radius, dx, dy)
+    qualifies_spec(whole_mask(layout, mask, none), dx, dy)
+      and is_within(options.search_radius, dx, dy)
   }
 
   // If a source is named, no other is used.
@@ -99,12 +101,12 @@ export fn heal(
 
   // With no source named and no radius given, it's no further away than the flaw needs.
   claim if succeeds and options.source is none and options.search_radius is none {
-    is_within_default_reach(whole_mask(layout, mask), result.source.dx, result.source.dy)
+    is_within_default_reach(whole_mask(layout, mask, none), result.source.dx, result.source.dy)
   }
 
   // Unless it's named, it's the search's choice, so what's proved of that holds for the caller too.
   claim if succeeds and options.source is none {
-    all = whole_mask(layout, mask)
+    all = whole_mask(layout, mask, none)
     Stencil.of(all, all.obstacles()) is some(stencil)
       and best_source(Picture { samples: old samples, layout }, stencil, options.search_radius)
         == result.source
@@ -116,7 +118,7 @@ export fn heal(
       mask_of(layout, mask).has_just(points)
         and is_blend(
           Picture { samples: old samples, layout },
-          whole_mask(layout, mask).scene,
+          whole_mask(layout, mask, none).scene,
           points,
           result.source,
           blended,
@@ -127,13 +129,13 @@ export fn heal(
 
   // A call is refused for the first of these problems that it has, and never for one that it
   // hasn't.
-  claim if not describes_picture(layout, samples.size) {
+  claim if not fits_spec(layout, samples.size) {
     fails :bad_layout
   } else if mask.size != layout.width * layout.height {
     fails :wrong_mask_size
   } else if every byte in mask { byte == 0 } {
     fails :empty_mask
-  } else if lacks_source(whole_mask(layout, mask), options) {
+  } else if lacks_source(whole_mask(layout, mask, none), options) {
     if options.source is none { fails :no_source } else { fails :bad_source }
   } else {
     succeeds or fails :unsettled
@@ -145,18 +147,14 @@ export fn heal(
   // A call that fails leaves the picture unchanged.
   claim if fails { samples == old samples }
 
-  if not layout.fits(samples.size) { fail :bad_layout }
-  if mask.size != layout.width * layout.height { fail :wrong_mask_size }
-  region = whole_mask(layout, mask)
-  obstacles = region.obstacles()
-  stencil = Stencil.of(region, obstacles) else fail :empty_mask
-
+  whole = checked_mask(layout, samples.size, mask, none)
   original = Picture { samples, layout }
-  source = choose_source(original, stencil, options) else fail options.source_problem()
-  blended = blend(original, region, source, options.max_iterations) else fail :unsettled
+  source =
+    choose_source(original, whole, whole.obstacles(), options) else fail options.source_problem()
+  blended = blend(original, whole, source, options.max_iterations) else fail :unsettled
 
   // This is the only write, and nothing can fail after it.
-  paste(edit samples, layout, region, blended.samples)
+  paste(edit samples, layout, whole, blended.samples)
   Repair { source, clipped_samples: blended.clipped }
 }
 
@@ -179,7 +177,7 @@ export fn heal_each(
   // Each flaw's source is the one that's named, or else is nearby. It lies wholly inside the
   // picture, and is clear of the subject and of every flaw.
   claim if succeeds {
-    regions = flaws_in(Region.whole(scene_of(layout, mask, subject)))
+    regions = flaws_in(whole_mask(layout, mask, subject))
     result.size == regions.size and every i, region in regions {
       result[i].place == place_of(region) and is_allowed_source(region, options, result[i].source)
     }
@@ -187,7 +185,7 @@ export fn heal_each(
 
   // Unless one is named, each is the search's choice, so what's proved of that holds for each flaw.
   claim if succeeds and options.source is none {
-    all = Region.whole(scene_of(layout, mask, subject))
+    all = whole_mask(layout, mask, subject)
     every i, region in flaws_in(all) {
       Stencil.of(region, all.obstacles()) is some(it)
         and best_source(Picture { samples: old samples, layout }, it, options.search_radius)
@@ -197,7 +195,7 @@ export fn heal_each(
 
   // Every flaw is repaired from the source that's reported, as that was before any repair.
   claim if succeeds {
-    every i, region in flaws_in(Region.whole(scene_of(layout, mask, subject))) {
+    every i, region in flaws_in(whole_mask(layout, mask, subject)) {
       any it: Mend {
         it.is_of(Picture { samples: old samples, layout }, region, result[i].source)
           and is_mended(Picture { samples, layout }, it)
@@ -210,14 +208,14 @@ export fn heal_each(
 
   // A call is refused for the first of these problems that it has, and never for one that it
   // hasn't.
-  claim if not describes_picture(layout, samples.size) {
+  claim if not fits_spec(layout, samples.size) {
     fails Refusal { problem: :bad_layout, .. }
   } else if mask.size != layout.width * layout.height
       or (subject is some(bytes) and bytes.size != layout.width * layout.height) {
     fails Refusal { problem: :wrong_mask_size, .. }
   } else if scene_of(layout, mask, subject).is_flawless() {
     fails Refusal { problem: :empty_mask, .. }
-  } else if any region in flaws_in(Region.whole(scene_of(layout, mask, subject))) {
+  } else if any region in flaws_in(whole_mask(layout, mask, subject)) {
     lacks_source(region, options)
   } {
     if options.source is none {
@@ -232,13 +230,9 @@ export fn heal_each(
   // A call that fails leaves the picture unchanged.
   claim if fails { samples == old samples }
 
-  if not layout.fits(samples.size) { fail Refusal { problem: :bad_layout } }
-  if mask.size != layout.width * layout.height or (subject is some(it) and it.size != mask.size) {
-    fail Refusal { problem: :wrong_mask_size }
+  whole = checked_mask(layout, samples.size, mask, subject) catch problem {
+    fail Refusal { problem }
   }
-
-  whole = Region.whole(scene_of(layout, mask, subject))
-  if whole.runs.is_empty() { fail Refusal { problem: :empty_mask } }
 
   original = Picture { samples, layout }
   flaws = flaws_in(whole)
@@ -297,13 +291,21 @@ spec fn lacks_source(flaw: Region, options: Options) -> Bool {
 }
 
 // Returns the source that's named, if that's usable. It only searches if none is named.
-fn choose_source(picture: Picture, stencil: Stencil, options: Options) -> Offset? {
+fn choose_source(picture: Picture, flaw: Region, obstacles: Shape, options: Options) -> Offset? {
+  proved require flaw.scene.are_obstacles(obstacles), not flaw.runs.is_empty()
+
   claim if result is some(source) {
-    is_allowed_source(stencil.region, options, source)
+    is_allowed_source(flaw, options, source)
   } else {
-    lacks_source(stencil.region, options)
+    lacks_source(flaw, options)
   }
 
+  claim if options.source is none {
+    Stencil.of(flaw, obstacles) is some(it)
+      and result == best_source(picture, it, options.search_radius)
+  }
+
+  stencil = try Stencil.of(flaw, obstacles)
   named = options.source else return best_source(picture, stencil, options.search_radius)
   if is_usable(stencil, options.search_radius, named) { named } else { none }
 }
@@ -338,7 +340,7 @@ fn choose_sources(
   }
 
   obstacles = whole.obstacles()
-  parallel.map(flaws, flaw => choose_source(picture, try Stencil.of(flaw, obstacles), options))
+  parallel.map(flaws, flaw => choose_source(picture, flaw, obstacles, options))
 }
 
 // Returns every flaw's answer, or else fails with those that have none.
@@ -383,6 +385,35 @@ fn place_of(flaw: Region) -> Place {
   Place { first_pixel: Point { x: first.left, y: first.y }, bounds }
 }
 
+// Checks what the caller passed, and returns the pixels that are to be healed.
+fn checked_mask(layout: Layout, sample_count: Size, mask: [u8], subject: [u8]?) -> Region
+    fails Problem {
+  if not layout.fits(sample_count) { fail :bad_layout }
+  if mask.size != layout.width * layout.height or (subject is some(it) and it.size != mask.size) {
+    fail :wrong_mask_size
+  }
+
+  whole = whole_mask(layout, mask, subject)
+  if whole.runs.is_empty() { fail :empty_mask }
+  whole
+}
+
+// All the masked pixels that aren't subject.
+fn whole_mask(layout: Layout, mask: [u8], subject: [u8]?) -> Region {
+  claim result.scene == scene_of(layout, mask, subject)
+  claim if subject is none { mask_of(layout, mask).has_just(points_of(result.runs)) } by {
+    points_follow_runs(result.runs)
+  }
+
+  claim if subject is none {
+    result.runs.is_empty() == every byte in mask { byte == 0 }
+  } by {
+    blank_mask_has_no_pixel(mask_of(layout, mask))
+  }
+
+  Region.whole(scene_of(layout, mask, subject))
+}
+
 fn scene_of(layout: Layout, mask: [u8], subject: [u8]?) -> Scene {
   claim result.mask.bytes == mask
   claim if subject is some(bytes) {
@@ -398,21 +429,8 @@ fn mask_of(layout: Layout, bytes: [u8]) -> Mask {
   Mask { bytes, width: layout.width, height: layout.height }
 }
 
-fn whole_mask(layout: Layout, bytes: [u8]) -> Region {
-  claim result.scene == Scene { mask: mask_of(layout, bytes), subject: none }
-  claim mask_of(layout, bytes).has_just(points_of(result.runs)) by {
-    points_follow_runs(result.runs)
-  }
-
-  claim result.runs.is_empty() == every byte in bytes { byte == 0 } by {
-    blank_mask_has_no_pixel(mask_of(layout, bytes))
-  }
-
-  Region.whole(Scene { mask: mask_of(layout, bytes) })
-}
-
 // Whether there's a pixel, no row runs into the next, and the last pixel is within the samples.
-spec fn describes_picture(layout: Layout, sample_count: Int) -> Bool {
+spec fn fits_spec(layout: Layout, sample_count: Int) -> Bool {
   Layout { width, height, channels, stride } = layout
   last_sample = (height - 1) * stride + (width - 1) * channels + (channels - 1)
   min(width, min(height, channels)) >= 1
