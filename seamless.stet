@@ -3,6 +3,8 @@
 
 pub module
 
+part calls/setup, calls/choice, calls/report
+
 import parallel
 import ./healing/blend { blend, is_blend }
 import ./healing/geometry
@@ -259,19 +261,18 @@ export fn heal_each(
   report
 }
 
-spec fn reports_each_pixel(pixels: Scene, report: [HealedFlaw]) -> Bool {
-  every y in 0..pixels.mask.height {
-    every x in 0..pixels.mask.width {
-      if pixels.is_flawed(x, y) {
-        any it in report {
-          it.place.bounds.contains(x, y)
-            and pixels.is_clean_spec(x + it.source.dx, y + it.source.dy)
-        }
-      }
-    }
-  }
+// The terms that those claims use.
+
+// Whether there's a pixel, no row runs into the next, and the last pixel is within the samples.
+spec fn fits_spec(layout: Layout, sample_count: Int) -> Bool {
+  Layout { width, height, channels, stride } = layout
+  last_sample = (height - 1) * stride + (width - 1) * channels + (channels - 1)
+  min(width, min(height, channels)) >= 1
+    and width * channels <= stride
+    and last_sample < sample_count
 }
 
+// Whether a source qualifies, and is the one that's named or else is within the search's reach.
 spec fn is_allowed_source(flaw: Region, options: Options, source: Offset) -> Bool {
   Offset { dx, dy } = source
   qualifies_spec(flaw, dx, dy)
@@ -290,174 +291,15 @@ spec fn lacks_source(flaw: Region, options: Options) -> Bool {
     and is_within(options.search_radius, named.dx, named.dy))
 }
 
-// Returns the source that's named, if that's usable. It only searches if none is named.
-fn choose_source(picture: Picture, flaw: Region, obstacles: Shape, options: Options) -> Offset? {
-  proved require flaw.scene.are_obstacles(obstacles), not flaw.runs.is_empty()
-
-  claim if result is some(source) {
-    is_allowed_source(flaw, options, source)
-  } else {
-    lacks_source(flaw, options)
-  }
-
-  claim if options.source is none {
-    Stencil.of(flaw, obstacles) is some(it)
-      and result == best_source(picture, it, options.search_radius)
-  }
-
-  stencil = try Stencil.of(flaw, obstacles)
-  named = options.source else return best_source(picture, stencil, options.search_radius)
-  if is_usable(stencil, options.search_radius, named) { named } else { none }
-}
-
-// Why a flaw was left without a source. A named one that won't do doesn't mean that there's none.
-fn Options.source_problem(self) -> Problem {
-  if @source is none { :no_source } else { :bad_source }
-}
-
-fn choose_sources(
-  picture: Picture,
-  whole: Region,
-  flaws: [Region],
-  options: Options,
-) -> List<Offset?> {
-  proved require whole.is_whole()
-  proved require every flaw in flaws { flaw.scene == whole.scene and not flaw.runs.is_empty() }
-
-  claim result.size == flaws.size and every i, flaw in flaws {
-    if result[i] is some(source) {
-      is_allowed_source(flaw, options, source)
-    } else {
-      lacks_source(flaw, options)
-    }
-  }
-
-  claim if options.source is none {
-    every i, flaw in flaws {
-      Stencil.of(flaw, whole.obstacles()) is some(it)
-        and result[i] == best_source(picture, it, options.search_radius)
-    }
-  }
-
-  obstacles = whole.obstacles()
-  parallel.map(flaws, flaw => choose_source(picture, flaw, obstacles, options))
-}
-
-// Returns every flaw's answer, or else fails with those that have none.
-fn all_or_refuse<T>(take answers: List<T?>, flaws: [Region], problem: Problem) -> List<T> {
-  require answers.size == flaws.size
-
-  claim if succeeds {
-    result.size == answers.size
-      and every i, it in result { answers[i] is some(answer) and identical(answer, it) }
-  }
-
-  claim if any answer in answers { answer is none } {
-    fails refusal and refusal.problem == problem
-  } else {
-    succeeds
-  }
-
-  var found = List<T>(), lacking = List<Place>()
-  for i, answer in take answers {
-    if take answer is some(it) { found.push(it) } else { lacking.push(place_of(flaws[i])) }
-  }
-
-  if not lacking.is_empty() { fail Refusal { problem, flaws: lacking } }
-  found
-}
-
-fn place_of(flaw: Region) -> Place {
-  claim every x: Int, y: Int {
-    if flaw.has(x, y) { result.bounds.contains(x, y) }
-  }
-
-  first = flaw.runs[0]
-  var bounds = first.area()
-  for at, run in flaw.runs {
-    invariant every it in flaw.runs[..at] {
-      bounds.left <= it.left and it.right <= bounds.right and bounds.top <= it.y < bounds.bottom
-    }
-
-    bounds = bounds.joined(run.area())
-  }
-
-  Place { first_pixel: Point { x: first.left, y: first.y }, bounds }
-}
-
-// Checks what the caller passed, and returns the pixels that are to be healed.
-fn checked_mask(layout: Layout, sample_count: Size, mask: [u8], subject: [u8]?) -> Region
-    fails Problem {
-  if not layout.fits(sample_count) { fail :bad_layout }
-  if mask.size != layout.width * layout.height or (subject is some(it) and it.size != mask.size) {
-    fail :wrong_mask_size
-  }
-
-  whole = whole_mask(layout, mask, subject)
-  if whole.runs.is_empty() { fail :empty_mask }
-  whole
-}
-
-// All the masked pixels that aren't subject.
-fn whole_mask(layout: Layout, mask: [u8], subject: [u8]?) -> Region {
-  claim result.scene == scene_of(layout, mask, subject)
-  claim if subject is none { mask_of(layout, mask).has_just(points_of(result.runs)) } by {
-    points_follow_runs(result.runs)
-  }
-
-  claim if subject is none {
-    result.runs.is_empty() == every byte in mask { byte == 0 }
-  } by {
-    blank_mask_has_no_pixel(mask_of(layout, mask))
-  }
-
-  Region.whole(scene_of(layout, mask, subject))
-}
-
-fn scene_of(layout: Layout, mask: [u8], subject: [u8]?) -> Scene {
-  claim result.mask.bytes == mask
-  claim if subject is some(bytes) {
-    result.subject is some(it) and it.bytes == bytes
-  } else {
-    result.subject is none
-  }
-
-  Scene { mask: mask_of(layout, mask), subject: subject.map(bytes => mask_of(layout, bytes)) }
-}
-
-fn mask_of(layout: Layout, bytes: [u8]) -> Mask {
-  Mask { bytes, width: layout.width, height: layout.height }
-}
-
-// Whether there's a pixel, no row runs into the next, and the last pixel is within the samples.
-spec fn fits_spec(layout: Layout, sample_count: Int) -> Bool {
-  Layout { width, height, channels, stride } = layout
-  last_sample = (height - 1) * stride + (width - 1) * channels + (channels - 1)
-  min(width, min(height, channels)) >= 1
-    and width * channels <= stride
-    and last_sample < sample_count
-}
-
-proof fn report_follows_flaws(whole: Region, flaws: [Region], report: [HealedFlaw]) {
-  require whole.is_whole()
-  require every run in whole.runs {
-    any flaw in flaws { flaw.runs.has(run) }
-  }
-
-  require report.size == flaws.size and every i, flaw in flaws {
-    flaw.scene == whole.scene
-      and qualifies_spec(flaw, report[i].source.dx, report[i].source.dy)
-      and every x: Int, y: Int {
-        if flaw.has(x, y) { report[i].place.bounds.contains(x, y) }
-      }
-  }
-
-  claim reports_each_pixel(whole.scene, report)
-
-  prove every i, flaw in flaws {
-    every x: Int, y: Int {
-      if flaw.has(x, y) {
-        whole.scene.is_clean_spec(x + report[i].source.dx, y + report[i].source.dy)
+// Whether each flawed pixel is in the bounds of a reported flaw, whose source for it is clean.
+spec fn reports_each_pixel(pixels: Scene, report: [HealedFlaw]) -> Bool {
+  every y in 0..pixels.mask.height {
+    every x in 0..pixels.mask.width {
+      if pixels.is_flawed(x, y) {
+        any it in report {
+          it.place.bounds.contains(x, y)
+            and pixels.is_clean_spec(x + it.source.dx, y + it.source.dy)
+        }
       }
     }
   }
