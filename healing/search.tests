@@ -1,19 +1,20 @@
 import ./geometry { Point }
 import ./matched_border { thinned }
 import ./photos { Channels, Photo, noise, plain_mismatch }
-import ./picture { Layout }
 import ./reach { is_usable }
-import ./sketches { Scatter, Scribble, Side, Sketch }
-import ./stages { Stage }
+import ./scene { Scene }
+import ./sketches { Scribble, Side, Sketch }
+
+// Searches for one source for all of a scene's flawed pixels.
+pub fn search_in(photo: Photo, scene: Scene, radius: Size?) -> Offset? {
+  region = Region.whole(scene)
+  obstacles = region.obstacles()
+  stencil = Stencil.of(region, obstacles) else panic("the mask is empty")
+  best_source(photo.picture(), stencil, radius)
+}
 
 fn search(photo: Photo, sketch: Sketch, radius: Size? = none) -> Offset? {
-  region = sketch.region()
-  obstacles = region.obstacles()
-  best_source(
-    photo.picture(),
-    Stencil.of(region, obstacles) else panic("the mask is empty"),
-    radius,
-  )
+  search_in(photo, sketch.scene(), radius)
 }
 
 // Tries every offset within `radius`. Of those that tie, the first in reading order is kept.
@@ -374,82 +375,8 @@ test "every source is compared, if there are up to 256" {
   expect search(with_match_at(sketch, offset), sketch) == offset
 }
 
-// Searches for the source of a ring, in the corner of a square picture. test/search_work.sh limits
-// the work that this takes.
-fn search_for_ring(outer: Int, inner: Int, side: Int, radius: Size? = none) -> Offset? {
-  center = outer + 5
-  sketch = Sketch.of(side, side, (x, y) => {
-    inner <= ((x - center).pow(2) + (y - center).pow(2)).isqrt() <= outer
-  })
-
-  search(Photo.of(sketch, 1, noise), sketch, radius)
-}
-
 test "a closed loop only has a source if it can move clear of itself" {
-  expect search_for_ring(20, 20, 100) is not none
-  expect search_for_ring(20, 20, 60) is none
-}
-
-// Searches a large, black picture for the source of a mask of many pieces. test/search_work.sh
-// limits the work that this takes too.
-fn search_for_scatter(count: Size, side: Size, is_ragged: Bool, radius: Size? = none) -> Offset? {
-  width = 4500
-  sketch = Scatter { count, side, is_ragged }.sketch(3000, width, 1)
-  layout = Layout { width, height: width, channels: 1, stride: width }
-  search(Photo { samples: List.filled(width * width, u16(0)), layout }, sketch, radius)
-}
-
-type Blot = square | disc | speckled | soft | hatched | halftone
-
-// Whether a blot that's at most 2,000 pixels wide has the pixel that's so far from its middle.
-fn Blot.has(self, x: Int, y: Int) -> Bool {
-  squared = x * x + y * y
-  is_in_knot = x / 20 == 3 and y / 20 == 30
-  match self {
-    :square => max(x.abs(), y.abs()) < 700
-    :disc => squared < 800 * 800
-    :speckled => squared < 900 * 900 and noise(x, y, 0) < 6500
-    :soft =>
-      F64(noise(x, y, 0) * 65_536 + noise(x, y, 1)) < (22.18 - F64(squared) / 100_000.0).exp()
-    :hatched => squared < 800 * 800 and (x % 16 == 0 or is_in_knot)
-    :halftone => squared < 800 * 800 and ((x % 8, y % 8) == (0, 0) or is_in_knot)
-  }
-}
-
-// Searches a large, black picture for the source of a broad blot that has to keep clear of some
-// specks. test/search_work.sh limits the work that this takes too.
-fn search_for_blot(blot: Blot, specks: Size) -> Offset? {
-  width = 4500
-  var sketch = Sketch { bytes: List.filled(width * width, u8(0)), width, height: width }
-  for y in 0..2000 {
-    for x in 0..2000 {
-      sketch.bytes[y * width + x] = u8(blot.has(x - 1000, y - 1000))
-    }
-  }
-
-  search_on_black(Stage {
-    sketch,
-    subject: Scatter { count: specks, side: 1 }.sketch(width, width, 1),
-  })
-}
-
-// Specks leave a stain only a lane of sources, between the coarse grid's rows. The search comes
-// upon the far end, and each source from there on beats the one before it.
-fn search_along_lane() -> Offset? {
-  sketch = Sketch.of(6000, 1400, (x, y) => 5400 <= x < 5900 and 10 <= y < 510)
-  subject = Sketch.of(
-    6000,
-    1400,
-    (x, y) => x % 450 == 440 and y is 300 | 531 | 1037 and not sketch.is_masked(x, y),
-  )
-  search_on_black(Stage { sketch, subject }, 6000)
-}
-
-fn search_on_black(stage: Stage, radius: Size? = none) -> Offset? {
-  Sketch { width, height, .. } = stage.sketch
-  region = Region.whole(stage.scene())
-  obstacles = region.obstacles()
-  layout = Layout { width, height, channels: 1, stride: width }
-  photo = Photo { samples: List.filled(width * height, u16(0)), layout }
-  best_source(photo.picture(), try Stencil.of(region, obstacles), radius)
+  (side, has_source) = each((100, true), (60, false))
+  sketch = Sketch.ring(20, 20, side)
+  expect (search(Photo.of(sketch, 1, noise), sketch) is not none) == has_source
 }

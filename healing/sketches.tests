@@ -19,6 +19,14 @@ pub fn Sketch.drawn(rows: [Str]) -> Sketch {
   Sketch.of(rows[0].size, rows.size, (x, y) => rows[y][x] == '#')
 }
 
+// A ring between two radii, in the corner of a square picture.
+pub fn Sketch.ring(outer: Int, inner: Int, side: Size) -> Sketch {
+  center = outer + 5
+  Sketch.of(side, side, (x, y) => {
+    inner <= ((x - center).pow(2) + (y - center).pow(2)).isqrt() <= outer
+  })
+}
+
 // A mask of `count` square pieces, each `side` pixels across. A ragged one lacks a third of its
 // pixels.
 pub data Scatter { count: Size, side: Size, is_ragged: Bool = false }

@@ -5,7 +5,7 @@ set -eu
 
 # Takes a name, a limit in millions of units, and something that has to be true.
 expect_within() {
-  report=$(stet eval healing/search.tests --cost "$3")
+  report=$(stet eval healing/search_loads.tests --cost "$3")
   work=$(echo "$report" | sed -n 's/.*[^0-9]\([0-9][0-9]*\) units of work.*/\1/p')
   if ! echo "$report" | grep -q '=> true' || [ -z "$work" ] || [ "$work" -gt "$2"000000 ]; then
     echo "FAILED: $1 should take at most $2 million units of work."
@@ -39,8 +39,12 @@ expect_within "A broad stain with a wide radius" 3800 'search_for_ring(800, 0, 3
 # the specks leave it. Most offsets that won't do are then ruled out by just a few pixels.
 for blot in square disc speckled soft hatched halftone; do
   for specks in 0 15 100; do
-    expect_within "A $blot blot among $specks specks" 12000 \
-      "search_for_blot(:$blot, $specks) != Offset { dx: 0, dy: 0 }"
+    # Only a blot with wide gaps in it can keep clear of a hundred specks.
+    case "$blot $specks" in
+      'square 100' | 'disc 100' | 'speckled 100') answer='none' ;;
+      *) answer='not none' ;;
+    esac
+    expect_within "A $blot blot among $specks specks" 12000 "search_for_blot(:$blot, $specks) is $answer"
   done
 done
 
