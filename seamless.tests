@@ -1,6 +1,6 @@
-import ./healing/photos { Channels, Photo, noise, plain_mismatch }
-import ./healing/sketches { Scatter, Scribble, Sketch }
-import ./healing/stages { Shoot, Stage }
+import ./tests/support/photos { Channels, Photo, noise, plain_mismatch }
+import ./tests/support/sketches { Scatter, Scribble, Sketch }
+import ./tests/support/stages { Shoot, Stage }
 
 fn Photo.heal(edit self, sketch: Sketch, options: Options = Options {}) -> Repair {
   heal(edit @samples, @layout, sketch.bytes, options)

@@ -1,5 +1,5 @@
-import ./sketches { Scribble }
-import ./stages { Stage }
+import /tests/support/sketches { Scribble }
+import /tests/support/stages { Stage }
 
 test "a cell is linked to its masked neighbors, and touches the rest" (scribble: Scribble) {
   sketch = scribble.sketch()

@@ -1,4 +1,4 @@
-import ./sketches { Scribble, Sketch }
+import /tests/support/sketches { Scribble, Sketch }
 
 test "a run ends at a gap or at the end of its row" {
   sketch = Sketch.drawn(["#.##", "##..", "...."])

@@ -1,7 +1,7 @@
 import math
+import /tests/support/photos { noise }
+import /tests/support/stages { Shoot, Stage }
 import ./grid { Grid }
-import ./photos { noise }
-import ./stages { Shoot, Stage }
 
 test "cells of one square aren't merged if the subject is between them" {
   stage = Stage.drawn(["#S##", "S#S#", "...."])

@@ -1,6 +1,6 @@
-import ./photos { Photo }
-import ./sketches { Sketch }
-import ./stages { Stage }
+import /tests/support/photos { Photo }
+import /tests/support/sketches { Sketch }
+import /tests/support/stages { Stage }
 
 fn mend_of(stage: Stage, photo: Photo, source: Offset, max_iterations: Size) -> Mend {
   mend(photo.picture(), Region.whole(stage.scene()), source, max_iterations)

@@ -1,7 +1,7 @@
 import math
+import /tests/support/photos { noise }
+import /tests/support/sketches { Scribble, Sketch }
 import ./grid { Grid }
-import ./photos { noise }
-import ./sketches { Scribble, Sketch }
 
 test "each point is merged into its own square, and the squares are in order" (scribble: Scribble) {
   points = scribble.sketch().masked_points()

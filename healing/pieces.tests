@@ -1,6 +1,6 @@
-import ./photos { noise }
-import ./sketches { Sketch }
-import ./stages { Shoot, Stage, points_in }
+import ../tests/support/photos { noise }
+import ../tests/support/sketches { Sketch }
+import ../tests/support/stages { Shoot, Stage, points_in }
 
 fn count_flaws(rows: [Str]) -> Int { flaws_in(Region.whole(Stage.drawn(rows).scene())).size }
 

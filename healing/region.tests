@@ -1,5 +1,5 @@
-import ./sketches { Scribble }
-import ./stages { Shoot, points_in }
+import ../tests/support/sketches { Scribble }
+import ../tests/support/stages { Shoot, points_in }
 
 test "with no subject, the border is the unmasked pixels within two of the mask" (
   scribble: Scribble,

@@ -1,9 +1,9 @@
 import ./geometry { Point }
 import ./matched_border { thinned }
-import ./photos { Channels, Photo, noise, plain_mismatch }
+import ../tests/support/photos { Channels, Photo, noise, plain_mismatch }
 import ./reach { is_usable }
 import ./scene { Scene }
-import ./sketches { Scribble, Side, Sketch }
+import ../tests/support/sketches { Scribble, Side, Sketch }
 
 // Searches for one source for all of a scene's flawed pixels.
 pub fn search_in(photo: Photo, scene: Scene, radius: Size?) -> Offset? {

@@ -1,12 +1,12 @@
 // The large searches whose work test/search_work.sh limits. They're too slow to be tests.
 
 import ./geometry { Offset }
-import ./photos { Photo, noise }
+import ../tests/support/photos { Photo, noise }
 import ./picture { Layout }
 import ./scene { Scene }
 import ./search { search_in }
-import ./sketches { Scatter, Sketch }
-import ./stages { Stage }
+import ../tests/support/sketches { Scatter, Sketch }
+import ../tests/support/stages { Stage }
 
 fn search_on_black(scene: Scene, radius: Size? = none) -> Offset? {
   (width, height) = (scene.mask.width, scene.mask.height)

@@ -1,6 +1,6 @@
 import ./grid { Grid }
-import ./photos { noise }
-import ./sketches { Scribble, Sketch }
+import ../tests/support/photos { noise }
+import ../tests/support/sketches { Scribble, Sketch }
 
 fn cells_of(sketch: Sketch) -> List<Cell> { Grid.of(sketch.masked_points(), sketch.scene()).cells }
 

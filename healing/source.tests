@@ -1,6 +1,6 @@
 import ./geometry { Point, window_around }
-import ./sketches { Scribble, Sketch }
-import ./stages { Shoot, Stage }
+import ../tests/support/sketches { Scribble, Sketch }
+import ../tests/support/stages { Shoot, Stage }
 import ./mask { Run }
 
 fn stencil_of(region: Region, obstacles: Shape) -> Stencil {

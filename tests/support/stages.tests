@@ -1,9 +1,9 @@
 // A mask and a subject for tests, and their rules worked out the slow and obvious way.
 
-import ./geometry { Offset, Point }
-import ./mask { Run }
+import /healing/geometry { Offset, Point }
+import /healing/mask { Run }
+import /healing/scene { Scene }
 import ./photos { noise }
-import ./scene { Scene }
 import ./sketches { Extent, Scribble, Sketch }
 
 pub data Stage { sketch: Sketch, subject: Sketch }

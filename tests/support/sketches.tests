@@ -1,10 +1,10 @@
 // Masks for tests.
 
 import random
-import ./geometry { Offset, Point }
-import ./mask { Mask }
-import ./region { Region }
-import ./scene { Scene }
+import /healing/geometry { Offset, Point }
+import /healing/mask { Mask }
+import /healing/region { Region }
+import /healing/scene { Scene }
 
 pub data Sketch { bytes: List<u8>, width: Size, height: Size } where bytes.size == width * height
 

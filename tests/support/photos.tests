@@ -1,7 +1,7 @@
 // Pictures for tests.
 
-import ./geometry { Offset, Point }
-import ./picture { Layout, Picture }
+import /healing/geometry { Offset, Point }
+import /healing/picture { Layout, Picture }
 import ./sketches { Sketch }
 
 pub data Photo { samples: List<u16>, layout: Layout }
