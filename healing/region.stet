@@ -119,11 +119,13 @@ pub fn Region.border(self) -> List<Point> {
 
   patch = @patch()
   var border = List<Point>()
-  for i, row in patch.rows {
+  for i, spans in patch.rows {
+    // A patch has none of the subject, so only the mask needs reading.
     y = patch.top + i
-    for span in row {
+    row = @scene.mask.row(y)
+    for span in spans {
       for x in span.left..span.right {
-        if @scene.is_clean(x, y) { border.push(Point { x, y }) }
+        if row[x] == 0 { border.push(Point { x, y }) }
       }
     }
   }
