@@ -1,4 +1,5 @@
-import ./tests/support/photos { Channels, Photo, noise, plain_mismatch }
+import ./tests/support/model { PlainFlaw, plain_flaws }
+import ./tests/support/photos { Channels, Photo, noise }
 import ./tests/support/sketches { Scatter, Scribble, Sketch }
 import ./tests/support/stages { Shoot, Stage }
 
@@ -8,40 +9,32 @@ fn Photo.heal(edit self, sketch: Sketch, options: Options = Options {}) -> Repai
 
 fn square() -> Sketch { Sketch.of(30, 24, (x, y) => 10 <= x < 16 and 9 <= y < 14) }
 
-// Solves Poisson's equation as it's written in a textbook, by Gaussian elimination: each masked
-// pixel differs from its neighbors, in total, by as much as its source does from theirs.
-fn plain_repair(
-  photo: Photo,
-  points: [Point],
-  source: Offset,
-  channel: Int,
-  is_backdrop: fn(Int, Int) -> Bool,
-) -> List<F64> {
-  n = points.size
-  var rows = List.filled(n, List.filled(n + 1, 0.0))
-  for i, p in points {
-    for (x, y) in [(p.x - 1, p.y), (p.x + 1, p.y), (p.x, p.y - 1), (p.x, p.y + 1)] {
-      if not is_backdrop(x, y) { continue }
-      rows[i][i] += 1.0
-      rows[i][n] += F64(photo.at(p.x + source.dx, p.y + source.dy, channel))
-      rows[i][n] -= F64(photo.at(x + source.dx, y + source.dy, channel))
-      if points.find_where(q => q.x == x and q.y == y) is some(j) {
-        rows[i][j] = -1.0
-      } else {
-        rows[i][n] += F64(photo.at(x, y, channel))
-      }
+// Expects the model's samples, rounded and cut off, to within the solver's error. A sample that's
+// within that error of being cut off may be counted or not.
+fn expect_plain_repair(flaw: PlainFlaw, before: Photo, after: Photo, repair: Repair) {
+  var surely_clipped = 0, maybe_clipped = 0
+  for channel in 0..before.layout.channels {
+    for i, level in flaw.levels(before, repair.source, channel) {
+      Point { x, y } = flaw.points[i]
+      expect (F64(after.at(x, y, channel)) - level.clamp(0.0, 65535.0)).abs() <= 0.625
+      if not -0.625 <= level <= 65535.625 { surely_clipped += 1 }
+      if not -0.375 < level < 65535.375 { maybe_clipped += 1 }
     }
   }
 
-  for i in 0..n {
-    for j in 0..n {
-      if j == i or rows[j][i] == 0.0 { continue }
-      factor = rows[j][i] / rows[i][i]
-      for k in i..=n { rows[j][k] -= factor * rows[i][k] }
-    }
+  expect surely_clipped <= repair.clipped_samples <= maybe_clipped
+}
+
+// This compares the padding too.
+fn expect_unchanged_outside(points: [Point], before: Photo, after: Photo) {
+  Layout { channels, stride, .. } = before.layout
+  var expected = copy before.samples
+  for point in points {
+    start = point.y * stride + point.x * channels
+    for at in start..start + channels { expected[at] = after.samples[at] }
   }
 
-  List.filled_by(n, i => rows[i][n] / rows[i][i])
+  expect after.samples == expected
 }
 
 test "a repair solves Poisson's equation, and changes nothing else" (
@@ -50,7 +43,8 @@ test "a repair solves Poisson's equation, and changes nothing else" (
 ) {
   sketch = scribble.sketch()
   before = Photo.of(sketch, channels, noise)
-  sources = sketch.sources(20)
+  flaw = PlainFlaw.of(sketch)
+  sources = flaw.sources(20)
   var photo = copy before
   if sources.is_empty() {
     expect photo.heal(sketch) fails :no_source
@@ -61,27 +55,8 @@ test "a repair solves Poisson's equation, and changes nothing else" (
   repair = photo.heal(sketch)
   expect sources.has(repair.source)
 
-  // A sample that's within the solver's error of being cut off may be counted or not.
-  var expected = copy before.samples, surely_clipped = 0, maybe_clipped = 0
-  for channel in 0..channels {
-    exact = plain_repair(
-      before,
-      sketch.masked_points(),
-      repair.source,
-      channel,
-      (x, y) => sketch.contains(x, y),
-    )
-    for i, point in sketch.masked_points() {
-      at = point.y * before.layout.stride + point.x * channels + channel
-      expect (F64(photo.samples[at]) - exact[i].clamp(0.0, 65535.0)).abs() <= 0.625
-      expected[at] = photo.samples[at]
-      if not -0.625 <= exact[i] <= 65535.625 { surely_clipped += 1 }
-      if not -0.375 < exact[i] < 65535.375 { maybe_clipped += 1 }
-    }
-  }
-
-  expect photo.samples == expected
-  expect surely_clipped <= repair.clipped_samples <= maybe_clipped
+  expect_plain_repair(flaw, before, photo, repair)
+  expect_unchanged_outside(flaw.points, before, photo)
 }
 
 test "nothing of the flaw shows in the repair" (scribble: Scribble, channels: Channels) {
@@ -492,33 +467,6 @@ fn plain_place(flaw: [Point]) -> Place {
   Place { first_pixel: flaw[0], bounds: area(xs[0], xs[xs.size - 1], ys[0], ys[ys.size - 1]) }
 }
 
-fn Stage.plain_source(self, photo: Photo, flaw: [Point], radius: Int) -> Offset? {
-  border = @border_of(flaw)
-  @sources_of(flaw, radius).min_by(offset => {
-    (plain_mismatch(photo, border, offset), offset.dx * offset.dx + offset.dy * offset.dy)
-  })
-}
-
-// Each of a flaw's samples in one channel, before it's rounded or cut off.
-fn Stage.plain_levels(
-  self,
-  photo: Photo,
-  flaw: [Point],
-  source: Offset,
-  channel: Int,
-) -> List<F64> {
-  Offset { dx, dy } = source
-  (open, border) = (@open_part_of(flaw), @border_of(flaw))
-  solved = plain_repair(photo, open, source, channel, (x, y) => @is_backdrop(x, y))
-  excess = border.sum(p => photo.at(p.x, p.y, channel) - photo.at(p.x + dx, p.y + dy, channel))
-  mean = if border.is_empty() { 0.0 } else { F64(excess) / F64(border.size) }
-  flaw.map(p => if open.find(p) is some(i) {
-    solved[i]
-  } else {
-    F64(photo.at(p.x + dx, p.y + dy, channel)) + mean
-  })
-}
-
 test "each flaw is healed as a plain search and solver would, and nothing else changes" (
   shoot: Shoot,
   channels: Channels,
@@ -528,8 +476,7 @@ test "each flaw is healed as a plain search and solver would, and nothing else c
   stage = shoot.stage()
   before = Photo.of(stage.sketch, channels, noise)
   options = Options { search_radius: radius.map(it => Int(it % 40)) }
-  sources =
-    stage.flaws().map(flaw => stage.plain_source(before, flaw, options.search_radius else 32))
+  sources = plain_flaws(stage).map(flaw => flaw.best_source(before, options.search_radius else 32))
   stage.expect_plain_answer(before, options, sources, :no_source)
 }
 
@@ -541,38 +488,27 @@ fn Stage.expect_plain_answer(
   sources: [Offset?],
   problem: Problem,
 ) {
-  (flaws, channels) = (@flaws(), before.layout.channels)
+  flaws = plain_flaws(self)
   if flaws.is_empty() or sources.has(none) {
     var expected = Refusal { problem: if flaws.is_empty() { :empty_mask } else { problem } }
     for i, flaw in flaws {
-      if sources[i] is none { expected.flaws.push(plain_place(flaw)) }
+      if sources[i] is none { expected.flaws.push(plain_place(flaw.points)) }
     }
 
     expect before.refusal(@sketch, @subject.bytes, options) == expected
     return
   }
 
-  var photo = copy before, expected = copy before.samples
+  var photo = copy before
   report = photo.heal_each(@sketch, @subject.bytes, options)
-  expect report.map(it => it.place) == flaws.map(flaw => plain_place(flaw))
+  expect report.map(it => it.place) == flaws.map(flaw => plain_place(flaw.points))
   for f, flaw in flaws {
-    expect sources[f] == report[f].source
-
-    var surely_clipped = 0, maybe_clipped = 0
-    for channel in 0..channels {
-      for i, level in @plain_levels(before, flaw, report[f].source, channel) {
-        at = flaw[i].y * before.layout.stride + flaw[i].x * channels + channel
-        expect (F64(photo.samples[at]) - level.clamp(0.0, 65535.0)).abs() <= 0.625
-        expected[at] = photo.samples[at]
-        if not -0.625 <= level <= 65535.625 { surely_clipped += 1 }
-        if not -0.375 < level < 65535.375 { maybe_clipped += 1 }
-      }
-    }
-
-    expect surely_clipped <= report[f].clipped_samples <= maybe_clipped
+    HealedFlaw { source, clipped_samples, .. } = report[f]
+    expect sources[f] == source
+    expect_plain_repair(flaw, before, photo, Repair { source, clipped_samples })
   }
 
-  expect photo.samples == expected
+  expect_unchanged_outside(@flawed_points(), before, photo)
 }
 
 test "nothing of the subject or of any flaw gets into a repair" (shoot: Shoot, shade: u16) {
@@ -599,11 +535,7 @@ test "nothing of the subject or of any flaw gets into a repair" (shoot: Shoot, s
 
 test "one flaw with no subject gets just what heal gives" (scribble: Scribble, channels: Channels) {
   drawn = scribble.sketch()
-  flaw = Stage {
-    sketch: drawn,
-    subject: Sketch.of(drawn.width, drawn.height, (_, _) => false),
-  }.flaws()[0]
-
+  flaw = plain_flaws(Stage.without_subject(drawn))[0].points
   sketch = Sketch.of(45, drawn.height, (x, y) => flaw.has(Point { x, y }))
   var photo = Photo.of(sketch, channels, noise), expected = Photo.of(sketch, channels, noise)
   Repair { source, clipped_samples } = expected.heal(sketch)
@@ -798,15 +730,15 @@ test "a named source is used or refused as a plain check and solver would" (
 ) {
   set_time_limit(120s)
   stage = shoot.stage()
-  flaws = stage.flaws()
+  flaws = plain_flaws(stage)
 
   // Few offsets qualify, so this tries one that suits some flaw, as well as one taken blindly.
   blind = Offset { dx: Int(pick % 25) - 12, dy: Int(pick / 25 % 25) - 12 }
-  likely = flaws.flat_map(flaw => stage.sources_of(flaw, 32)) + [blind]
+  likely = flaws.flat_map(flaw => flaw.sources(32)) + [blind]
   for named in [likely[Int(pick) % likely.size], blind] {
     options = Options { search_radius: radius.map(it => Int(it % 40)), source: named }
     sources = flaws.map(flaw => {
-      is_listed = stage.sources_of(flaw, options.search_radius else 32).has(named)
+      is_listed = flaw.sources(options.search_radius else 32).has(named)
       if is_listed { options.source } else { none }
     })
 
@@ -839,8 +771,8 @@ test "naming the source that heal_each reported for a single flaw repeats its re
   radius: u8?,
 ) {
   stage = shoot.stage()
-  flaw = stage.flaws().first() else return
-  sketch = Sketch.of(45, stage.sketch.height, (x, y) => flaw.has(Point { x, y }))
+  flaw = plain_flaws(stage).first() else return
+  sketch = Sketch.of(45, stage.sketch.height, (x, y) => flaw.points.has(Point { x, y }))
   subject = Sketch.of(45, sketch.height, (x, y) => stage.subject.is_masked(x, y))
   options = Options { search_radius: radius.map(it => Int(it % 80)) }
   var first = Photo.of(sketch, channels, noise), again = Photo.of(sketch, channels, noise)

@@ -1,4 +1,5 @@
 import math
+import /tests/support/model { PlainFlaw }
 import /tests/support/photos { noise }
 import /tests/support/stages { Shoot, Stage }
 import ./grid { Grid }
@@ -12,7 +13,7 @@ test "cells of one square aren't merged if the subject is between them" {
 
 test "the estimate is symmetric and positive, as conjugate gradients needs" (shoot: Shoot) {
   stage = shoot.stage()
-  points = stage.open_part_of(stage.flawed_points())
+  points = PlainFlaw.whole(stage).open_part()
   if points.is_empty() { return }
 
   maze = Maze.of(Grid.of(points, stage.scene()).cells, points)

@@ -1,18 +1,19 @@
-import ../tests/support/sketches { Scribble }
-import ../tests/support/stages { Shoot, points_in }
+import /tests/support/model { PlainFlaw }
+import /tests/support/sketches { Scribble }
+import /tests/support/stages { Shoot, points_in }
 
 test "with no subject, the border is the unmasked pixels within two of the mask" (
   scribble: Scribble,
 ) {
   sketch = scribble.sketch()
-  expect sketch.region().border() == sketch.border_points()
+  expect sketch.region().border() == PlainFlaw.of(sketch).border()
 }
 
 test "the subject is neither flawed nor part of a border" (shoot: Shoot) {
   stage = shoot.stage()
   whole = Region.whole(stage.scene())
   expect points_in(whole.runs) == stage.flawed_points()
-  expect whole.border() == stage.border_of(stage.flawed_points())
+  expect whole.border() == PlainFlaw.whole(stage).border()
 }
 
 test "a patch is the backdrop within two pixels of its runs" (shoot: Shoot) {

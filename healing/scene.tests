@@ -1,4 +1,4 @@
-import ../tests/support/stages { Stage }
+import /tests/support/stages { Stage }
 
 test "a stroke across the subject is cut there" {
   expect Stage.drawn(["$##$$#.S#$"]).scene().runs() == [

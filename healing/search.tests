@@ -1,9 +1,10 @@
+import /tests/support/model { PlainFlaw, plain_mismatch }
+import /tests/support/photos { Channels, Photo, noise }
+import /tests/support/sketches { Scribble, Side, Sketch }
 import ./geometry { Point }
 import ./matched_border { thinned }
-import ../tests/support/photos { Channels, Photo, noise, plain_mismatch }
 import ./reach { is_usable }
 import ./scene { Scene }
-import ../tests/support/sketches { Scribble, Side, Sketch }
 
 // Searches for one source for all of a scene's flawed pixels.
 pub fn search_in(photo: Photo, scene: Scene, radius: Size?) -> Offset? {
@@ -17,14 +18,6 @@ fn search(photo: Photo, sketch: Sketch, radius: Size? = none) -> Offset? {
   search_in(photo, sketch.scene(), radius)
 }
 
-// Tries every offset within `radius`. Of those that tie, the first in reading order is kept.
-fn plain_search(photo: Photo, sketch: Sketch, radius: Int) -> Offset? {
-  border = sketch.border_points()
-  sketch.sources(radius).min_by(offset => {
-    (plain_mismatch(photo, border, offset), offset.dx * offset.dx + offset.dy * offset.dy)
-  })
-}
-
 test "it chooses what a plain search does" (scribble: Scribble, channels: Channels, radius: u8?) {
   sketch = scribble.sketch()
 
@@ -32,13 +25,13 @@ test "it chooses what a plain search does" (scribble: Scribble, channels: Channe
   levels = each(65_536, 2, 1)
   photo = Photo.of(sketch, channels, (x, y, channel) => noise(x, y, channel) % levels)
   limit = radius.map(it => Int(it % 21))
-  expect search(photo, sketch, limit) == plain_search(photo, sketch, limit else 20)
+  expect search(photo, sketch, limit) == PlainFlaw.of(sketch).best_source(photo, limit else 20)
 }
 
 test "it chooses what a plain search does, out to the default reach" (x: u8, y: u8, seed: u8) {
   sketch = Sketch.of(90, 90, (across, down) => across == x % 90 and down == y % 90)
   photo = Photo.of(sketch, 1, (across, down, _) => noise(across, down, seed))
-  expect search(photo, sketch) == plain_search(photo, sketch, 32)
+  expect search(photo, sketch) == PlainFlaw.of(sketch).best_source(photo, 32)
 }
 
 test "it chooses what a plain search does, beside a flat area or in one" (
@@ -61,7 +54,7 @@ test "it chooses what a plain search does, beside a flat area or in one" (
     (if is_flat { noise(seed, 99, channel) } else { noise(x, y, channel) }) % levels
   })
 
-  expect search(photo, sketch, 32) == plain_search(photo, sketch, 32)
+  expect search(photo, sketch, 32) == PlainFlaw.of(sketch).best_source(photo, 32)
 }
 
 test "a blank source's mismatch counts just three times, and a tie goes to the nearer" {
@@ -161,7 +154,8 @@ test "the reach is doubled until it's twice as far as the nearest source" {
     200 <= x + y < 200 + nearest - 2
   })
 
-  expect sketch.sources(nearest - 1).is_empty() and not sketch.sources(nearest).is_empty()
+  bar = PlainFlaw.of(sketch)
+  expect bar.sources(nearest - 1).is_empty() and not bar.sources(nearest).is_empty()
 
   edge = Offset { dx: reach * across, dy: reach * down }
   expect search(with_match_at(sketch, edge), sketch) == edge

@@ -1,12 +1,12 @@
 // The large searches whose work test/search_work.sh limits. They're too slow to be tests.
 
+import /tests/support/photos { Photo, noise }
+import /tests/support/sketches { Scatter, Sketch }
+import /tests/support/stages { Stage }
 import ./geometry { Offset }
-import ../tests/support/photos { Photo, noise }
 import ./picture { Layout }
 import ./scene { Scene }
 import ./search { search_in }
-import ../tests/support/sketches { Scatter, Sketch }
-import ../tests/support/stages { Stage }
 
 fn search_on_black(scene: Scene, radius: Size? = none) -> Offset? {
   (width, height) = (scene.mask.width, scene.mask.height)

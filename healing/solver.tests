@@ -1,6 +1,6 @@
+import /tests/support/photos { noise }
+import /tests/support/sketches { Scribble, Sketch }
 import ./grid { Grid }
-import ../tests/support/photos { noise }
-import ../tests/support/sketches { Scribble, Sketch }
 
 fn cells_of(sketch: Sketch) -> List<Cell> { Grid.of(sketch.masked_points(), sketch.scene()).cells }
 

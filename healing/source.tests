@@ -1,6 +1,7 @@
+import /tests/support/model { PlainFlaw, plain_flaws }
+import /tests/support/sketches { Scribble, Sketch }
+import /tests/support/stages { Shoot, Stage }
 import ./geometry { Point, window_around }
-import ../tests/support/sketches { Scribble, Sketch }
-import ../tests/support/stages { Shoot, Stage }
 import ./mask { Run }
 
 fn stencil_of(region: Region, obstacles: Shape) -> Stencil {
@@ -45,7 +46,7 @@ test "the sources that qualify are those that a search of each pixel finds" (scr
     }
   }
 
-  expect found == sketch.sources(20)
+  expect found == PlainFlaw.of(sketch).sources(20)
 }
 
 test "skipping past an overlap never misses a source" (scribble: Scribble, size: u8) {
@@ -54,7 +55,7 @@ test "skipping past an overlap never misses a source" (scribble: Scribble, size:
   window = window_around(Offset { dx: 0, dy: 0 }, radius)
   limit = each(1, 7, 1000)
   expect stencil_of(sketch.region(), sketch.region().obstacles()).sources(window, limit)
-    == sketch.sources(radius).first_items(limit)
+    == PlainFlaw.of(sketch).sources(radius).first_items(limit)
 }
 
 test "the subject beside a flaw needs no source, so that may lie on the subject or off the picture" {
@@ -69,11 +70,11 @@ test "a source keeps clear of the subject, and of the rest of the mask" (shoot: 
   stage = shoot.stage()
   runs = Region.whole(stage.scene()).runs
   obstacles = Region.whole(stage.scene()).obstacles()
-  for points in stage.flaws() {
-    own = runs.filter(run => points.has(Point { x: run.left, y: run.y }))
+  for flaw in plain_flaws(stage) {
+    own = runs.filter(run => flaw.points.has(Point { x: run.left, y: run.y }))
     region = Region.of(stage.scene(), own)
     stencil = Stencil.of(region, obstacles) else panic("the flaw is empty")
-    expected = stage.sources_of(points, 32)
+    expected = flaw.sources(32)
     expect stencil.sources(window_around(Offset { dx: 0, dy: 0 }, 32), 5000) == expected
 
     offsets = List.filled_by(65 * 65, i => Offset { dx: i % 65 - 32, dy: i / 65 - 32 })

@@ -1,6 +1,5 @@
 // Pictures for tests.
 
-import /healing/geometry { Offset, Point }
 import /healing/picture { Layout, Picture }
 import ./sketches { Sketch }
 
@@ -26,7 +25,7 @@ pub fn Photo.at(self, x: Int, y: Int, channel: Int) -> Int {
   @samples[y * @layout.stride + x * @layout.channels + channel]
 }
 
-fn Photo.color(self, x: Int, y: Int) -> List<Int> {
+pub fn Photo.color(self, x: Int, y: Int) -> List<Int> {
   List.filled_by(@layout.channels, channel => @at(x, y, channel))
 }
 
@@ -39,20 +38,3 @@ pub fn noise(x: Int, y: Int, seed: Int) -> Int {
 }
 
 pub type Channels = Int where 1 <= it <= 5
-
-// The variance of the borders' difference, worked out from every pair of pixels. A blank source's
-// counts three times.
-pub fn plain_mismatch(photo: Photo, border: [Point], offset: Offset) -> Int {
-  var total = 0
-  for channel in 0..photo.layout.channels {
-    differences = border.map(p => {
-      photo.at(p.x, p.y, channel) - photo.at(p.x + offset.dx, p.y + offset.dy, channel)
-    })
-
-    for a in differences { total += differences.sum(b => (a - b) * (a - b)) }
-  }
-
-  own = Set.of(border.map(p => photo.color(p.x, p.y)))
-  found = Set.of(border.map(p => photo.color(p.x + offset.dx, p.y + offset.dy)))
-  if found.size == 1 and not own.has_any(found) { 3 * total } else { total }
-}

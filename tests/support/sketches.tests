@@ -1,7 +1,7 @@
 // Masks for tests.
 
 import random
-import /healing/geometry { Offset, Point }
+import /healing/geometry { Point }
 import /healing/mask { Mask }
 import /healing/region { Region }
 import /healing/scene { Scene }
@@ -64,30 +64,6 @@ pub fn Sketch.points(self) -> List<Point> {
 
 pub fn Sketch.masked_points(self) -> List<Point> {
   @points().filter(point => @is_masked(point.x, point.y))
-}
-
-// The border, found the slow and obvious way.
-pub fn Sketch.border_points(self) -> List<Point> {
-  masked = @masked_points()
-  @points().filter(point => {
-    not @is_masked(point.x, point.y)
-      and masked.any(other => (other.x - point.x).abs() <= 2 and (other.y - point.y).abs() <= 2)
-  })
-}
-
-// Every source within `radius` that qualifies, found by trying each pixel at each offset.
-pub fn Sketch.sources(self, radius: Int) -> List<Offset> {
-  patch = @masked_points() + @border_points()
-  var sources = List<Offset>()
-  for dy in -radius..=radius {
-    for dx in -radius..=radius {
-      if patch.all(p => @contains(p.x + dx, p.y + dy) and not @is_masked(p.x + dx, p.y + dy)) {
-        sources.push(Offset { dx, dy })
-      }
-    }
-  }
-
-  sources
 }
 
 pub type Side = Int where 1 <= it <= 20
