@@ -1,13 +1,14 @@
+// Tests of both calls.
+
+import ./tests/support/canvases {
+  brushed, clean_canvas, coat, flawed_canvas, restore, spoiled, stage_of,
+}
 import ./tests/support/model { PlainFlaw, plain_flaws }
 import ./tests/support/photos { Channels, Photo, noise }
-import ./tests/support/sketches { Scatter, Scribble, Sketch }
+import ./tests/support/shorthand { area, healed, naming, pixel, place, repair_from }
+import ./tests/support/sketches { Scatter, Scribble, Sketch, square }
 import ./tests/support/stages { Shoot, Stage }
-
-fn Photo.heal(edit self, sketch: Sketch, options: Options = Options {}) -> Repair {
-  heal(edit @samples, @layout, sketch.bytes, options)
-}
-
-fn square() -> Sketch { Sketch.of(30, 24, (x, y) => 10 <= x < 16 and 9 <= y < 14) }
+import ./tests/support/textures { burlap, canvas, canvas_weave, grain, lit_burlap }
 
 // Expects the model's samples, rounded and cut off, to within the solver's error. A sample that's
 // within that error of being cut off may be counted or not.
@@ -73,74 +74,59 @@ test "nothing of the flaw shows in the repair" (scribble: Scribble, channels: Ch
   expect mottled == dark
 }
 
-// A woven cloth, under light that falls off in another direction for each channel.
-fn cloth(x: Int, y: Int, channel: Int) -> Int {
-  20_000 + noise(x % 5, y % 7, channel) / 16 + (300 - 200 * channel) * x + 150 * y
-}
-
 test "a scuff on woven cloth under uneven light is undone exactly" {
   sketch = square()
   var photo =
-    Photo.of(sketch, 3, (x, y, c) => if sketch.is_masked(x, y) { 0 } else { cloth(x, y, c) })
+    Photo.of(sketch, 3, (x, y, c) => if sketch.is_masked(x, y) { 0 } else { lit_burlap(x, y, c) })
   expect photo.heal(sketch) == Repair { source: Offset { dx: 0, dy: -7 }, clipped_samples: 0 }
-  expect photo == Photo.of(sketch, 3, cloth)
+  expect photo == Photo.of(sketch, 3, lit_burlap)
 }
 
 test "a cable from one edge to the other is undone too" {
   sketch = Sketch.of(30, 30, (x, y) => 0 <= y - 10 - x / 6 < 2)
   var photo =
-    Photo.of(sketch, 3, (x, y, c) => if sketch.is_masked(x, y) { 0 } else { cloth(x, y, c) })
+    Photo.of(sketch, 3, (x, y, c) => if sketch.is_masked(x, y) { 0 } else { lit_burlap(x, y, c) })
   expect photo.heal(sketch).source == Offset { dx: 0, dy: -7 }
-  expect photo == Photo.of(sketch, 3, cloth)
+  expect photo == Photo.of(sketch, 3, lit_burlap)
 }
-
-fn weave(x: Int, y: Int, channel: Int) -> Int { noise(x % 5, y % 7, channel) }
 
 test "dust that leaves few sources is undone from one whose weave is in step" {
   sketch = Scatter { count: 140, side: 4 }.sketch(500, 700, 2)
   var photo =
-    Photo.of(sketch, 1, (x, y, c) => if sketch.is_masked(x, y) { 0 } else { weave(x, y, c) })
+    Photo.of(sketch, 1, (x, y, c) => if sketch.is_masked(x, y) { 0 } else { burlap(x, y, c) })
   Offset { dx, dy } = photo.heal(sketch).source
   expect (dx % 5, dy % 7) == (0, 0)
-  expect photo == Photo.of(sketch, 1, weave)
-}
-
-// The pixels from `left` to `right` and from `top` to `bottom`, both ends included.
-fn area(left: Int, right: Int, top: Int, bottom: Int) -> Rect {
-  Rect { left, top, right: right + 1, bottom: bottom + 1 }
+  expect photo == Photo.of(sketch, 1, burlap)
 }
 
 // A plain backdrop of 3,000 by 2,000 with pieces of cloth on it, before and after it got a flaw.
-data StillLife { clean: Photo, spoiled: Photo, sketch: Sketch }
+data StillLife { clean: Photo, flawed: Photo, sketch: Sketch }
 
 fn StillLife.of(cloths: [Rect], flaw: Rect) -> StillLife {
   layout = Layout { width: 3000, height: 2000, channels: 1, stride: 3000 }
   var clean = List.filled(3000 * 2000, u16(30_000))
   for piece in cloths {
     for y in piece.top..piece.bottom {
-      for x in piece.left..piece.right {
-        (a, b) = (x % 12, y % 8)
-        clean[y * 3000 + x] = u16(26_000 + 80 * ((37 * a + 59 * b + 11 * a * b) % 101))
-      }
+      for x in piece.left..piece.right { clean[y * 3000 + x] = u16(canvas_weave(x, y)) }
     }
   }
 
-  var spoiled = copy clean, bytes = List.filled(3000 * 2000, u8(0))
+  var flawed = copy clean, bytes = List.filled(3000 * 2000, u8(0))
   for y in flaw.top..flaw.bottom {
-    spoiled[y * 3000 + flaw.left..y * 3000 + flaw.right].fill(5000)
+    flawed[y * 3000 + flaw.left..y * 3000 + flaw.right].fill(5000)
     bytes[y * 3000 + flaw.left..y * 3000 + flaw.right].fill(255)
   }
 
   StillLife {
     clean: Photo { samples: clean, layout },
-    spoiled: Photo { samples: spoiled, layout },
+    flawed: Photo { samples: flawed, layout },
     sketch: Sketch { bytes, width: 3000, height: 2000 },
   }
 }
 
 // Heals a copy, and returns the source and whether that restored the picture.
 fn StillLife.healed(self, search_radius: Size?) -> (Offset, Bool) {
-  var photo = copy @spoiled
+  var photo = copy @flawed
   source = photo.heal(@sketch, Options { search_radius }).source
   (source, photo == @clean)
 }
@@ -157,9 +143,9 @@ test "a radius that's less than the default reach is a hard limit" {
   scene = StillLife.of([area(1400, 1599, 900, 1099)], scuff())
   expect scene.healed(12) == (Offset { dx: -12, dy: 0 }, true)
 
-  var photo = copy scene.spoiled
+  var photo = copy scene.flawed
   expect photo.heal(scene.sketch, Options { search_radius: 11 }) fails :no_source
-  expect photo == scene.spoiled
+  expect photo == scene.flawed
 }
 
 test "on a plain backdrop, a wide search breaks a tie as the default one does" {
@@ -268,71 +254,13 @@ test "the solver gets 200 iterations, unless the caller sets another limit" {
   expect photo.heal(sketch) succeeds
 }
 
-fn Photo.heal_each(
-  edit self,
-  sketch: Sketch,
-  subject: [u8]? = none,
-  options: Options = Options {},
-) -> List<HealedFlaw> {
-  heal_each(edit @samples, @layout, sketch.bytes, subject, options)
-}
-
-fn canvas_weave(x: Int, y: Int) -> Int {
-  (a, b) = (x % 12, y % 8)
-  26_000 + 80 * ((37 * a + 59 * b + 11 * a * b) % 101)
-}
-
-// A canvas that gets lighter to the right and downward.
-fn canvas(x: Int, y: Int) -> Int { canvas_weave(x, y) + 20 * x + 30 * y }
-
-fn brushed(areas: [Rect]) -> Sketch {
-  Sketch.of(120, 80, (x, y) => areas.any(it => it.contains(x, y)))
-}
-
-fn pixel(x: Int, y: Int) -> Rect { area(x, x, y, y) }
-
-fn cover(mask: [Rect], subject: [Rect] = []) -> Stage {
-  Stage { sketch: brushed(mask), subject: brushed(subject) }
-}
-
-fn Stage.spoiled(self) -> Photo {
-  Photo.of(@sketch, 1, (x, y, _) => {
-    if @subject.is_masked(x, y) {
-      3000
-    } else if @sketch.is_masked(x, y) {
-      5000
-    } else {
-      canvas(x, y)
-    }
-  })
-}
-
-// Heals the spoiled canvas, expects that to restore it, and returns the report.
-fn Stage.restore(self, options: Options = Options {}) -> List<HealedFlaw> {
-  var photo = @spoiled()
-  subject: [u8]? = if @subject.bytes.all(byte => byte == 0) { none } else { @subject.bytes[..] }
-  report = photo.heal_each(@sketch, subject, options)
-  expect photo
-    == Photo.of(@sketch, 1, (x, y, _) => if @subject.is_masked(x, y) { 3000 } else { canvas(x, y) })
-  report
-}
-
-// A flaw whose first pixel is `indent` from the top left corner of its bounds.
-fn place(bounds: Rect, indent: Int = 0) -> Place {
-  Place { first_pixel: Point { x: bounds.left + indent, y: bounds.top }, bounds }
-}
-
-fn healed(bounds: Rect, dx: Int, dy: Int, indent: Int = 0) -> HealedFlaw {
-  HealedFlaw { place: place(bounds, indent), source: Offset { dx, dy }, clipped_samples: 0 }
-}
-
 fn corners() -> List<Rect> {
   [area(0, 3, 0, 3), area(116, 119, 0, 3), area(0, 3, 76, 79), area(116, 119, 76, 79)]
 }
 
 test "a speck in each corner is restored from its own source, where one source won't do" {
-  (specks, stage) = (corners(), cover(corners()))
-  report = stage.restore()
+  (specks, stage) = (corners(), stage_of(corners()))
+  report = restore(stage)
   expect report == [
     healed(specks[0], 0, 8),
     healed(specks[1], 0, 8),
@@ -340,45 +268,32 @@ test "a speck in each corner is restored from its own source, where one source w
     healed(specks[3], 0, -8),
   ]
 
-  var photo = stage.spoiled()
+  var photo = flawed_canvas(stage)
   unsettled = Refusal { problem: :unsettled, flaws: specks.map(it => place(it)) }
   expect photo.refusal(stage.sketch, none, Options { max_iterations: 0 }) == unsettled
   expect photo.heal(stage.sketch) fails :no_source
 
   // A subject mask of zeros is the same as none.
   expect photo.heal_each(stage.sketch, List.filled(9600, u8(0))) == report
-  expect photo == cover([]).spoiled()
-}
-
-// Expects a call to be refused and change nothing, and returns why.
-fn Photo.refusal(self, sketch: Sketch, subject: [u8]?, options: Options = Options {}) -> Refusal {
-  var photo = copy self
-  _ = photo.heal_each(sketch, subject, options) catch refusal {
-    expect photo == self
-    return refusal
-  }
-
-  panic("the call wasn't refused")
+  expect photo == clean_canvas()
 }
 
 test "two pixels are one flaw or two, and one flaw is never another's source" {
-  expect cover([pixel(42, 40), pixel(40, 42)]).restore()
+  expect restore(stage_of([pixel(42, 40), pixel(40, 42)]))
     == [healed(area(40, 42, 40, 42), 0, -8, indent: 2)]
-  expect cover([pixel(43, 40), pixel(40, 42)]).restore()
+  expect restore(stage_of([pixel(43, 40), pixel(40, 42)]))
     == [healed(pixel(43, 40), 0, -8), healed(pixel(40, 42), 0, -8)]
-  expect cover([pixel(40, 32), pixel(40, 40)]).restore()
+  expect restore(stage_of([pixel(40, 32), pixel(40, 40)]))
     == [healed(pixel(40, 32), 0, -8), healed(pixel(40, 40), 0, 8)]
 
-  stage = cover([pixel(42, 40), pixel(40, 42)])
-  var photo = stage.spoiled()
+  stage = stage_of([pixel(42, 40), pixel(40, 42)])
+  var photo = flawed_canvas(stage)
   expect photo.heal(stage.sketch).source == Offset { dx: 0, dy: -8 }
 }
 
-fn coat() -> Rect { area(0, 49, 0, 79) }
-
 test "a scuff that touches a coat is restored, whatever the coat is like" {
-  stage = cover([area(45, 57, 30, 39)], [coat()])
-  report = stage.restore()
+  stage = stage_of([area(45, 57, 30, 39)], [coat()])
+  report = restore(stage)
   expect report == [healed(area(50, 57, 30, 39), 12, 0)]
 
   shade: Int? = each(65_535, none)
@@ -399,7 +314,7 @@ test "a scuff that touches a coat is restored, whatever the coat is like" {
 
 test "a cable that's brushed straight across the legs is three flaws" {
   model = [area(40, 49, 0, 79), area(60, 69, 0, 79), area(40, 69, 0, 35)]
-  expect cover([area(0, 119, 40, 42)], model).restore() == [
+  expect restore(stage_of([area(0, 119, 40, 42)], model)) == [
     healed(area(0, 39, 40, 42), 0, -8),
     healed(area(50, 59, 40, 42), 0, 8),
     healed(area(70, 119, 40, 42), 0, -8),
@@ -409,17 +324,17 @@ test "a cable that's brushed straight across the legs is three flaws" {
 test "a pixel that's walled in takes the light of its flaw's border" {
   ring = [area(59, 61, 39, 39), pixel(59, 40), pixel(61, 40), area(59, 61, 41, 41)]
   expect canvas(60, 40) == 28_400
-  expect cover([area(60, 65, 39, 41)], ring).restore()
+  expect restore(stage_of([area(60, 65, 39, 41)], ring))
     == [healed(area(60, 65, 39, 41), 0, -8, indent: 2)]
 }
 
 test "a flaw with no border is a copy of the nearest source" {
   gap = area(58, 61, 38, 41)
-  stage = cover(
+  stage = stage_of(
     [gap],
     [area(55, 64, 35, 37), area(55, 57, 38, 41), area(62, 64, 38, 41), area(55, 64, 42, 44)],
   )
-  before = stage.spoiled()
+  before = flawed_canvas(stage)
   var photo = copy before
   expect photo.heal_each(stage.sketch, stage.subject.bytes) == [healed(gap, 0, -7)]
   expect photo.at(58, 38, 0) == 31_130
@@ -432,26 +347,26 @@ test "a flaw with no border is a copy of the nearest source" {
 
 test "flaws that have no source are listed, and hold back those that have one" {
   (speck, lower, upper) = (pixel(10, 10), area(30, 39, 30, 39), area(80, 89, 20, 29))
-  stage = cover([speck, lower, upper])
-  expect stage.spoiled().refusal(stage.sketch, none, Options { search_radius: 8 })
+  stage = stage_of([speck, lower, upper])
+  expect flawed_canvas(stage).refusal(stage.sketch, none, Options { search_radius: 8 })
     == Refusal { problem: :no_source, flaws: [place(upper), place(lower)] }
-  expect stage.spoiled()
+  expect flawed_canvas(stage)
       .refusal(stage.sketch, none, Options { search_radius: 8, max_iterations: 0 }).problem
     == :no_source
-  expect stage.restore(Options { search_radius: 12 })
+  expect restore(stage, Options { search_radius: 12 })
     == [healed(speck, 0, -8), healed(upper, -12, 0), healed(lower, -12, 0)]
 }
 
 test "flaws that don't settle are listed, and hold back those that did" {
-  stage = cover([pixel(10, 10), area(30, 39, 30, 39), pixel(90, 70)])
-  expect stage.spoiled().refusal(stage.sketch, none, Options { max_iterations: 1 })
+  stage = stage_of([pixel(10, 10), area(30, 39, 30, 39), pixel(90, 70)])
+  expect flawed_canvas(stage).refusal(stage.sketch, none, Options { max_iterations: 1 })
     == Refusal { problem: :unsettled, flaws: [place(area(30, 39, 30, 39))] }
 }
 
 test "a bad layout, a mask of the wrong size and one that's all subject are refused in that order" {
-  stage = cover([area(45, 57, 30, 39)], [coat()])
+  stage = stage_of([area(45, 57, 30, 39)], [coat()])
   (photo, subject, on_coat) =
-    (stage.spoiled(), stage.subject.bytes, brushed([area(45, 49, 30, 39)]))
+    (flawed_canvas(stage), stage.subject.bytes, brushed([area(45, 49, 30, 39)]))
   misfit = List.filled(each(0, 9599, 9601), u8(0))
   wrong_size = Refusal { problem: :wrong_mask_size }
   expect photo.refusal(stage.sketch, misfit) == wrong_size
@@ -579,34 +494,12 @@ test "a subject that matches a flaw perfectly doesn't lead a wide search astray"
     == Offset { dx, dy: 0 }
 }
 
-fn naming(dx: Int, dy: Int) -> Options { Options { source: Offset { dx, dy } } }
-
-fn Photo.with_sample(self, x: Int, y: Int, level: u16) -> Photo {
-  var photo = copy self
-  photo.samples[y * @layout.stride + x] = level
-  photo
-}
-
-// Heals a copy by each call, expects the two to agree on the one flaw, and returns what they gave.
-fn Photo.healed_by_both(self, sketch: Sketch, options: Options = Options {}) -> (Repair, Photo) {
-  var photo = copy self, other = copy self
-  repair = photo.heal(sketch, options)
-  expect other.heal_each(sketch, none, options).map(it => (it.source, it.clipped_samples))
-    == [(repair.source, repair.clipped_samples)]
-  expect other == photo
-  (repair, photo)
-}
-
-fn repair_from(dx: Int, dy: Int, clipped_samples: Size = 0) -> Repair {
-  Repair { source: Offset { dx, dy }, clipped_samples }
-}
-
 fn tape_mark() -> Rect { area(50, 57, 30, 39) }
 
 test "a knot that the search would copy is avoided by naming another source" {
-  stage = cover([tape_mark()])
-  knotted = stage.spoiled().with_sample(41, 34, 60_000)
-  restored = cover([]).spoiled().with_sample(41, 34, 60_000)
+  stage = stage_of([tape_mark()])
+  knotted = flawed_canvas(stage).with_sample(41, 34, 60_000)
+  restored = clean_canvas().with_sample(41, 34, 60_000)
   searched = knotted.healed_by_both(stage.sketch)
   expect searched == (repair_from(-12, 0), restored.with_sample(53, 34, 60_240))
   expect knotted.healed_by_both(stage.sketch, naming(-12, 0)) == searched
@@ -615,8 +508,8 @@ test "a knot that the search would copy is avoided by naming another source" {
 }
 
 test "a named source is used even if it's out of step with the weave" {
-  stage = cover([pixel(60, 40)])
-  photo = stage.spoiled()
+  stage = stage_of([pixel(60, 40)])
+  photo = flawed_canvas(stage)
   expect photo.healed_by_both(stage.sketch)
     == (repair_from(0, -8), photo.with_sample(60, 40, 28_400))
   expect photo.healed_by_both(stage.sketch, naming(5, 3))
@@ -624,25 +517,25 @@ test "a named source is used even if it's out of step with the weave" {
 }
 
 test "a named source may lie beyond the default reach" {
-  stage = cover([area(10, 13, 10, 13)])
-  expect stage.spoiled().healed_by_both(stage.sketch, naming(96, 56))
-    == (repair_from(96, 56), cover([]).spoiled())
+  stage = stage_of([area(10, 13, 10, 13)])
+  expect flawed_canvas(stage).healed_by_both(stage.sketch, naming(96, 56))
+    == (repair_from(96, 56), clean_canvas())
 }
 
 test "one named source serves every flaw, and each is still listed" {
   (speck, lower, upper) = (pixel(10, 10), area(30, 39, 30, 39), area(80, 89, 20, 29))
-  stage = cover([speck, lower, upper])
-  expect stage.restore(naming(24, 16)) == [speck, upper, lower].map(it => healed(it, 24, 16))
+  stage = stage_of([speck, lower, upper])
+  expect restore(stage, naming(24, 16)) == [speck, upper, lower].map(it => healed(it, 24, 16))
 
-  var photo = stage.spoiled()
+  var photo = flawed_canvas(stage)
   expect photo.heal(stage.sketch, naming(24, 16)) == repair_from(24, 16)
-  expect photo == cover([]).spoiled()
+  expect photo == clean_canvas()
 }
 
 test "a repair from a named source is clipped, and limited in iterations, as any other is" {
-  stage = cover([tape_mark()])
-  before = stage.spoiled().with_sample(65, 34, 100)
-  expected = cover([]).spoiled().with_sample(65, 34, 100).with_sample(53, 34, 0)
+  stage = stage_of([tape_mark()])
+  before = flawed_canvas(stage).with_sample(65, 34, 100)
+  expected = clean_canvas().with_sample(65, 34, 100).with_sample(53, 34, 0)
   expect before.healed_by_both(stage.sketch, naming(12, 0))
     == (repair_from(12, 0, clipped_samples: 1), expected)
 
@@ -651,27 +544,18 @@ test "a repair from a named source is clipped, and limited in iterations, as any
     == Refusal { problem: :unsettled, flaws: [place(tape_mark())] }
 }
 
-// Expects both calls to be refused for the same problem and change nothing, and returns why.
-fn Photo.refused_by_both(self, sketch: Sketch, options: Options) -> Refusal {
-  refusal = @refusal(sketch, none, options)
-  var photo = copy self
-  expect photo.heal(sketch, options) fails problem and problem == refusal.problem
-  expect photo == self
-  refusal
-}
-
 test "a scuff that touches a coat is restored from a named source" {
-  expect cover([area(45, 57, 30, 39)], [coat()]).restore(naming(36, -16))
+  expect restore(stage_of([area(45, 57, 30, 39)], [coat()]), naming(36, -16))
     == [healed(area(50, 57, 30, 39), 36, -16)]
 }
 
 test "a flaw with no border is a copy of the named source" {
   gap = area(58, 61, 38, 41)
-  stage = cover(
+  stage = stage_of(
     [gap],
     [area(55, 64, 35, 37), area(55, 57, 38, 41), area(62, 64, 38, 41), area(55, 64, 42, 44)],
   )
-  before = stage.spoiled()
+  before = flawed_canvas(stage)
   var photo = copy before
   expect photo.heal_each(stage.sketch, stage.subject.bytes, naming(12, 8)) == [healed(gap, 12, 8)]
   expect photo.at(58, 38, 0) == 34_460
@@ -692,33 +576,33 @@ test "a named source is refused as soon as its border is off the picture or on t
     (naming(0, -12), naming(0, -11)),
   )
 
-  stage = cover([tape_mark()])
-  expect good.source == stage.spoiled().healed_by_both(stage.sketch, good).0.source
-  expect stage.spoiled().refused_by_both(stage.sketch, bad)
+  stage = stage_of([tape_mark()])
+  expect good.source == flawed_canvas(stage).healed_by_both(stage.sketch, good).0.source
+  expect flawed_canvas(stage).refused_by_both(stage.sketch, bad)
     == Refusal { problem: :bad_source, flaws: [place(tape_mark())] }
 }
 
 test "the flaw itself is refused as a source, and so is an offset that's absurdly large" {
   distances = [0, 1 << 32, Int.min_value(), Int.max_value()]
   options = naming(each(distances), each(distances))
-  stage = cover([tape_mark()])
-  expect stage.spoiled().refused_by_both(stage.sketch, options).problem == :bad_source
+  stage = stage_of([tape_mark()])
+  expect flawed_canvas(stage).refused_by_both(stage.sketch, options).problem == :bad_source
 }
 
 test "a radius is a hard limit on a named source too" {
   options = each(naming(24, 0), naming(-24, 8), naming(0, 24), naming(12, -24))
-  stage = cover([tape_mark()])
+  stage = stage_of([tape_mark()])
   (within, beyond) =
     (Options { ..options, search_radius: 24 }, Options { ..options, search_radius: 23 })
-  expect stage.spoiled().healed_by_both(stage.sketch, within).1 == cover([]).spoiled()
-  expect stage.spoiled().refused_by_both(stage.sketch, beyond).problem == :bad_source
+  expect flawed_canvas(stage).healed_by_both(stage.sketch, within).1 == clean_canvas()
+  expect flawed_canvas(stage).refused_by_both(stage.sketch, beyond).problem == :bad_source
 }
 
 test "flaws whose named source is on another flaw or the subject are listed, and hold back the rest" {
   (onto_flaw, onto_subject) = (pixel(10, 10), pixel(60, 50))
-  stage = cover([onto_flaw, pixel(34, 26), onto_subject], [pixel(84, 66)])
+  stage = stage_of([onto_flaw, pixel(34, 26), onto_subject], [pixel(84, 66)])
   options = Options { ..naming(24, 16), max_iterations: each(0, 200) }
-  expect stage.spoiled().refusal(stage.sketch, stage.subject.bytes, options)
+  expect flawed_canvas(stage).refusal(stage.sketch, stage.subject.bytes, options)
     == Refusal { problem: :bad_source, flaws: [place(onto_flaw), place(onto_subject)] }
 }
 
@@ -787,15 +671,6 @@ test "naming the source that heal_each reported for a single flaw repeats its re
   expect again == first
 }
 
-fn grain(x: Int, y: Int) -> Int { (x + 1000 * y + 12_345).pow(3) % 1_000_003 % 2001 }
-
-expect (grain(0, 0), grain(1, 0)) == (1386, 9)
-
-// A picture of one channel, in which each masked sample is 5,000.
-fn spoiled(sketch: Sketch, sample: fn(Int, Int) -> Int) -> Photo {
-  Photo.of(sketch, 1, (x, y, _) => if sketch.is_masked(x, y) { 5000 } else { sample(x, y) })
-}
-
 fn healed_smudge(sample: fn(Int, Int) -> Int, options: Options = Options {}) -> (Repair, Photo) {
   sketch = brushed([area(50, 61, 30, 41)])
   spoiled(sketch, sample).healed_by_both(sketch, options)
@@ -858,27 +733,27 @@ test "a cable from corner to corner has no source, but is restored in halves" {
 }
 
 test "two flaws may take the very same source" {
-  expect cover([pixel(40, 2), pixel(40, 18)]).restore()
+  expect restore(stage_of([pixel(40, 2), pixel(40, 18)]))
     == [healed(pixel(40, 2), 0, 8), healed(pixel(40, 18), 0, -8)]
 }
 
 test "a flaw inside a loop is its own flaw, and its source may lie outside the loop" {
   outline = [area(50, 62, 30, 30), area(50, 50, 30, 42), area(62, 62, 30, 42), area(50, 62, 42, 42)]
-  expect cover(outline[..] + [pixel(56, 36)]).restore()
+  expect restore(stage_of(outline[..] + [pixel(56, 36)]))
     == [healed(area(50, 62, 30, 42), 0, -16), healed(pixel(56, 36), -12, 0)]
 }
 
 test "a cable from corner to corner is restored in one call if it passes behind the subject" {
   cable = Sketch.of(120, 80, (x, y) => (3 * y - 2 * x).abs() < 4)
   stage = Stage { sketch: cable, subject: brushed([area(55, 64, 0, 79)]) }
-  expect stage.restore() == [healed(area(0, 54, 0, 37), 0, 8), healed(area(65, 119, 43, 79), 0, -8)]
-  expect stage.spoiled().refusal(cable, none)
+  expect restore(stage) == [healed(area(0, 54, 0, 37), 0, 8), healed(area(65, 119, 43, 79), 0, -8)]
+  expect flawed_canvas(stage).refusal(cable, none)
     == Refusal { problem: :no_source, flaws: [place(area(0, 119, 0, 79))] }
 }
 
 test "each flaw has its own count of clipped samples" {
-  stage = cover([pixel(20, 20), pixel(80, 60)])
-  var photo = stage.spoiled().with_sample(20, 12, 65_535)
+  stage = stage_of([pixel(20, 20), pixel(80, 60)])
+  var photo = flawed_canvas(stage).with_sample(20, 12, 65_535)
   expect photo.heal_each(stage.sketch) == [
     HealedFlaw { ..healed(pixel(20, 20), 0, -8), clipped_samples: 1 },
     healed(pixel(80, 60), 0, -8),
@@ -888,7 +763,7 @@ test "each flaw has its own count of clipped samples" {
 }
 
 test "an area that's only nearly flat isn't blank, and giving it as the subject keeps it out" {
-  stage = cover([area(50, 61, 30, 41)], [area(0, 39, 0, 79)])
+  stage = stage_of([area(50, 61, 30, 41)], [area(0, 39, 0, 79)])
   var photo = spoiled(stage.sketch, (x, y) => grain_beside(65_535 - (x + y) % 2, x, y))
   expect photo.healed_by_both(stage.sketch).0.source == Offset { dx: -24, dy: -1 }
   expect photo.heal_each(stage.sketch, stage.subject.bytes).map(it => it.source)

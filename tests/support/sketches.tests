@@ -19,6 +19,8 @@ pub fn Sketch.drawn(rows: [Str]) -> Sketch {
   Sketch.of(rows[0].size, rows.size, (x, y) => rows[y][x] == '#')
 }
 
+pub fn square() -> Sketch { Sketch.of(30, 24, (x, y) => 10 <= x < 16 and 9 <= y < 14) }
+
 // A ring between two radii, in the corner of a square picture.
 pub fn Sketch.ring(outer: Int, inner: Int, side: Size) -> Sketch {
   center = outer + 5
