@@ -12,12 +12,23 @@ using seamless::Problem;
 using studio::Image;
 using studio::Mask;
 
-#define EXPECT(condition) expect(condition, #condition, __LINE__)
+#define EXPECT(condition) expect(bool(condition), #condition, __FILE__, __LINE__)
 
-static void expect(bool is_true, const char *condition, int line) {
+static void expect(bool is_true, const char *condition, const char *file, int line) {
   if (is_true) return;
-  std::printf("FAILED at line %d: %s\n", line, condition);
+  std::printf("FAILED at %s:%d: %s\n", file, line, condition);
   std::exit(1);
+}
+
+// Returns what a call throws, or nothing if it returns. An error of another type passes through.
+template <class Error = seamless::NotHealed>
+std::optional<Error> thrown_by(auto call) {
+  try {
+    call();
+    return std::nullopt;
+  } catch (const Error &error) {
+    return error;
+  }
 }
 
 // Checks a repair against the rules, with none of the library's code.
@@ -95,14 +106,10 @@ static double cpu_seconds(auto call) {
 }
 
 static double cpu_seconds_to_find_no_source(Image &image, const Mask &mask) {
-  const std::clock_t start = std::clock();
-  try {
-    seamless::heal(image.rgb, image.layout(), mask);
-    EXPECT(false);
-  } catch (const seamless::NotHealed &refusal) {
-    EXPECT(refusal.problem == Problem::no_source);
-  }
-  return double(std::clock() - start) / CLOCKS_PER_SEC;
+  return cpu_seconds([&] {
+    const auto refusal = thrown_by([&] { seamless::heal(image.rgb, image.layout(), mask); });
+    EXPECT(refusal && refusal->problem == Problem::no_source);
+  });
 }
 
 // Millions of offsets have to be ruled out, which takes a second or two. test/search_work.sh has
@@ -148,12 +155,8 @@ static void a_refusal_says_why_and_changes_nothing() {
   const Mask mask = studio::scuff(before, 50, 40, 15);
   auto is_refused = [&](Problem problem, seamless::Layout layout, const Mask &over, seamless::Options options = {}) {
     Image image = before;
-    try {
-      seamless::heal(image.rgb, layout, over, options);
-    } catch (const seamless::NotHealed &refusal) {
-      return refusal.problem == problem && *refusal.what() && image.rgb == before.rgb;
-    }
-    return false;
+    const auto refusal = thrown_by([&] { seamless::heal(image.rgb, layout, over, options); });
+    return refusal && refusal->problem == problem && *refusal->what() && image.rgb == before.rgb;
   };
 
   EXPECT(is_refused(Problem::bad_layout, {.width = 100, .height = 81, .channels = 3, .stride = 300}, mask));
@@ -187,35 +190,44 @@ static void each_problem_has_its_own_message() {
 static void a_mask_that_overlaps_the_samples_is_refused() {
   const Image before = studio::backdrop(20, 20);
   Image image = before;
-  try {
-    seamless::heal(image.rgb, image.layout(), {reinterpret_cast<uint8_t *>(image.rgb.data()), 400});
-    EXPECT(false);
-  } catch (const std::logic_error &) {
+  const std::span mask(reinterpret_cast<uint8_t *>(image.rgb.data()), 400);
+  EXPECT(thrown_by<std::logic_error>([&] { seamless::heal(image.rgb, image.layout(), mask); }));
+  EXPECT(image.rgb == before.rgb);
+}
+
+// Raises the limit on memory until `heal` has enough, and expects no change before then.
+static void expect_all_or_nothing(const Image &before, auto heal) {
+  Image image = before;
+  size_t limit = 1;
+  while (thrown_by<std::bad_alloc>([&] { heal(image, seamless::Options{.memory_limit = limit}); })) {
     EXPECT(image.rgb == before.rgb);
+    limit += 4096;
   }
+  EXPECT(limit > 1 && image.rgb != before.rgb);
 }
 
 static void running_out_of_memory_at_any_point_changes_nothing() {
   const Image before = studio::backdrop(200, 150);
   const Mask mask = studio::scuff(before, 100, 75, 25);
-  Image image = before;
-  for (size_t limit = 1;; limit += 4096) {
-    try {
-      seamless::heal(image.rgb, image.layout(), mask, {.memory_limit = limit});
-      EXPECT(limit > 1 && image.rgb != before.rgb);
-      return;
-    } catch (const std::bad_alloc &) {
-      EXPECT(image.rgb == before.rgb);
-    }
-  }
+  expect_all_or_nothing(before, [&](Image &image, seamless::Options options) {
+    seamless::heal(image.rgb, image.layout(), mask, options);
+  });
 }
 
-static void threads_can_heal_their_own_layers_at_once() {
-  const Image before = studio::backdrop(300, 200);
-  const Mask mask = studio::scuff(before, 150, 100, 25);
+static void running_out_of_memory_heals_none_of_many_flaws() {
+  const Image before = studio::backdrop(200, 150);
+  const Mask mask = studio::either(studio::cable(before, 3), studio::dust(before, 8, 140));
+  const Mask subject = studio::model(before);
+  expect_all_or_nothing(before, [&](Image &image, seamless::Options options) {
+    seamless::heal_each(image.rgb, image.layout(), mask, subject, options);
+  });
+}
+
+// Has eight threads each `heal` a copy at once, and expects them all to get what one core does.
+static void expect_threads_to_agree(const Image &before, auto heal) {
   auto healed = [&] {
     Image image = before;
-    seamless::heal(image.rgb, image.layout(), mask);
+    heal(image);
     return image.rgb;
   };
 
@@ -225,6 +237,19 @@ static void threads_can_heal_their_own_layers_at_once() {
   const auto alone = healed();
   seamless_limit_threads(0);
   for (auto &result : results) EXPECT(result.get() == alone);
+}
+
+static void threads_can_heal_their_own_layers_at_once() {
+  const Image before = studio::backdrop(300, 200);
+  const Mask mask = studio::scuff(before, 150, 100, 25);
+  expect_threads_to_agree(before, [&](Image &image) { seamless::heal(image.rgb, image.layout(), mask); });
+}
+
+static void threads_can_share_a_mask_and_a_subject() {
+  const Image before = studio::backdrop(300, 200);
+  const Mask mask = studio::either(studio::cable(before, 3), studio::dust(before, 20, 190));
+  const Mask subject = studio::model(before);
+  expect_threads_to_agree(before, [&](Image &image) { seamless::heal_each(image.rgb, image.layout(), mask, subject); });
 }
 
 static int weave(int x, int y) {
@@ -246,13 +271,12 @@ static void a_thousand_specks_on_a_cover_shot_are_restored_in_one_call() {
     Image image = clean;
     studio::spoil(image, mask, 5000);
     if (subject) studio::spoil(image, *subject, 3000);
-    const std::clock_t start = std::clock();
-    seamless::Report report = seamless::heal_each(image.rgb, image.layout(), mask, subject);
-    const double taken = double(std::clock() - start) / CLOCKS_PER_SEC;
-    std::printf("%-24s %9zu flaws in %.3f s of CPU time\n", name, report.size(), taken);
+    std::optional<seamless::Report> report;
+    const double taken = cpu_seconds([&] { report = seamless::heal_each(image.rgb, image.layout(), mask, subject); });
+    std::printf("%-24s %9zu flaws in %.3f s of CPU time\n", name, report->size(), taken);
     EXPECT(taken < 10);  // It takes under two, on all cores together.
     EXPECT(image.rgb == clean.rgb);
-    return report;
+    return *report;
   };
 
   const seamless::Report report = restored("a cover's specks", std::nullopt);
@@ -294,13 +318,9 @@ static void a_refusal_of_many_flaws_lists_them_and_changes_nothing() {
   Image image = before;
   auto is_refused = [&](Problem problem, std::vector<int64_t> lefts, std::optional<std::span<const uint8_t>> subject,
                         seamless::Options options = {}) {
-    try {
-      seamless::heal_each(image.rgb, image.layout(), mask, subject, options);
-    } catch (const seamless::NotHealed &refusal) {
-      auto left = [](const seamless::Place &flaw) { return flaw.bounds.left; };
-      return refusal.problem == problem && std::ranges::equal(refusal.flaws, lefts, {}, left);
-    }
-    return false;
+    const auto refusal = thrown_by([&] { seamless::heal_each(image.rgb, image.layout(), mask, subject, options); });
+    auto left = [](const seamless::Place &flaw) { return flaw.bounds.left; };
+    return refusal && refusal->problem == problem && std::ranges::equal(refusal->flaws, lefts, {}, left);
   };
 
   EXPECT(is_refused(Problem::wrong_mask_size, {}, Mask(9599)));
@@ -309,46 +329,10 @@ static void a_refusal_of_many_flaws_lists_them_and_changes_nothing() {
   EXPECT(is_refused(Problem::no_source, {80, 30}, std::nullopt, {.search_radius = 8}));
   EXPECT(is_refused(Problem::unsettled, {10, 80, 30}, std::nullopt, {.max_iterations = 0}));
   EXPECT(is_refused(Problem::bad_source, {80}, std::nullopt, {.source = seamless::Offset{36, 0}}));
-  try {
-    seamless::heal_each(image.rgb, image.layout(), mask, std::span(reinterpret_cast<uint8_t *>(image.rgb.data()), 9600));
-    EXPECT(false);
-  } catch (const std::logic_error &) {
-    EXPECT(image.rgb == before.rgb);
-  }
-}
 
-static void running_out_of_memory_heals_none_of_many_flaws() {
-  const Image before = studio::backdrop(200, 150);
-  const Mask mask = studio::either(studio::cable(before, 3), studio::dust(before, 8, 140));
-  const Mask subject = studio::model(before);
-  Image image = before;
-  for (size_t limit = 1;; limit += 4096) {
-    try {
-      seamless::heal_each(image.rgb, image.layout(), mask, subject, {.memory_limit = limit});
-      EXPECT(limit > 1 && image.rgb != before.rgb);
-      return;
-    } catch (const std::bad_alloc &) {
-      EXPECT(image.rgb == before.rgb);
-    }
-  }
-}
-
-static void threads_can_share_a_mask_and_a_subject() {
-  const Image before = studio::backdrop(300, 200);
-  const Mask mask = studio::either(studio::cable(before, 3), studio::dust(before, 20, 190));
-  const Mask subject = studio::model(before);
-  auto healed = [&] {
-    Image image = before;
-    seamless::heal_each(image.rgb, image.layout(), mask, subject);
-    return image.rgb;
-  };
-
-  std::vector<std::future<std::vector<uint16_t>>> results;
-  for (int i = 0; i < 8; i++) results.push_back(std::async(std::launch::async, healed));
-  seamless_limit_threads(1);
-  const auto alone = healed();
-  seamless_limit_threads(0);
-  for (auto &result : results) EXPECT(result.get() == alone);
+  const std::span overlapping(reinterpret_cast<uint8_t *>(image.rgb.data()), 9600);
+  EXPECT(thrown_by<std::logic_error>([&] { seamless::heal_each(image.rgb, image.layout(), mask, overlapping); }));
+  EXPECT(image.rgb == before.rgb);
 }
 
 static void a_repair_is_repeated_from_its_source_on_the_same_layer_and_on_another() {
@@ -418,11 +402,9 @@ static double cpu_seconds_for_stain(int width, int height, int specks, bool has_
   image = spoiled_gray(std::move(image), mask);
 
   const double taken = cpu_seconds([&] {
-    try {
-      seamless::heal_each(image.rgb, image.layout(), mask);
-    } catch (const seamless::NotHealed &refusal) {
-      EXPECT(!has_source && refusal.problem == Problem::no_source && refusal.flaws.size() == 1);
-      EXPECT(refusal.flaws[0].bounds.left == 200 && refusal.flaws[0].bounds.right == 2200);
+    if (const auto refusal = thrown_by([&] { seamless::heal_each(image.rgb, image.layout(), mask); })) {
+      EXPECT(!has_source && refusal->problem == Problem::no_source && refusal->flaws.size() == 1);
+      EXPECT(refusal->flaws[0].bounds.left == 200 && refusal->flaws[0].bounds.right == 2200);
     }
   });
   std::printf("%-24s %9d specks in %.3f s of CPU time\n", "a broad stain", specks, taken);
