@@ -7,10 +7,16 @@ cc -O2 -c dist/seamless_rt.c -o dist/seamless_rt.o
 cc -O2 -c dist/seamless_try.c -o dist/seamless_try.o
 ar rs dist/libseamless.a dist/seamless_rt.o dist/seamless_try.o
 
-c++ -std=c++20 -O2 -Wall -Wextra -Idist hosts/cpp/heal_test.cpp dist/libseamless.a -pthread -o dist/heal_test
-dist/heal_test
+build() {
+  c++ -std=c++20 -O2 -Wall -Wextra -Idist "$1" dist/libseamless.a -pthread -o "dist/$(basename "$1" .cpp)"
+}
 
-c++ -std=c++20 -O2 -Wall -Wextra -Idist hosts/cpp/demo.cpp dist/libseamless.a -pthread -o dist/demo
+for test in heal_test large_test; do
+  build "hosts/cpp/$test.cpp"
+  "dist/$test"
+done
+
+build hosts/cpp/demo.cpp
 cd dist
 ./demo > demo.txt
 test "$(grep -c 'was healed' demo.txt)" = 4
