@@ -2,14 +2,14 @@
 
 import ./geometry { Point }
 import ./picture { Picture }
-import ./region { Region }
+import ./source { Stencil }
 
 // A longer border is thinned out, which bounds the time that it takes to rate a source.
 pub const max_border = 8192
 
 // Where the pixels that sources are matched on are, among the picture's samples.
-pub fn border_to_match(picture: Picture, flaw: Region) -> List<Int> {
-  thinned(flaw.border()).map(point => picture.layout.index(point))
+pub fn border_to_match(picture: Picture, stencil: Stencil) -> List<Int> {
+  thinned(stencil.border()).map(point => picture.layout.index(point))
 }
 
 // Keeps one pixel from each of `max_border` equal stretches. Which one varies, or on a straight

@@ -113,11 +113,13 @@ fn Region.patch_at(self, y: Int) -> List<Span> {
   merged(spans)
 }
 
-// Returns the clean pixels of the patch, in reading order.
+// Returns each pixel of the border once, in reading order.
 pub fn Region.border(self) -> List<Point> {
-  if @runs.is_empty() { return [] }
+  if @runs.is_empty() { [] } else { @border_in(@patch()) }
+}
 
-  patch = @patch()
+// The same, for a caller that already has the region's patch. The border is its clean pixels.
+pub fn Region.border_in(self, patch: Shape) -> List<Point> {
   var border = List<Point>()
   for i, spans in patch.rows {
     // A patch has none of the subject, so only the mask needs reading.

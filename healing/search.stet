@@ -8,7 +8,6 @@ import ./reach {
   Reach, default_reach, default_reach_is_unique, has_no_source_within, is_default_reach, is_within,
   is_within_default_reach, least_radius, may_choose, reach_for,
 }
-import ./region { Region }
 import ./source { Stencil, qualifies_spec }
 
 // A longer border makes each offset dearer to rate, so it gets a grid with fewer of them. That
@@ -39,7 +38,7 @@ pub fn best_source(picture: Picture, stencil: Stencil, radius: Size?) -> Offset?
 
   // No source within 16 pixels of it, that the search was allowed to use, has a smaller mismatch.
   claim if result is some(it) {
-    matched = border_to_match(picture, stencil.region)
+    matched = border_to_match(picture, stencil)
     every dy in it.dy - 16..it.dy + 17 {
       every dx in it.dx - 16..it.dx + 17 {
         if may_choose(stencil.region, radius, dx, dy) {
@@ -51,7 +50,7 @@ pub fn best_source(picture: Picture, stencil: Stencil, radius: Size?) -> Offset?
 
   full_reach = try reach_for(stencil, radius)
   proof if radius is none { default_reach_is_unique(stencil.region, full_reach.radius) }
-  border = border_to_match(picture, stencil.region)
+  border = border_to_match(picture, stencil)
   search = Search { picture, stencil, border, reach: full_reach }
   best = search.run()
 
@@ -73,7 +72,7 @@ pub proof fn wider_is_no_worse(picture: Picture, stencil: Stencil, radius: Size,
 
   claim if best_source(picture, stencil, none) returns some(usual)
       and best_source(picture, stencil, radius) returns some(wide) {
-    border = border_to_match(picture, stencil.region)
+    border = border_to_match(picture, stencil)
     rank_of(picture, border, wide) <= rank_of(picture, border, usual)
   }
 

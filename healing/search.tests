@@ -4,6 +4,7 @@ import /tests/support/sketches { Scribble, Side, Sketch }
 import ./geometry { Point }
 import ./matched_border { thinned }
 import ./reach { is_usable }
+import ./region { Region }
 import ./scene { Scene }
 
 // Searches for one source for all of a scene's flawed pixels.
@@ -278,7 +279,7 @@ test "no source within 16 pixels of the chosen one matches better" (
   region = sketch.region()
   obstacles = region.obstacles()
   stencil = Stencil.of(region, obstacles) else panic("the mask is empty")
-  border = border_to_match(photo.picture(), region)
+  border = border_to_match(photo.picture(), stencil)
   best = rate(photo.picture(), border, chosen)
   near = window_around(chosen, 16).intersection(stencil.leeway())
   for other in rate_grid(photo.picture(), border, near, 1, 1) {

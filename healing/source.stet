@@ -2,7 +2,7 @@
 // qualifies if it's wholly inside the picture, and includes no masked pixel and none of the
 // subject.
 
-import ./geometry { Offset, Rect, Window }
+import ./geometry { Offset, Point, Rect, Window }
 import ./region { Region }
 import ./shape { Shape, Span, in_the_way, meets }
 
@@ -72,6 +72,8 @@ pub fn Stencil.of(region: Region, obstacles: Shape) -> Stencil? {
 
   Stencil { region, patch, bounds, obstacles }
 }
+
+pub fn Stencil.border(self) -> List<Point> { @region.border_in(@patch) }
 
 // The offsets that keep the source inside the picture.
 pub fn Stencil.leeway(self) -> Window {
