@@ -82,11 +82,7 @@ pub fn Mask.runs(self) -> List<Run> {
   claim @is_listed(result) and are_in_order(result)
 
   var runs = List<Run>()
-  for y in 0..@height {
-    invariant every run in runs { @is_masked_run(run) and run.y < y }
-
-    runs.append(@runs_at(y))
-  }
+  for y in 0..@height { runs.append(@runs_at(y)) }
 
   runs
 }

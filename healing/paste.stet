@@ -173,8 +173,10 @@ proof fn sample_is_of_its_pixel(layout: Layout, point: Point, channel: Int) {
     and index % layout.stride / layout.channels == point.x
     and index / layout.stride == point.y
 
-  // Dividing by the stride gives back the row, and then dividing by the channels gives the column.
+  // Dividing by the stride gives back the row.
   index_splits(point.y, point.x * layout.channels + channel, layout.stride)
+
+  // Dividing the rest by the channels gives back the column.
   index_splits(point.x, channel, layout.channels)
 }
 

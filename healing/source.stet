@@ -112,6 +112,7 @@ pub fn Stencil.sources(self, window: Window, limit: Size) -> List<Offset> {
 
     var dx = offsets.left, suspect = suspect_above, sieve = Sieve.of(offsets, dy)
     while dx < offsets.right {
+      // And those to the left in this row.
       invariant every passed in offsets.left..dx {
         if qualifies_spec(@region, passed, dy) { sources.has(Offset { dx: passed, dy }) }
       }
